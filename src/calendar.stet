@@ -1,0 +1,105 @@
+// Days, lengths of time, and things that repeat. Weeks and months are kept apart throughout.
+import time
+
+// Days are numbered from 1 January 1970.
+pub type Day = time.DayNumber
+
+// These limits on what can be typed keep every date that follows from it inside the calendar.
+pub const first_year = 1900
+pub const last_year = 2999
+pub const max_count = 9999
+
+pub type Count = Int where 0 <= it <= max_count
+pub type Length = days(Count) | weeks(Count) | months(Count)
+
+pub fn date(day: Day) -> time.Date { time.Date.from_day_number(day) }
+
+// Whether `later` has the date of `day` that many months on, or the last day of a shorter month.
+pub spec fn is_months_after(later: Day, day: Day, months: Int) -> Bool {
+  from = date(day)
+  to = date(later)
+  to.year * 12 + to.month == from.year * 12 + from.month + months
+    and to.day == min(from.day, time.days_in_month(to.year, to.month))
+}
+
+fn add_months(day: Day, months: Int) -> Day {
+  claim is_months_after(result, day, months)
+
+  later = date(day).plus_months(months) else panic("a plan's dates stay inside the calendar")
+  later.day_number()
+}
+
+pub fn Length.after(self, day: Day) -> Day {
+  claim match self {
+    :days(count) => result == day + count
+    :weeks(count) => result == day + 7 * count
+    :months(count) => is_months_after(result, day, count)
+  }
+
+  match self {
+    :days(count) => day + count
+    :weeks(count) => day + 7 * count
+    :months(count) => add_months(day, count)
+  }
+}
+
+// The days from `from` up to the day before `until`.
+pub data Days { from: Day, until: Day }
+
+pub fn Days.has(self, day: Day) -> Bool { @from <= day < @until }
+
+pub fn Days.size(self) -> Int { max(@until - @from, 0) }
+
+pub fn Days.last(self) -> Day { @until - 1 }
+
+pub fn Days.shared_with(self, other: Days) -> Days {
+  Days { from: max(@from, other.from), until: min(@until, other.until) }
+}
+
+pub table Frequency | words: Str {
+  weekly            | "weekly"
+  every_two_weeks   | "every two weeks"
+  every_four_weeks  | "every four weeks"
+  monthly           | "monthly"
+}
+
+// Something that happens on the anchor, and at this frequency before and after it.
+pub data Cycle { frequency: Frequency, anchor: Day }
+
+// Every date is worked out from the anchor, so that the 31st comes back after a short month.
+pub fn Cycle.occurrence(self, index: Int) -> Day {
+  claim match @frequency {
+    :weekly => result == @anchor + 7 * index
+    :every_two_weeks => result == @anchor + 14 * index
+    :every_four_weeks => result == @anchor + 28 * index
+    :monthly => is_months_after(result, @anchor, index)
+  }
+
+  match @frequency {
+    :weekly => @anchor + 7 * index
+    :every_two_weeks => @anchor + 14 * index
+    :every_four_weeks => @anchor + 28 * index
+    :monthly => add_months(@anchor, index)
+  }
+}
+
+// Returns the whole period, from one occurrence to the next, that this day is in.
+pub fn Cycle.period_of(self, day: Day) -> Days {
+  claim result.has(day)
+
+  index = @latest_index(day)
+  Days { from: @occurrence(index), until: @occurrence(index + 1) }
+}
+
+// Returns the index of the latest occurrence on or before this day.
+fn Cycle.latest_index(self, day: Day) -> Int {
+  match @frequency {
+    :weekly => (day - @anchor).floor_div(7)
+    :every_two_weeks => (day - @anchor).floor_div(14)
+    :every_four_weeks => (day - @anchor).floor_div(28)
+    :monthly => {
+      months = date(@anchor).year_month().months_until(date(day).year_month())
+      if @occurrence(months) <= day { months } else { months - 1 }
+    }
+  }
+}
