@@ -1,0 +1,97 @@
+// Splits a plan file into [sections] of `key: value` lines, and hands out each line once.
+import unicode
+
+// What's wrong with a plan, in words for the person who wrote it.
+pub data Mistake { line: Int?, message: Text }
+
+// A value's reader fails with this, and the section adds the line and the key.
+pub data BadValue { message: Text }
+
+type Entry { line: Int, key: Text, value: Text }
+
+pub type Section {
+  pub readonly line: Int,
+  pub readonly title: Text,
+  unread: List<Entry> = [],
+  known_keys: List<Text> = [],
+}
+
+pub fn split(text: Str) -> List<Section> {
+  var sections = List<Section>()
+  for index, raw in text.trim_prefix("\u{feff}").lines() {
+    line = index + 1
+    content = single_spaced(raw)
+    if content.is_empty() or content.starts_with("#") { continue }
+
+    if content.strip_prefix("[") is some(rest) {
+      title = rest.strip_suffix("]")
+        else fail Mistake { line, message: "a section's title has to end with ]" }
+      sections.push(Section { line, title: title.trim() })
+      continue
+    }
+
+    (key, some(value)) = content.cut(':')
+      else fail Mistake { line, message: "expected a line such as \"rent: 300 weekly\"" }
+    if sections.is_empty() {
+      fail Mistake { line, message: "expected a section's title first, such as [move]" }
+    }
+
+    entry = Entry { line, key: key.trim().lower_ascii(), value: value.trim() }
+    sections[sections.size - 1].unread.push(entry)
+  }
+
+  sections
+}
+
+// Text that's pasted from a listing often has no-break spaces.
+fn single_spaced(line: Str) -> Text {
+  unicode.trim(line).replace("\u{a0}", " ").words().list().join(" ")
+}
+
+// Reads every line that has this key, in order.
+pub fn Section.repeated<T: Owned>(
+  edit self,
+  key: Str,
+  parse: fn(Str) -> T fails BadValue,
+) -> List<T> {
+  var values = List<T>()
+  for entry in @unread {
+    if entry.key != key { continue }
+    value = parse(entry.value) catch e {
+      fail Mistake { line: entry.line, message: "{key}: {e.message}" }
+    }
+
+    values.push(value)
+  }
+
+  @unread.retain(entry => entry.key != key)
+  @known_keys.push(key)
+  values
+}
+
+pub fn Section.optional<T: Owned>(edit self, key: Str, parse: fn(Str) -> T fails BadValue) -> T? {
+  if @unread.filter(entry => entry.key == key).get(1) is some(second) {
+    fail Mistake { line: second.line, message: "[{@title}] already has a \"{key}\" line" }
+  }
+
+  var values = @repeated(key, parse)
+  values.pop()
+}
+
+pub fn Section.required<T: Owned>(edit self, key: Str, parse: fn(Str) -> T fails BadValue) -> T {
+  @optional(key, parse)
+    else fail Mistake { line: @line, message: "[{@title}] needs a \"{key}\" line" }
+}
+
+// Call this after reading a section, so that a misspelled key can't drop a cost unnoticed.
+pub fn Section.finish(self) {
+  claim succeeds == @unread.is_empty()
+
+  if @unread.first() is some(entry) {
+    keys = @known_keys.join(", ")
+    fail Mistake {
+      line: entry.line,
+      message: "[{@title}] has no \"{entry.key}\". It takes: {keys}",
+    }
+  }
+}

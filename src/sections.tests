@@ -1,0 +1,32 @@
+fn number(text: Str) -> Int { text.to_int() else fail BadValue { message: "not a number" } }
+
+fn only_section(text: Str) -> Section { split(text)[0] }
+
+test "comments, blank lines, spacing and a key's case don't matter" {
+  var sections = split("\u{feff}# mine\r\n\r\n[ Flat  #3 ]\r\n  Fee :\u{a0}5 \r\nfee: 6\r\n[b]")
+  expect sections.map(section => (section.line, section.title)) == [(3, "Flat #3"), (6, "b")]
+  expect sections[0].repeated("fee", number) == [5, 6]
+  sections[0].finish()
+}
+
+test "a line that has no place is a mistake" {
+  expect split("fee: 5") fails Mistake { line: 1, .. }
+  expect split("[a]\nfee 5") fails Mistake { line: 2, .. }
+  expect split("[a]\n\n[b") fails Mistake { line: 3, .. }
+}
+
+test "a missing, repeated, unreadable or unknown key is reported with its line" {
+  var section = only_section("[a]\nx: 1\nx: 2\ny: z\nw: 4")
+  expect section.required("v", number) fails Mistake { line: 1, message: `[a] needs a "v" line` }
+  expect section.optional("x", number) fails Mistake {
+    line: 3,
+    message: `[a] already has a "x" line`,
+  }
+
+  expect section.optional("y", number) fails Mistake { line: 4, message: "y: not a number" }
+
+  section = only_section("[a]\nx: 1\nw: 4")
+  expect section.required("x", number) == 1
+  expect section.optional("y", number) is none
+  expect section.finish() fails Mistake { line: 3, message: `[a] has no "w". It takes: x, y` }
+}

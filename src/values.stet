@@ -1,0 +1,65 @@
+// Reads the dates, amounts and lengths of time that a plan's lines are made of.
+import time
+import ./calendar { Count, Day, Frequency, Length }
+import ./money { Amount, Money }
+import ./sections { BadValue }
+
+pub fn expected(what: Str, found: Str) -> BadValue {
+  BadValue { message: "expected {what}, but found \"{found}\"" }
+}
+
+pub fn day(text: Str) -> Day {
+  date = time.Date.parse(text) else fail expected("a real date such as 2027-03-31", text)
+  if not calendar.first_year <= date.year <= calendar.last_year {
+    fail expected("a year from {calendar.first_year} to {calendar.last_year}", text)
+  }
+
+  date.day_number()
+}
+
+// "1,20" and "1.200" mean different sums in different countries, so both are refused.
+pub fn amount(text: Str) -> Amount {
+  (whole, cents) = text.cut('.')
+  digits = whole.replace(",", "")
+  is_plain = is_digits(digits) and (whole == digits or whole == digits.with_commas())
+  if not is_plain or (cents is some(places) and not (is_digits(places) and places.size <= 2)) {
+    fail expected("an amount such as 1200 or 1,200.50, with no currency sign", text)
+  }
+
+  too_large = expected("an amount up to 10,000,000,000", text)
+  Amount.of(Money.read(text.replace(",", "")) else fail too_large) else fail too_large
+}
+
+fn is_digits(text: Str) -> Bool {
+  not text.is_empty() and text.bytes.all(byte => byte.is_digit())
+}
+
+pub fn length(text: Str) -> Length {
+  unreadable = expected("a length such as 10 days, 2 weeks or 6 months", text)
+  (digits, some(unit)) = text.cut(' ') else fail unreadable
+  number = digits.parse_digits(10) else fail unreadable
+  count = Count.of(number) else fail expected("a number up to {calendar.max_count}", digits)
+  match unit {
+    "day" | "days" => :days(count)
+    "week" | "weeks" => :weeks(count)
+    "month" | "months" => :months(count)
+    else => fail unreadable
+  }
+}
+
+pub fn frequency(text: Str) -> Frequency {
+  match text {
+    "weekly" => :weekly
+    "every two weeks" | "every 2 weeks" | "fortnightly" => :every_two_weeks
+    "every four weeks" | "every 4 weeks" => :every_four_weeks
+    "monthly" => :monthly
+    else => fail expected("weekly, every two weeks, every four weeks or monthly", text)
+  }
+}
+
+// Reads a value such as "300 weekly".
+pub fn repeating_amount(text: Str) -> (Amount, Frequency) {
+  (price, some(how_often)) =
+    text.cut(' ') else fail expected("an amount and how often it's paid, such as 300 weekly", text)
+  (amount(price), frequency(how_often))
+}
