@@ -1,0 +1,63 @@
+// Writes the comparison for a person to read.
+import printf
+import unicode
+import ./calendar { Days, date }
+import ./money { show }
+import ./plan { Plan }
+import ./ranking
+import ./schedule { Payment, Purpose, Schedule }
+
+pub fn write(plan: Plan, shows_payments: Bool) -> Text {
+  homes = ranking.cheapest_first(plan)
+  var text = "Your stay: {span_with_size(plan.stay)}\n\n{ranking_table(homes, plan.stay)}"
+  for home in homes {
+    text += "\n{ranking.rank(home, homes)}. {printf.replace_control_chars(home.offer.name)}\n"
+    text += indented("Tenancy: {span_with_size(home.tenancy)}")
+    if shows_payments { text += "\n{indented(payment_table(home.payments))}" }
+  }
+
+  text
+}
+
+fn ranking_table(homes: [Schedule], stay: Days) -> Text {
+  var rows: List<List<Text>> = [["Rank", "Home", "Advertised", "Total cost", "Extra", "Per day"]]
+  for home in homes {
+    rent = home.offer.rent
+    rows.push([
+      "{ranking.rank(home, homes)}",
+      home.offer.name,
+      "{show(rent.price)} {rent.cycle.frequency.words}",
+      show(home.cost),
+      "+{show(home.cost - homes[0].cost)}",
+      show(home.cost.div(stay.size(), :half_up)),
+    ])
+  }
+
+  unicode.format_table(rows, [:right, :left, :left, :right, :right, :right])
+}
+
+fn payment_table(payments: [Payment]) -> Text {
+  var rows: List<List<Text>> = [["Date", "Payment", "Cash", "Cost"]]
+  for payment in payments {
+    rows.push([
+      "{date(payment.day)}",
+      describe(payment.purpose),
+      show(payment.cash),
+      show(payment.cost),
+    ])
+  }
+
+  unicode.format_table(rows, [:left, :left, :right, :right])
+}
+
+fn describe(purpose: Purpose) -> Text {
+  match purpose {
+    :rent(days) => "Rent to {date(days.last())}"
+  }
+}
+
+fn span_with_size(days: Days) -> Text {
+  "{date(days.from)} to {date(days.last())} ({days.size().with_noun("day", "days")})"
+}
+
+fn indented(text: Str) -> Text { text.lines().map(line => "   {line}\n").join("") }
