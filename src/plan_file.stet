@@ -2,7 +2,7 @@
 import unicode
 import ./calendar { Cycle, Day, Days }
 import ./plan { Offer, Plan }
-import ./rent { Rent }
+import ./rent { FinalPeriod, Rent }
 import ./sections { BadValue, Mistake, Section }
 import ./values
 
@@ -74,9 +74,18 @@ fn read_offer(take section: Section, name: Str, stay: Days) -> Offer {
   }) else stay.from
 
   anchor = section.optional("rent due", values.day) else starts
+  minimum_term = section.optional("minimum term", values.length) else :days(0)
+  final_period = read_final_period(edit section)
   section.finish()
 
-  Offer { name, rent: Rent { price, cycle: Cycle { frequency, anchor } }, starts }
+  rent = Rent { price, cycle: Cycle { frequency, anchor }, final_period }
+  Offer { name, rent, starts, minimum_term }
+}
+
+fn read_final_period(edit section: Section) -> FinalPeriod {
+  section.optional("final period", text => {
+    FinalPeriod.from_name(text) else fail values.expected("prorated or full", text)
+  }) else :prorated
 }
 
 fn day_by_move(text: Str, stay: Days, consequence: Str) -> Day {

@@ -1,16 +1,35 @@
 // Turns an advertised rent into the bills for a run of days.
-import ./calendar { Cycle, Days }
+import ./calendar { Cycle, Day, Days }
 import ./money { Amount, Money }
 
-// `price` pays for one period of the cycle.
-pub data Rent { price: Amount, cycle: Cycle }
+// Whether a tenancy can end partway through a period, or has to run to the end of it.
+pub type FinalPeriod = prorated | full
+
+pub data Rent {
+  price: Amount,  // This pays for one period of the cycle.
+  cycle: Cycle,
+  final_period: FinalPeriod = :prorated,
+}
 
 // Rent is paid in advance, so a bill is due on the first of its days.
 pub data Bill { days: Days, amount: Money }
 
+// Returns the first day with no rent, for a tenant who could otherwise stop paying on `earliest`.
+pub fn Rent.stops(self, earliest: Day) -> Day {
+  claim result >= earliest
+  claim if @final_period is :prorated { result == earliest }
+
+  match @final_period {
+    :prorated => earliest
+    :full => @cycle.period_of(earliest - 1).until
+  }
+}
+
+pub fn Rent.total(self, tenancy: Days) -> Money { @bills(tenancy).sum(bill => bill.amount) }
+
 pub fn Rent.bills(self, tenancy: Days) -> List<Bill> {
   // Each day of the tenancy is on exactly one bill, and no other day is on any.
-  claim every day: calendar.Day {
+  claim every day: Day {
     result.count(bill => bill.days.has(day)) == if tenancy.has(day) { 1 } else { 0 }
   }
 

@@ -12,7 +12,7 @@ pub fn write(plan: Plan, shows_payments: Bool) -> Text {
   var text = "Your stay: {span_with_size(plan.stay)}\n\n{ranking_table(homes, plan.stay)}"
   for home in homes {
     text += "\n{ranking.rank(home, homes)}. {printf.replace_control_chars(home.offer.name)}\n"
-    text += indented("Tenancy: {span_with_size(home.tenancy)}")
+    text += indented(summary(home, plan))
     if shows_payments { text += "\n{indented(payment_table(home.payments))}" }
   }
 
@@ -36,6 +36,17 @@ fn ranking_table(homes: [Schedule], stay: Days) -> Text {
   unicode.format_table(rows, [:right, :left, :left, :right, :right, :right])
 }
 
+fn summary(home: Schedule, plan: Plan) -> Text {
+  var text = "Tenancy: {span_with_size(home.tenancy)}\n"
+  vacant = Days { from: plan.stay.until, until: home.tenancy.until }
+  if vacant.size() > 0 {
+    owed = show(home.rent_after_leaving(plan.stay))
+    text += "Owed after you leave: {owed} of rent, for {day_count(vacant)}\n"
+  }
+
+  text
+}
+
 fn payment_table(payments: [Payment]) -> Text {
   var rows: List<List<Text>> = [["Date", "Payment", "Cash", "Cost"]]
   for payment in payments {
@@ -57,7 +68,9 @@ fn describe(purpose: Purpose) -> Text {
 }
 
 fn span_with_size(days: Days) -> Text {
-  "{date(days.from)} to {date(days.last())} ({days.size().with_noun("day", "days")})"
+  "{date(days.from)} to {date(days.last())} ({day_count(days)})"
 }
+
+fn day_count(days: Days) -> Text { days.size().with_noun("day", "days") }
 
 fn indented(text: Str) -> Text { text.lines().map(line => "   {line}\n").join("") }

@@ -15,10 +15,15 @@ pub fn build(plan: Plan, offer: Offer) -> Schedule {
   claim result.offer == offer
   claim result.cost == result.payments.sum(payment => payment.cost)
 
-  tenancy = Days { from: offer.starts, until: plan.stay.until }
+  tenancy = offer.tenancy(plan.stay)
   payments = offer.rent.bills(tenancy).map(bill => {
     Payment { day: bill.days.from, purpose: :rent(bill.days), cash: bill.amount, cost: bill.amount }
   })
 
   Schedule { offer, tenancy, payments, cost: payments.sum(payment => payment.cost) }
+}
+
+// Returns the part of the cost that pays for days after she has moved out.
+pub fn Schedule.rent_after_leaving(self, stay: Days) -> Money {
+  @offer.rent.total(@tenancy) - @offer.rent.total(Days { from: @tenancy.from, until: stay.until })
 }

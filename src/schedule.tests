@@ -1,0 +1,37 @@
+import ./plan_file
+import ./samples { day, days }
+
+// She stays from 1 March to 15 April.
+fn schedule_for(lines: Str) -> Schedule {
+  entered = plan_file.parse("[move]\nmove in: 2027-03-01\nmove out: 2027-04-15\n[offer A]\n{lines}")
+  build(entered, entered.offers[0])
+}
+
+const stay = days("2027-03-01", "2027-04-15")
+
+test "a minimum term is owed even if she leaves earlier" {
+  home = schedule_for("rent: 1200 monthly\nminimum term: 6 months")
+  expect home.tenancy == days("2027-03-01", "2027-08-31")
+  expect home.cost == 7200
+  expect home.rent_after_leaving(stay) == 5400
+}
+
+test "a term in months is in calendar months, even if the rent isn't" {
+  home = schedule_for("rent: 1400 every four weeks\nminimum term: 6 months")
+  expect home.tenancy == days("2027-03-01", "2027-08-31")
+  expect home.cost == 184 * 50
+}
+
+test "a term runs from the start of the tenancy, and a short one adds nothing" {
+  early = schedule_for("rent: 70 weekly\nstarts: 2027-02-15\nminimum term: 10 weeks")
+  expect early.tenancy == days("2027-02-15", "2027-04-25")
+  expect schedule_for("rent: 1200 monthly\nminimum term: 1 month").cost == 1800
+}
+
+test "a final period that's charged in full" {
+  expect schedule_for("rent: 1200 monthly\nfinal period: full").cost == 2400
+
+  // A stay that ends with a period doesn't start another.
+  on_the_day = schedule_for("rent: 70 weekly\nfinal period: full\nrent due: 2027-04-16")
+  expect on_the_day.tenancy.until == day("2027-04-16")
+}
