@@ -91,6 +91,17 @@ pub fn Cycle.period_of(self, day: Day) -> Days {
   Days { from: @occurrence(index), until: @occurrence(index + 1) }
 }
 
+// Returns the days that a length covers. Months that begin on a monthly occurrence are whole
+// periods, so on a cycle of the 31st, the month from 28 February runs through 30 March.
+pub fn Cycle.days_from(self, from: Day, length: Length) -> Days {
+  index = @latest_index(from)
+  if @frequency is :monthly and length is :months(count) and @occurrence(index) == from {
+    return Days { from, until: @occurrence(index + count) }
+  }
+
+  Days { from, until: length.after(from) }
+}
+
 // Returns the index of the latest occurrence on or before this day.
 fn Cycle.latest_index(self, day: Day) -> Int {
   match @frequency {

@@ -1,8 +1,9 @@
 // Reads a plan from the text that the home seeker wrote. README.md describes each line.
 import unicode
 import ./calendar { Cycle, Day, Days }
+import ./money { Amount }
 import ./plan { Offer, Plan }
-import ./rent { FinalPeriod, Rent }
+import ./rent { FinalPeriod, PriceChange, Rent }
 import ./sections { BadValue, Mistake, Section }
 import ./values
 
@@ -73,13 +74,31 @@ fn read_offer(take section: Section, name: Str, stay: Days) -> Offer {
     day_by_move(text, stay, "so the home doesn't cover your dates")
   }) else stay.from
 
-  anchor = section.optional("rent due", values.day) else starts
+  cycle = Cycle { frequency, anchor: section.optional("rent due", values.day) else starts }
   minimum_term = section.optional("minimum term", values.length) else :days(0)
   final_period = read_final_period(edit section)
+  free = section.repeated("free", text => values.free_days(text, starts, cycle))
+  changes = read_increases(edit section, price, starts)
   section.finish()
 
-  rent = Rent { price, cycle: Cycle { frequency, anchor }, final_period }
+  rent = Rent { price, cycle, final_period, free, changes }
   Offer { name, rent, starts, minimum_term }
+}
+
+// Each increase builds on the one above it.
+fn read_increases(edit section: Section, price: Amount, starts: Day) -> List<PriceChange> {
+  var latest: PriceChange? = none
+  section.repeated("increase", text => {
+    (step, some(from)) = values.cut_beginning(text, starts)
+      else fail values.expected("a change and its date, such as by 5% from 2027-09-01", text)
+    if latest is some(previous) and from < previous.from {
+      fail BadValue { message: "list the increases in order of date" }
+    }
+
+    change = PriceChange { from, price: values.raised_price(step, latest?.price else price) }
+    latest = change
+    change
+  })
 }
 
 fn read_final_period(edit section: Section) -> FinalPeriod {

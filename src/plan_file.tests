@@ -39,3 +39,51 @@ test "an unknown key is refused in every section" {
   expect offer_with("bond: 500") fails Mistake { line: 6, .. }
   expect parse("{move}bond: 500") fails Mistake { line: 4, .. }
 }
+
+test "each way to write a free period" {
+  lines = """
+    starts: 2027-02-01
+    free: 2 weeks
+    free: 1 month from 2027-05-10
+    free: 1 week after 6 months
+    free: 2027-07-01 to 2027-07-01
+    """
+  expect offer_with(lines).rent.free == [
+    days("2027-02-01", "2027-02-14"),
+    days("2027-05-10", "2027-06-09"),
+    days("2027-08-01", "2027-08-07"),
+    days("2027-07-01", "2027-07-01"),
+  ]
+  expect offer_with(each("free: 2027-07-02 to 2027-07-01", "free: 2")) fails Mistake { line: 6, .. }
+}
+
+test "a free month is a whole rent period, even after a short month" {
+  entered =
+    parse("{move}[offer A]\nrent: 900 monthly\nstarts: 2027-01-31\nfree: 1 month after 1 month")
+  expect entered.offers[0].rent.free == [days("2027-02-28", "2027-03-30")]
+}
+
+test "increases build on each other" {
+  lines = """
+    increase: by 10% after 1 month
+    increase: by 3.25% from 2027-05-01
+    increase: by 9.27 from 2027-05-01
+    increase: to 400 from 2027-06-01
+    """
+  expect offer_with(lines).rent.changes == [
+    PriceChange { from: day("2027-04-01"), price: 330 },
+    PriceChange { from: day("2027-05-01"), price: 340.73 },
+    PriceChange { from: day("2027-05-01"), price: 350 },
+    PriceChange { from: day("2027-06-01"), price: 400 },
+  ]
+}
+
+test "an increase that's unclear, falls or overflows is refused" {
+  step = each("20", "to 20", "by -5%", "by 10000000000", "by 10000000000%")
+  expect offer_with("increase: {step} after 1 month") fails Mistake { line: 6, .. }
+  expect offer_with("increase: by 5%") fails Mistake { line: 6, .. }
+  expect offer_with("increase: by 5 after 2 months\nincrease: by 5 after 1 month") fails Mistake {
+    line: 7,
+    ..,
+  }
+}

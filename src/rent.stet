@@ -9,7 +9,11 @@ pub data Rent {
   price: Amount,  // This pays for one period of the cycle.
   cycle: Cycle,
   final_period: FinalPeriod = :prorated,
+  free: List<Days> = [],            // These may overlap.
+  changes: List<PriceChange> = [],  // These are in order of date.
 }
+
+pub data PriceChange { from: Day, price: Amount }
 
 // Rent is paid in advance, so a bill is due on the first of its days.
 pub data Bill { days: Days, amount: Money }
@@ -44,12 +48,32 @@ pub fn Rent.bills(self, tenancy: Days) -> List<Bill> {
   bills
 }
 
-// Returns the rent for some of the days of one period, to the nearest cent.
-pub fn Rent.charge(self, days: Days, period: Days) -> Money {
+// Returns the rent for some of the days of one period. Each day costs an equal share of the price
+// that's in force on it, and the sum is rounded once, to the nearest cent.
+fn Rent.charge(self, days: Days, period: Days) -> Money {
   require period.from <= days.from <= days.until <= period.until, period.from < period.until
 
   // A whole period costs just what was advertised, however long it is.
-  claim if days == period { result == @price }
+  claim if days == period and @free.is_empty() and @changes.is_empty() { result == @price }
+  claim if every day in days.from..days.until { @free.any(free => free.has(day)) } { result == 0 }
 
-  (@price * days.size()).div(period.size(), :half_up)
+  var total: Money = 0
+  for day in days.from..days.until {
+    invariant if @free.is_empty() and @changes.is_empty() {
+      total.units == @price.units * (day - days.from)
+    }
+
+    total += @price_on(day)
+  }
+
+  total.div(period.size(), :half_up)
+}
+
+fn Rent.price_on(self, day: Day) -> Amount {
+  if @free.any(free => free.has(day)) { return 0 }
+  @changes.last_where(change => change.from <= day)?.price else @price
+}
+
+pub fn Rent.saved_by_free_days(self, tenancy: Days) -> Money {
+  Rent { ..self, free: [] }.total(tenancy) - @total(tenancy)
 }

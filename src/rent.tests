@@ -38,3 +38,23 @@ test "half a cent is rounded up" {
 test "no days, no bills" {
   expect rent(350, :weekly, "2027-01-01").amounts("2027-01-01", "2026-12-31") == ""
 }
+
+test "four free weeks are less than a free month" {
+  monthly = rent(1240, :monthly, "2027-03-01")
+  four_weeks = Rent { ..monthly, free: [days("2027-03-01", "2027-03-28")] }
+  expect four_weeks.amounts("2027-03-01", "2027-04-30") == "120.00 1240.00"
+  expect four_weeks.saved_by_free_days(days("2027-03-01", "2027-04-30")) == 1120
+}
+
+test "a free day counts once, and only inside the tenancy" {
+  free = [days("2027-03-06", "2027-03-09"), days("2027-03-08", "2027-04-30")]
+  weekly = Rent { ..rent(70, :weekly, "2027-03-01"), free }
+  expect weekly.amounts("2027-03-01", "2027-03-14") == "50.00 0.00"
+  expect weekly.saved_by_free_days(days("2027-03-01", "2027-03-14")) == 90
+}
+
+test "an increase applies from its own day" {
+  changes = [PriceChange { from: day("2027-04-11"), price: 1200 }]
+  expect Rent { ..rent(900, :monthly, "2027-03-01"), changes }.amounts("2027-03-01", "2027-05-31")
+    == "900.00 1100.00 1200.00"
+}

@@ -38,6 +38,10 @@ fn ranking_table(homes: [Schedule], stay: Days) -> Text {
 
 fn summary(home: Schedule, plan: Plan) -> Text {
   var text = "Tenancy: {span_with_size(home.tenancy)}\n"
+  if not home.offer.rent.free.is_empty() {
+    text += "Free periods save: {show(home.offer.rent.saved_by_free_days(home.tenancy))}\n"
+  }
+
   vacant = Days { from: plan.stay.until, until: home.tenancy.until }
   if vacant.size() > 0 {
     owed = show(home.rent_after_leaving(plan.stay))

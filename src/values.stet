@@ -1,6 +1,6 @@
 // Reads the dates, amounts and lengths of time that a plan's lines are made of.
 import time
-import ./calendar { Count, Day, Frequency, Length }
+import ./calendar { Count, Cycle, Day, Days, Frequency, Length }
 import ./money { Amount, Money }
 import ./sections { BadValue }
 
@@ -62,4 +62,47 @@ pub fn repeating_amount(text: Str) -> (Amount, Frequency) {
   (price, some(how_often)) =
     text.cut(' ') else fail expected("an amount and how often it's paid, such as 300 weekly", text)
   (amount(price), frequency(how_often))
+}
+
+// Reads "2 weeks", "2 weeks from DATE", "2 weeks after 6 months" or "DATE to DATE".
+pub fn free_days(text: Str, tenancy_starts: Day, rent_cycle: Cycle) -> Days {
+  if text.cut_text(" to ") is (first, some(last)) {
+    days = Days { from: day(first), until: day(last) + 1 }
+    if days.size() == 0 { fail BadValue { message: "this ends before it begins" } }
+    return days
+  }
+
+  (how_long, begins) = cut_beginning(text, tenancy_starts)
+  rent_cycle.days_from(begins else tenancy_starts, length(how_long))
+}
+
+// Separates an ending of "from DATE" or "after LENGTH" from the rest.
+pub fn cut_beginning(text: Str, tenancy_starts: Day) -> (Str, Day?) {
+  if text.cut_text(" from ") is (rest, some(date)) { return (rest, day(date)) }
+  if text.cut_text(" after ") is (rest, some(wait)) {
+    return (rest, length(wait).after(tenancy_starts))
+  }
+
+  (text, none)
+}
+
+// Reads "by 5%", "by 20" or "to 1350", and returns the new price.
+pub fn raised_price(text: Str, price: Amount) -> Amount {
+  too_large = BadValue { message: "this makes the rent too large" }
+  raised: Money = match text.cut(' ') {
+    ("to", some(target)) => amount(target)
+    ("by", some(step)) => if step.strip_suffix("%") is some(digits) {
+      percent = amount(digits) catch _ { fail expected("a percentage such as 3.25%", step) }
+      price + (price.mul_div(percent.units, 100_00, :half_up) else fail too_large)
+    } else {
+      price + amount(step)
+    }
+    else => fail expected("by 5%, by 20 or to 1350", text)
+  }
+
+  if raised < price {
+    fail BadValue { message: "this is below the rent of {money.show(price)} before it" }
+  }
+
+  Amount.of(raised) else fail too_large
 }
