@@ -91,6 +91,11 @@ pub fn Cycle.period_of(self, day: Day) -> Days {
   Days { from: @occurrence(index), until: @occurrence(index + 1) }
 }
 
+// Returns the occurrences from the anchor up to the day before `until`.
+pub fn Cycle.occurrences_until(self, until: Day) -> List<Day> {
+  List.filled_by(max(@latest_index(until - 1) + 1, 0), index => @occurrence(index))
+}
+
 // Returns the days that a length covers. Months that begin on a monthly occurrence are whole
 // periods, so on a cycle of the 31st, the month from 28 February runs through 30 March.
 pub fn Cycle.days_from(self, from: Day, length: Length) -> Days {

@@ -25,17 +25,19 @@ test "the ranking and the schedules" with scenarios {
 
     1. Monthly
        Tenancy: 2027-03-01 to 2027-04-15 (46 days)
+       Cost: 1,800.00 rent
 
-       Date        Payment                 Cash      Cost
-       2027-03-01  Rent to 2027-03-31  1,200.00  1,200.00
-       2027-04-01  Rent to 2027-04-15    600.00    600.00
+       Date        Payment               Amount      Cost  Cash needed
+       2027-03-01  Rent to 2027-03-31  1,200.00  1,200.00     1,200.00
+       2027-04-01  Rent to 2027-04-15    600.00    600.00       600.00
 
     2. Four-weekly
        Tenancy: 2027-03-01 to 2027-04-15 (46 days)
+       Cost: 1,971.43 rent
 
-       Date        Payment                 Cash      Cost
-       2027-03-01  Rent to 2027-03-28  1,200.00  1,200.00
-       2027-03-29  Rent to 2027-04-15    771.43    771.43
+       Date        Payment               Amount      Cost  Cash needed
+       2027-03-01  Rent to 2027-03-28  1,200.00  1,200.00     1,200.00
+       2027-03-29  Rent to 2027-04-15    771.43    771.43       771.43
 
     """
   with_tool(() => {

@@ -1,5 +1,6 @@
 // Everything that the home seeker has entered.
-import ./calendar { Day, Days, Length }
+import ./calendar { Day, Days, Frequency, Length }
+import ./money { Amount }
 import ./rent { Rent }
 
 // `stay` has the days that she'll live in the new home.
@@ -10,7 +11,16 @@ pub data Offer {
   rent: Rent,
   starts: Day,  // Rent runs from this day, which may be before she moves in.
   minimum_term: Length,
+  fees: List<Fee>,
+  deposits: List<Deposit>,
+  deposit_back: Length,  // This is counted from the tenancy's last day.
 }
+
+pub data Fee { label: Text?, amount: Amount, due: FeeDue }
+
+pub type FeeDue = on(Day) | at_end | repeating(Frequency)
+
+pub data Deposit { amount: Amount, due: Day }
 
 // Returns the days that she has to pay for, whether or not she lives there.
 pub fn Offer.tenancy(self, stay: Days) -> Days {

@@ -1,13 +1,16 @@
 // Reads a plan from the text that the home seeker wrote. README.md describes each line.
+import time
 import unicode
 import ./calendar { Cycle, Day, Days }
 import ./money { Amount }
-import ./plan { Offer, Plan }
+import ./plan { Deposit, Fee, FeeDue, Offer, Plan }
 import ./rent { FinalPeriod, PriceChange, Rent }
 import ./sections { BadValue, Mistake, Section }
 import ./values
 
 type Kind = move | offer(name: Text)
+
+const timing_words = ["weekly", "fortnightly", "monthly", "week", "weeks", "month", "months"]
 
 pub fn parse(text: Str) -> Plan {
   all = sections.split(text)
@@ -79,10 +82,13 @@ fn read_offer(take section: Section, name: Str, stay: Days) -> Offer {
   final_period = read_final_period(edit section)
   free = section.repeated("free", text => values.free_days(text, starts, cycle))
   changes = read_increases(edit section, price, starts)
+  fees = read_fees(edit section, starts)
+  deposits = section.repeated("deposit", text => read_deposit(text, starts, stay))
+  deposit_back = section.optional("deposit back", values.length) else :days(1)
   section.finish()
 
   rent = Rent { price, cycle, final_period, free, changes }
-  Offer { name, rent, starts, minimum_term }
+  Offer { name, rent, starts, minimum_term, fees, deposits, deposit_back }
 }
 
 // Each increase builds on the one above it.
@@ -99,6 +105,52 @@ fn read_increases(edit section: Section, price: Amount, starts: Day) -> List<Pri
     latest = change
     change
   })
+}
+
+// Fees can repeat, so they share one Amount's limit, which keeps the total cost in range.
+fn read_fees(edit section: Section, starts: Day) -> List<Fee> {
+  var total: Amount = 0
+  section.repeated("fee", text => {
+    fee = read_fee(text, starts)
+    total = Amount.of(total + fee.amount) else fail BadValue { message: "the fees are too large" }
+    fee
+  })
+}
+
+// Reads "150", "150 on DATE", "150 at end" or "25 monthly", each with an optional "for LABEL".
+fn read_fee(text: Str, starts: Day) -> Fee {
+  (terms, label) = text.cut_text(" for ")
+  if label is some(words) and words.words().any(word => is_timing(word)) {
+    fail BadValue { message: "say when it's paid before \"for\", as in 25 monthly for parking" }
+  }
+
+  (price, timing) = terms.cut(' ')
+  amount = values.amount(price)
+  due: FeeDue = match timing {
+    none => :on(starts)
+    some("at end") => :at_end
+    some(other) => if other.strip_prefix("on ") is some(date) {
+      :on(values.day(date))
+    } else {
+      :repeating(values.frequency(other) catch _ {
+        fail values.expected("on DATE, at end, or a frequency such as monthly", other)
+      })
+    }
+  }
+
+  Fee { label, amount, due }
+}
+
+// "25 for parking monthly" would otherwise be charged once, and "25 monthly for 3 months" forever.
+fn is_timing(word: Str) -> Bool {
+  timing_words.has(word.lower_ascii()) or time.Date.parse(word) is not none
+}
+
+fn read_deposit(text: Str, starts: Day, stay: Days) -> Deposit {
+  (price, date) = text.cut_text(" on ")
+  due = if date is some(given) { values.day(given) } else { starts }
+  if due >= stay.until { fail BadValue { message: "this is due after you move out" } }
+  Deposit { amount: values.amount(price), due }
 }
 
 fn read_final_period(edit section: Section) -> FinalPeriod {

@@ -87,3 +87,33 @@ test "an increase that's unclear, falls or overflows is refused" {
     ..,
   }
 }
+
+test "each way to write a fee" {
+  expect offer_with(
+    "fee: 9\nfee: 8 on 2027-02-10 for Key fob\nfee: 7 at end\nfee: 6 every 4 weeks"
+  ).fees
+    == [
+      Fee { label: none, amount: 9, due: :on(day("2027-03-01")) },
+      Fee { label: "Key fob", amount: 8, due: :on(day("2027-02-10")) },
+      Fee { label: none, amount: 7, due: :at_end },
+      Fee { label: none, amount: 6, due: :repeating(:every_four_weeks) },
+    ]
+}
+
+test "a fee's timing can't hide in its label" {
+  fee = each(
+    "25 for parking monthly",
+    "25 monthly for 3 months",
+    "9 for keys on 2027-02-10",
+    "9 soon",
+  )
+  expect offer_with("fee: {fee}") fails Mistake { line: 6, .. }
+}
+
+test "fees that are too large together are refused" {
+  expect offer_with("fee: 10,000,000,000 weekly\nfee: 1") fails Mistake { line: 7, .. }
+}
+
+test "a deposit can't be due after she has left" {
+  expect offer_with("deposit: 500 on 2027-09-01") fails Mistake { line: 6, .. }
+}

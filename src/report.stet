@@ -38,6 +38,12 @@ fn ranking_table(homes: [Schedule], stay: Days) -> Text {
 
 fn summary(home: Schedule, plan: Plan) -> Text {
   var text = "Tenancy: {span_with_size(home.tenancy)}\n"
+  text += "Cost: {cost_parts(home)}\n"
+  if not home.offer.deposits.is_empty() {
+    deposits = show(home.offer.deposits.sum(deposit => deposit.amount))
+    text += "Refundable deposit: {deposits}, not counted in the cost\n"
+  }
+
   if not home.offer.rent.free.is_empty() {
     text += "Free periods save: {show(home.offer.rent.saved_by_free_days(home.tenancy))}\n"
   }
@@ -51,23 +57,39 @@ fn summary(home: Schedule, plan: Plan) -> Text {
   text
 }
 
+fn cost_parts(home: Schedule) -> Text {
+  var text = "{show(home.cost_of(purpose => purpose is :rent(_)))} rent"
+  fees = home.cost_of(purpose => purpose is :fee(_))
+  if fees > 0 { text += " + {show(fees)} fees" }
+  text
+}
+
+// The last payment of each day shows all the cash that she needs on that day, before any refund.
 fn payment_table(payments: [Payment]) -> Text {
-  var rows: List<List<Text>> = [["Date", "Payment", "Cash", "Cost"]]
-  for payment in payments {
-    rows.push([
-      "{date(payment.day)}",
-      describe(payment.purpose),
-      show(payment.cash),
-      show(payment.cost),
-    ])
+  var rows: List<List<Text>> = [["Date", "Payment", "Amount", "Cost", "Cash needed"]]
+  for same_day in payments.chunks_by(payment => payment.day) {
+    for payment in same_day {
+      rows.push([
+        "{date(payment.day)}",
+        describe(payment.purpose),
+        show(payment.cash),
+        show(payment.cost),
+      ])
+    }
+
+    rows[rows.size - 1].push(show(schedule.cash_needed(same_day)))
   }
 
-  unicode.format_table(rows, [:left, :left, :right, :right])
+  unicode.format_table(rows, [:left, :left, :right, :right, :right])
 }
 
 fn describe(purpose: Purpose) -> Text {
   match purpose {
     :rent(days) => "Rent to {date(days.last())}"
+    :fee(none) => "Fee"
+    :fee(some(label)) => "Fee for {label}"
+    :deposit => "Deposit"
+    :deposit_back => "Deposit back"
   }
 }
 

@@ -1,29 +1,110 @@
 // Lists every payment that taking an offer leads to.
-import ./calendar { Day, Days }
+import ./calendar { Cycle, Day, Days }
 import ./money { Money }
-import ./plan { Offer, Plan }
+import ./plan { Deposit, Fee, Offer, Plan }
+import ./rent { Rent }
 
-pub type Purpose = rent(Days)
+pub type Purpose = rent(Days) | fee(label: Text?) | deposit | deposit_back
 
-// `cash` changes hands on the day, and `cost` is what counts toward the ranking.
+// `cash` changes hands on the day, and is negative if it comes back to her. `cost` is what counts
+// toward the ranking.
 pub data Payment { day: Day, purpose: Purpose, cash: Money, cost: Money }
 
-// The payments are in order of date.
+// The payments are in order of date. On one day, refunds come last, since she can't count on having
+// one in time to spend it.
 pub data Schedule { offer: Offer, tenancy: Days, payments: List<Payment>, cost: Money }
 
 pub fn build(plan: Plan, offer: Offer) -> Schedule {
-  claim result.offer == offer
+  claim result.offer == offer and result.tenancy == offer.tenancy(plan.stay)
   claim result.cost == result.payments.sum(payment => payment.cost)
+  claim result.cost
+    == rent_payments(offer.rent, result.tenancy).sum(payment => payment.cost)
+      + fee_payments(offer.fees, result.tenancy).sum(payment => payment.cost)
 
   tenancy = offer.tenancy(plan.stay)
-  payments = offer.rent.bills(tenancy).map(bill => {
-    Payment { day: bill.days.from, purpose: :rent(bill.days), cash: bill.amount, cost: bill.amount }
-  })
-
+  var payments = rent_payments(offer.rent, tenancy)
+  payments += fee_payments(offer.fees, tenancy)
+  payments += deposit_payments(offer.deposits, offer.deposit_back.after(tenancy.last()))
+  payments.sort_by(payment => (payment.day, payment.cash < 0))
   Schedule { offer, tenancy, payments, cost: payments.sum(payment => payment.cost) }
+}
+
+// No change to an offer's deposits changes its cost.
+pub proof fn deposits_are_not_costs(plan: Plan, offer: Offer, other: Offer) {
+  require other == Offer { ..offer, deposits: other.deposits, deposit_back: other.deposit_back }
+
+  claim if build(plan, offer) returns one and build(plan, other) returns two {
+    one.cost == two.cost
+  }
+}
+
+fn spent(day: Day, purpose: Purpose, amount: Money) -> Payment {
+  Payment { day, purpose, cash: amount, cost: amount }
+}
+
+fn rent_payments(rent: Rent, tenancy: Days) -> List<Payment> {
+  claim result.sum(payment => payment.cost) == rent.bills(tenancy).sum(bill => bill.amount)
+
+  rent.bills(tenancy).map(bill => spent(bill.days.from, :rent(bill.days), bill.amount))
+}
+
+fn fee_payments(fees: [Fee], tenancy: Days) -> List<Payment> {
+  fees.flat_map(fee => fee_days(fee, tenancy).map(day => spent(day, :fee(fee.label), fee.amount)))
+}
+
+fn fee_days(fee: Fee, tenancy: Days) -> List<Day> {
+  match fee.due {
+    :on(day) => [day]
+    :at_end => [tenancy.last()]
+    :repeating(frequency) =>
+      Cycle { frequency, anchor: tenancy.from }.occurrences_until(tenancy.until)
+  }
+}
+
+fn deposit_payments(deposits: [Deposit], comes_back: Day) -> List<Payment> {
+  claim result.sum(payment => payment.cost) == 0
+  claim result.sum(payment => payment.cash) == 0
+  claim every deposit in deposits {
+    result.any(payment => payment.day == deposit.due and payment.cash == deposit.amount)
+  }
+
+  var payments = List<Payment>()
+  for deposit in deposits {
+    payments.push(Payment { day: deposit.due, purpose: :deposit, cash: deposit.amount, cost: 0 })
+    payments.push(Payment {
+      day: comes_back,
+      purpose: :deposit_back,
+      cash: -deposit.amount,
+      cost: 0,
+    })
+  }
+
+  payments
 }
 
 // Returns the part of the cost that pays for days after she has moved out.
 pub fn Schedule.rent_after_leaving(self, stay: Days) -> Money {
   @offer.rent.total(@tenancy) - @offer.rent.total(Days { from: @tenancy.from, until: stay.until })
+}
+
+pub fn Schedule.cost_of(self, is_wanted: fn(Purpose) -> Bool) -> Money {
+  @payments.filter(payment => is_wanted(payment.purpose)).sum(payment => payment.cost)
+}
+
+// Returns the least that she must start with to make these payments in order. A refund only helps
+// with those that follow it.
+pub fn cash_needed(payments: [Payment]) -> Money {
+  claim every count in 0..=payments.size {
+    payments[..count].sum(payment => payment.cash) <= result
+  }
+
+  claim any count in 0..=payments.size { payments[..count].sum(payment => payment.cash) == result }
+
+  var paid: Money = 0, needed: Money = 0
+  for payment in payments {
+    paid += payment.cash
+    needed = max(needed, paid)
+  }
+
+  needed
 }

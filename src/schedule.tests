@@ -35,3 +35,49 @@ test "a final period that's charged in full" {
   on_the_day = schedule_for("rent: 70 weekly\nfinal period: full\nrent due: 2027-04-16")
   expect on_the_day.tenancy.until == day("2027-04-16")
 }
+
+fn Schedule.lines(self) -> List<Text> {
+  @payments.map(payment => "{calendar.date(payment.day)} {payment.cash} {payment.cost}")
+}
+
+test "fees are paid in full, through free months and until the minimum term ends" {
+  home = schedule_for("""
+    rent: 1000 monthly
+    minimum term: 2 months
+    free: 1 month
+    fee: 50 on 2027-02-10
+    fee: 20 every four weeks
+    fee: 90 at end
+    """)
+  expect home.lines() == [
+    "2027-02-10 50.00 50.00",
+    "2027-03-01 0.00 0.00",
+    "2027-03-01 20.00 20.00",
+    "2027-03-29 20.00 20.00",
+    "2027-04-01 1000.00 1000.00",
+    "2027-04-26 20.00 20.00",
+    "2027-04-30 90.00 90.00",
+  ]
+  expect home.cost == 1200
+}
+
+test "a deposit takes cash until the tenancy has ended, and costs nothing" {
+  home = schedule_for("""
+    rent: 1000 monthly
+    minimum term: 2 months
+    deposit: 1500 on 2027-02-20
+    deposit back: 14 days
+    """)
+  expect home.lines() == [
+    "2027-02-20 1500.00 0.00",
+    "2027-03-01 1000.00 1000.00",
+    "2027-04-01 1000.00 1000.00",
+    "2027-05-14 -1500.00 0.00",
+  ]
+  expect home.cost == 2000
+}
+
+test "a refund can't pay a bill of the same day" {
+  home = schedule_for("rent: 70 weekly\ndeposit: 500\ndeposit back: 0 days\nfee: 90 at end")
+  expect cash_needed(home.payments.filter(payment => payment.day == day("2027-04-15"))) == 90
+}
