@@ -52,10 +52,6 @@ pub fn Days.size(self) -> Int { max(@until - @from, 0) }
 
 pub fn Days.last(self) -> Day { @until - 1 }
 
-pub fn Days.shared_with(self, other: Days) -> Days {
-  Days { from: max(@from, other.from), until: min(@until, other.until) }
-}
-
 pub table Frequency | words: Str {
   weekly            | "weekly"
   every_two_weeks   | "every two weeks"

@@ -4,7 +4,7 @@ import ./money { Amount }
 import ./rent { Rent }
 
 // `stay` has the days that she'll live in the new home.
-pub data Plan { stay: Days, offers: List<Offer> }
+pub data Plan { stay: Days, present: PresentHome?, offers: List<Offer> }
 
 pub data Offer {
   name: Text,
@@ -31,4 +31,26 @@ pub fn Offer.tenancy(self, stay: Days) -> Days {
   }
 
   Days { from: @starts, until: @rent.stops(max(stay.until, @minimum_term.after(@starts))) }
+}
+
+pub data PresentHome {
+  rent: Rent,  // The schedule begins with the payment on this cycle's anchor.
+  notice_given: Day,
+  notice: Length,
+  term_ends: Day?,  // This is the last day of a minimum term.
+  deposit: HeldDeposit?,
+}
+
+// `back` is counted from the tenancy's last day.
+pub data HeldDeposit { amount: Amount, back: Length }
+
+// Returns the days that she still has to pay for.
+pub fn PresentHome.tenancy(self, stay: Days) -> Days {
+  claim result.from == @rent.cycle.anchor
+  claim result.until >= stay.from and result.until > @notice.after(@notice_given)
+  claim if @term_ends is some(last) { result.until > last }
+
+  notice_ends = @notice.after(@notice_given)
+  last_owed = max(notice_ends, @term_ends else notice_ends)
+  Days { from: @rent.cycle.anchor, until: @rent.stops(max(last_owed + 1, stay.from)) }
 }

@@ -3,21 +3,21 @@ import time
 import unicode
 import ./calendar { Cycle, Day, Days }
 import ./money { Amount }
-import ./plan { Deposit, Fee, FeeDue, Offer, Plan }
+import ./plan { Deposit, Fee, FeeDue, HeldDeposit, Offer, Plan, PresentHome }
 import ./rent { FinalPeriod, PriceChange, Rent }
 import ./sections { BadValue, Mistake, Section }
 import ./values
 
-type Kind = move | offer(name: Text)
+type Kind = move | present_home | offer(name: Text)
 
 const timing_words = ["weekly", "fortnightly", "monthly", "week", "weeks", "month", "months"]
 
 pub fn parse(text: Str) -> Plan {
   all = sections.split(text)
-  var move = only_section(all, :move)
+  move = only_section(all, :move)
     else fail Mistake { line: none, message: "the plan needs a [move] section" }
-  stay = read_stay(edit move)
-  move.finish()
+  stay = read_stay(move)
+  present = only_section(all, :present_home).map(section => read_present_home(section, stay))
 
   var offers = List<Offer>(), names = Set<Text>()
   for section in take all {
@@ -33,16 +33,17 @@ pub fn parse(text: Str) -> Plan {
     fail Mistake { line: none, message: "the plan needs at least one [offer NAME] section" }
   }
 
-  Plan { stay, offers }
+  Plan { stay, present, offers }
 }
 
 fn kind_of(section: Section) -> Kind {
   title = section.title.lower_ascii()
   if title == "move" { return :move }
+  if title == "present home" { return :present_home }
   if title.starts_with("offer ") { return :offer(section.title["offer ".size..]) }
   fail Mistake {
     line: section.line,
-    message: "expected [move] or [offer NAME], but found [{section.title}]",
+    message: "expected [move], [present home] or [offer NAME], but found [{section.title}]",
   }
 }
 
@@ -60,7 +61,7 @@ fn only_section(all: [Section], kind: Kind) -> Section? {
   found
 }
 
-fn read_stay(edit section: Section) -> Days {
+fn read_stay(take section: Section) -> Days {
   from = section.required("move in", values.day)
   last = section.required("move out", text => {
     day = values.day(text)
@@ -68,7 +69,30 @@ fn read_stay(edit section: Section) -> Days {
     day
   })
 
+  section.finish()
+
   Days { from, until: last + 1 }
+}
+
+fn read_present_home(take section: Section, stay: Days) -> PresentHome {
+  (price, frequency) = section.required("rent", values.repeating_amount)
+  anchor =
+    section.required("rent due", text => { day_by_move(text, stay, "so give an earlier rent day") })
+  notice = section.required("notice", values.length)
+  notice_given = section.required("notice given", values.day)
+  term_ends = section.optional("term ends", values.day)
+  final_period = read_final_period(edit section)
+  deposit = read_held_deposit(edit section)
+  section.finish()
+
+  rent = Rent { price, cycle: Cycle { frequency, anchor }, final_period }
+  PresentHome { rent, notice_given, notice, term_ends, deposit }
+}
+
+// "deposit back" has no default here, since an early guess could hide her tightest stretch.
+fn read_held_deposit(edit section: Section) -> HeldDeposit? {
+  amount = try section.optional("deposit", values.amount)
+  HeldDeposit { amount, back: section.required("deposit back", values.length) }
 }
 
 fn read_offer(take section: Section, name: Str, stay: Days) -> Offer {

@@ -117,3 +117,12 @@ test "fees that are too large together are refused" {
 test "a deposit can't be due after she has left" {
   expect offer_with("deposit: 500 on 2027-09-01") fails Mistake { line: 6, .. }
 }
+
+test "a present home needs its rent day, its notice and the wait for its deposit" {
+  present = "[present home]\nrent: 900 monthly\nnotice: 1 month\nnotice given: 2027-02-10\n"
+  expect offer_with("{present}rent due: 2027-03-01").name == "A"
+  expect offer_with(present) fails Mistake { line: 6, .. }
+  expect offer_with("{present}rent due: 2027-03-02") fails Mistake { line: 10, .. }
+  expect offer_with("{present}rent due: 2027-02-01\ndeposit: 900") fails Mistake { line: 6, .. }
+  expect offer_with("{present}rent due: 2027-02-01\nbond: 900") fails Mistake { line: 11, .. }
+}

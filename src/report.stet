@@ -48,6 +48,8 @@ fn summary(home: Schedule, plan: Plan) -> Text {
     text += "Free periods save: {show(home.offer.rent.saved_by_free_days(home.tenancy))}\n"
   }
 
+  if home.overlap(plan) is some(days) { text += "Paying for both homes: {span_with_size(days)}\n" }
+
   vacant = Days { from: plan.stay.until, until: home.tenancy.until }
   if vacant.size() > 0 {
     owed = show(home.rent_after_leaving(plan.stay))
@@ -61,6 +63,11 @@ fn cost_parts(home: Schedule) -> Text {
   var text = "{show(home.cost_of(purpose => purpose is :rent(_)))} rent"
   fees = home.cost_of(purpose => purpose is :fee(_))
   if fees > 0 { text += " + {show(fees)} fees" }
+  present = home.cost_of(purpose => purpose is :present_rent(_))
+  if present > 0 {
+    text += " + {show(present)} for your present home after you move"
+  }
+
   text
 }
 
@@ -90,6 +97,8 @@ fn describe(purpose: Purpose) -> Text {
     :fee(some(label)) => "Fee for {label}"
     :deposit => "Deposit"
     :deposit_back => "Deposit back"
+    :present_rent(days) => "Present home's rent to {date(days.last())}"
+    :present_deposit_back => "Present home's deposit back"
   }
 }
 

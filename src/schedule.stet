@@ -1,10 +1,16 @@
 // Lists every payment that taking an offer leads to.
 import ./calendar { Cycle, Day, Days }
 import ./money { Money }
-import ./plan { Deposit, Fee, Offer, Plan }
-import ./rent { Rent }
+import ./plan { Deposit, Fee, Offer, Plan, PresentHome }
+import ./rent { Bill, Rent }
 
-pub type Purpose = rent(Days) | fee(label: Text?) | deposit | deposit_back
+pub type Purpose =
+  | rent(Days)
+  | fee(label: Text?)
+  | deposit
+  | deposit_back
+  | present_rent(Days)
+  | present_deposit_back
 
 // `cash` changes hands on the day, and is negative if it comes back to her. `cost` is what counts
 // toward the ranking.
@@ -20,9 +26,11 @@ pub fn build(plan: Plan, offer: Offer) -> Schedule {
   claim result.cost
     == rent_payments(offer.rent, result.tenancy).sum(payment => payment.cost)
       + fee_payments(offer.fees, result.tenancy).sum(payment => payment.cost)
+      + present_home_payments(plan).sum(payment => payment.cost)
 
   tenancy = offer.tenancy(plan.stay)
-  var payments = rent_payments(offer.rent, tenancy)
+  var payments = present_home_payments(plan)
+  payments += rent_payments(offer.rent, tenancy)
   payments += fee_payments(offer.fees, tenancy)
   payments += deposit_payments(offer.deposits, offer.deposit_back.after(tenancy.last()))
   payments.sort_by(payment => (payment.day, payment.cash < 0))
@@ -80,6 +88,31 @@ fn deposit_payments(deposits: [Deposit], comes_back: Day) -> List<Payment> {
   }
 
   payments
+}
+
+fn present_home_payments(plan: Plan) -> List<Payment> {
+  home = plan.present else return []
+  tenancy = home.tenancy(plan.stay)
+  var payments = home.rent.bills(tenancy).map(bill => present_rent(home, bill, plan.stay))
+  if home.deposit is some(deposit) {
+    day = deposit.back.after(tenancy.last())
+    payments.push(Payment { day, purpose: :present_deposit_back, cash: -deposit.amount, cost: 0 })
+  }
+
+  payments
+}
+
+// All of the bill takes cash, but only its days from the move onward are a cost of this stay.
+fn present_rent(home: PresentHome, bill: Bill, stay: Days) -> Payment {
+  lived_in = Days { from: bill.days.from, until: min(bill.days.until, stay.from) }
+  cost = bill.amount - home.rent.total(lived_in)
+  Payment { day: bill.days.from, purpose: :present_rent(bill.days), cash: bill.amount, cost }
+}
+
+// Returns the days on which she pays for both homes.
+pub fn Schedule.overlap(self, plan: Plan) -> Days? {
+  until = min((try plan.present).tenancy(plan.stay).until, @tenancy.until)
+  if until > @tenancy.from { Days { from: @tenancy.from, until } } else { none }
 }
 
 // Returns the part of the cost that pays for days after she has moved out.

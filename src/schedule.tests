@@ -81,3 +81,53 @@ test "a refund can't pay a bill of the same day" {
   home = schedule_for("rent: 70 weekly\ndeposit: 500\ndeposit back: 0 days\nfee: 90 at end")
   expect cash_needed(home.payments.filter(payment => payment.day == day("2027-04-15"))) == 90
 }
+
+// The new home is free, so that only the present one shows.
+fn leaving(lines: Str) -> Schedule {
+  schedule_for("rent: 0 monthly\n[present home]\nrent: 868 monthly\nrent due: 2027-01-15\n{lines}")
+}
+
+test "only the present home's days after the move are a cost" {
+  home = leaving("notice: 1 month\nnotice given: 2027-02-20\ndeposit: 900\ndeposit back: 1 week")
+  expect home.lines() == [
+    "2027-01-15 868.00 0.00",
+    "2027-02-15 868.00 434.00",
+    "2027-03-01 0.00 0.00",
+    "2027-03-15 168.00 168.00",
+    "2027-03-27 -900.00 0.00",
+    "2027-04-01 0.00 0.00",
+  ]
+  expect home.cost == 602
+}
+
+test "she pays for her present home until she moves, however early she gives notice" {
+  home = leaving("notice: 1 week\nnotice given: 2027-01-01")
+  expect home.lines()[1] == "2027-02-15 434.00 0.00"
+  expect home.cost == 0
+}
+
+test "the present home's own term and final period are owed too" {
+  notice = "notice: 30 days\nnotice given: 2027-02-20"
+  expect leaving("{notice}\nterm ends: 2027-05-14").cost == 434 + 868 + 868
+  expect leaving("{notice}\nfinal period: full").cost == 434 + 868
+}
+
+test "the overlap runs from the new tenancy's start to the old one's end" {
+  entered = plan_file.parse("""
+    [move]
+    move in: 2027-03-01
+    move out: 2027-04-15
+    [present home]
+    rent: 70 weekly
+    rent due: 2027-02-22
+    notice: 4 weeks
+    notice given: 2027-01-31
+    [offer on the day]
+    rent: 70 weekly
+    [offer early]
+    rent: 70 weekly
+    starts: 2027-02-15
+    """)
+  expect entered.offers.map(offer => build(entered, offer).overlap(entered))
+    == [none, days("2027-02-15", "2027-02-28")]
+}
