@@ -39,11 +39,43 @@ test "the ranking and the schedules" with scenarios {
        2027-03-01  Rent to 2027-03-28  1,200.00  1,200.00     1,200.00
        2027-03-29  Rent to 2027-04-15    771.43    771.43       771.43
 
+    Add [paydays] to see each home's tightest stretch.
+
     """
   with_tool(() => {
     expect run_command("--schedule plan") == CommandResult { stdout: expected }
     expect run_command("-s -", input: small_plan) == CommandResult { stdout: expected }
     expect not run_command("plan").stdout.contains("Rent to 2027-04-15")
+  })
+}
+
+fn expect_stretch(payday: Str, dates: Str, verdict: Str) {
+  result = run_command("-", input: "{small_plan}\n[paydays]\npayday: {payday}")
+  expect result.stdout.contains("1,800.00 rent\n   Tightest stretch: {dates}\n      {verdict}\n")
+}
+
+test "each way to describe the tightest stretch" with scenarios {
+  with_tool(() => {
+    expect_stretch(
+      "monthly from 2027-03-01",
+      "2027-03-01 to 2027-03-31 (31 days)",
+      "You need 1,200.00.",
+    )
+    expect_stretch(
+      "900 on 2027-03-02",
+      "before your first payday, 2027-03-02",
+      "You need 1,200.00.",
+    )
+    expect_stretch(
+      "800 on 2027-02-01",
+      "from your last payday, 2027-02-01",
+      "You need 1,800.00, which is 1,000.00 more than your pay of 800.00.",
+    )
+    expect_stretch(
+      "1500 weekly from 2027-03-01",
+      "2027-03-01 to 2027-03-07 (7 days)",
+      "You need 1,200.00, which leaves 300.00 of your pay of 1,500.00.",
+    )
   })
 }
 

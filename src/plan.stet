@@ -3,8 +3,15 @@ import ./calendar { Day, Days, Frequency, Length }
 import ./money { Amount }
 import ./rent { Rent }
 
-// `stay` has the days that she'll live in the new home.
-pub data Plan { stay: Days, present: PresentHome?, offers: List<Offer> }
+pub data Plan {
+  stay: Days,  // These are the days that she'll live in the new home.
+  present: PresentHome?,
+  incomes: List<Income>,
+  offers: List<Offer>,
+}
+
+// The amount is 0 if she only gave the dates.
+pub data Income { amount: Amount, first: Day, repeats: Frequency? }
 
 pub data Offer {
   name: Text,

@@ -3,12 +3,12 @@ import time
 import unicode
 import ./calendar { Cycle, Day, Days }
 import ./money { Amount }
-import ./plan { Deposit, Fee, FeeDue, HeldDeposit, Offer, Plan, PresentHome }
+import ./plan { Deposit, Fee, FeeDue, HeldDeposit, Income, Offer, Plan, PresentHome }
 import ./rent { FinalPeriod, PriceChange, Rent }
 import ./sections { BadValue, Mistake, Section }
 import ./values
 
-type Kind = move | present_home | offer(name: Text)
+type Kind = move | present_home | paydays | offer(name: Text)
 
 const timing_words = ["weekly", "fortnightly", "monthly", "week", "weeks", "month", "months"]
 
@@ -18,6 +18,7 @@ pub fn parse(text: Str) -> Plan {
     else fail Mistake { line: none, message: "the plan needs a [move] section" }
   stay = read_stay(move)
   present = only_section(all, :present_home).map(section => read_present_home(section, stay))
+  incomes = only_section(all, :paydays).map(section => read_paydays(section)) else []
 
   var offers = List<Offer>(), names = Set<Text>()
   for section in take all {
@@ -33,17 +34,18 @@ pub fn parse(text: Str) -> Plan {
     fail Mistake { line: none, message: "the plan needs at least one [offer NAME] section" }
   }
 
-  Plan { stay, present, offers }
+  Plan { stay, present, incomes, offers }
 }
 
 fn kind_of(section: Section) -> Kind {
   title = section.title.lower_ascii()
   if title == "move" { return :move }
   if title == "present home" { return :present_home }
+  if title == "paydays" { return :paydays }
   if title.starts_with("offer ") { return :offer(section.title["offer ".size..]) }
   fail Mistake {
     line: section.line,
-    message: "expected [move], [present home] or [offer NAME], but found [{section.title}]",
+    message: "expected [move], [present home], [paydays] or [offer NAME], but found [{section.title}]",
   }
 }
 
@@ -93,6 +95,43 @@ fn read_present_home(take section: Section, stay: Days) -> PresentHome {
 fn read_held_deposit(edit section: Section) -> HeldDeposit? {
   amount = try section.optional("deposit", values.amount)
   HeldDeposit { amount, back: section.required("deposit back", values.length) }
+}
+
+// Stretches can't be compared if the pay is known for only some of them.
+fn read_paydays(take section: Section) -> List<Income> {
+  var expects_amount: Bool? = none
+  incomes = section.repeated("payday", text => {
+    (first_word, rest) = text.cut(' ')
+    has_amount = rest is not none and first_word[0].is_digit()
+    if expects_amount is some(expected) and has_amount != expected {
+      fail BadValue { message: "give an amount on every payday line, or on none" }
+    }
+
+    expects_amount = has_amount
+    if has_amount and rest is some(timing) {
+      read_income(values.amount(first_word), timing)
+    } else {
+      read_income(0, text)
+    }
+  })
+
+  section.finish()
+
+  incomes
+}
+
+// Reads "DATE", "on DATE" or "monthly from DATE".
+fn read_income(amount: Amount, timing: Str) -> Income {
+  if timing.cut_text(" from ") is (how_often, some(first)) {
+    return Income { amount, first: values.day(first), repeats: values.frequency(how_often) }
+  }
+
+  date = timing.trim_prefix("on ")
+  if not date.contains("-") or date.contains(" ") {
+    fail values.expected("on DATE, or dates such as monthly from 2027-01-25", timing)
+  }
+
+  Income { amount, first: values.day(date), repeats: none }
 }
 
 fn read_offer(take section: Section, name: Str, stay: Days) -> Offer {

@@ -3,9 +3,10 @@ import printf
 import unicode
 import ./calendar { Days, date }
 import ./money { show }
-import ./plan { Plan }
+import ./plan { Income, Plan }
 import ./ranking
 import ./schedule { Payment, Purpose, Schedule }
+import ./stretches { Stretch }
 
 pub fn write(plan: Plan, shows_payments: Bool) -> Text {
   homes = ranking.cheapest_first(plan)
@@ -13,7 +14,12 @@ pub fn write(plan: Plan, shows_payments: Bool) -> Text {
   for home in homes {
     text += "\n{ranking.rank(home, homes)}. {printf.replace_control_chars(home.offer.name)}\n"
     text += indented(summary(home, plan))
+    if not plan.incomes.is_empty() { text += indented(tightest_stretch(home, plan.incomes)) }
     if shows_payments { text += "\n{indented(payment_table(home.payments))}" }
+  }
+
+  if plan.incomes.is_empty() {
+    text += "\nAdd [paydays] to see each home's tightest stretch.\n"
   }
 
   text
@@ -71,19 +77,41 @@ fn cost_parts(home: Schedule) -> Text {
   text
 }
 
+fn tightest_stretch(home: Schedule, incomes: [Income]) -> Text {
+  stretch = stretches.tightest(stretches.divide(home.payments, incomes))
+    else return "Tightest stretch: none, since there's nothing to pay"
+  var verdict = "You need {show(stretch.cash_needed)}"
+  if incomes.any(income => income.amount > 0) and stretch.opens is some(payday) {
+    verdict += if stretch.shortfall() > 0 {
+      ", which is {show(stretch.shortfall())} more than your pay of {show(payday.pay)}"
+    } else {
+      ", which leaves {show(-stretch.shortfall())} of your pay of {show(payday.pay)}"
+    }
+  }
+
+  rows: List<List<Text>> = stretch.payments.map(payment => payment_cells(payment))
+  details = unicode.format_table(rows, [:left, :left, :right])
+  "Tightest stretch: {stretch_dates(stretch)}\n{indented("{verdict}.\n{details}")}"
+}
+
+fn stretch_dates(stretch: Stretch) -> Text {
+  match (stretch.opens, stretch.next_payday) {
+    (some(payday), some(until)) => span_with_size(Days { from: payday.day, until })
+    (none, some(first)) => "before your first payday, {date(first)}"
+    (some(last), none) => "from your last payday, {date(last.day)}"
+    (none, none) => panic("an income has at least one payday")
+  }
+}
+
+fn payment_cells(payment: Payment) -> List<Text> {
+  ["{date(payment.day)}", describe(payment.purpose), show(payment.cash)]
+}
+
 // The last payment of each day shows all the cash that she needs on that day, before any refund.
 fn payment_table(payments: [Payment]) -> Text {
   var rows: List<List<Text>> = [["Date", "Payment", "Amount", "Cost", "Cash needed"]]
   for same_day in payments.chunks_by(payment => payment.day) {
-    for payment in same_day {
-      rows.push([
-        "{date(payment.day)}",
-        describe(payment.purpose),
-        show(payment.cash),
-        show(payment.cost),
-      ])
-    }
-
+    for payment in same_day { rows.push(payment_cells(payment) + [show(payment.cost)]) }
     rows[rows.size - 1].push(show(schedule.cash_needed(same_day)))
   }
 
