@@ -79,6 +79,15 @@ test "each way to describe the tightest stretch" with scenarios {
   })
 }
 
+const example_report: [u8] = embed "../test/example-report.txt"
+
+test "the example plan" with scenarios {
+  with_tool(() => {
+    expect run_command("-", input: run_command("--example").stdout).stdout.bytes == example_report
+    expect run_command("--example plan").exit_code == 2
+  })
+}
+
 test "a mistake in the plan names its line, and nothing is ranked" with scenarios {
   with_tool(() => {
     expect run_command("-", input: small_plan.replace("1200 monthly", "1200 often"))

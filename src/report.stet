@@ -54,7 +54,9 @@ fn summary(home: Schedule, plan: Plan) -> Text {
     text += "Free periods save: {show(home.offer.rent.saved_by_free_days(home.tenancy))}\n"
   }
 
-  if home.overlap(plan) is some(days) { text += "Paying for both homes: {span_with_size(days)}\n" }
+  if home.overlap(plan) is some(days) {
+    text += "Overlap with your present home: {span_with_size(days)}\n"
+  }
 
   vacant = Days { from: plan.stay.until, until: home.tenancy.until }
   if vacant.size() > 0 {
