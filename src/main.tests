@@ -131,3 +131,17 @@ test "a reader that goes away ends the tool with 141" with scenarios {
     expect process.wait_for_exit(1m) == 141
   })
 }
+
+// Changes one byte of the example, or cuts it short there.
+test "a damaged plan is compared or refused, with no panic" (position: u16, new_byte: u8?) {
+  var input = copy example_plan
+  index = Int(position) % input.size
+  if new_byte is some(byte) { input[index] = byte } else { input.truncate(index) }
+  text = input.utf8_lossy()
+  plan = plan_file.parse(text) catch mistake {
+    expect (mistake.line else 1) <= text.lines().size + 1
+    return
+  }
+
+  expect report.write(plan, true).starts_with("Your stay")
+}

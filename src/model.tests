@@ -1,0 +1,270 @@
+// Compares the program with a slow model that walks the calendar a day at a time. The model is
+// written from README.md, and calls none of the program's arithmetic.
+import time { Date }
+import ./calendar
+import ./plan_file
+import ./ranking
+import ./stretches
+
+// Days are counted from here, so that they often fall on month ends and around a leap day.
+const origin = Date { year: 2027, month: 12, day: 27 }
+
+type Soon = Int where 0 <= it <= 70
+type Later = Int where 0 <= it <= 200
+type Few = Int where 0 <= it <= 8
+type Cents = Int where 0 <= it <= 300_000
+
+table Often   | words: Str         | days: Int {
+  weekly      | "weekly"           | 7
+  fortnightly | "every two weeks"  | 14
+  four_weekly | "every four weeks" | 28
+  monthly     | "monthly"          | 0
+}
+
+type Unit = days | weeks | months
+data Wait { count: Few, unit: Unit }
+data Terms { price: Cents, often: Often, is_full: Bool }
+
+data Home {
+  terms: Terms,
+  early: Soon,
+  rent_due: Soon,
+  term: Wait,
+  free: [(Later, Soon)?; 2],
+  increases: [(Soon, Cents)?; 2],
+  fee: (Cents, Often)?,
+  exit_fee: Cents,
+  deposit: Cents,
+  deposit_due: Soon,
+  deposit_back: Wait,
+}
+
+data Present {
+  terms: Terms,
+  due_before: Soon,
+  given: Soon,
+  notice: Wait,
+  deposit: Cents,
+  back: Wait,
+}
+
+data Pay { cents: Cents, first: Later, often: Often? }
+
+data Move {
+  moves_in: Soon,
+  nights: Later,
+  present: Present?,
+  pay: Pay,
+  more_pay: Pay?,
+  homes: [Home; 2],
+}
+
+fn on(offset: Int) -> Date { origin.plus_days(offset) else panic("it's in the calendar") }
+
+fn money(cents: Int) -> Text { "{cents / 100}.{(cents % 100).zero_pad(2)}" }
+
+fn Wait.words(self) -> Text { "{@count} {@unit.name}" }
+
+fn Terms.lines(self) -> Text {
+  "rent: {money(@price)} {@often.words}\nfinal period: {if @is_full { "full" } else { "prorated" }}\n"
+}
+
+fn Move.pays(self) -> List<Pay> {
+  if @more_pay is some(more) { [@pay, more] } else { [@pay] }
+}
+
+fn Move.file(self) -> Text {
+  var text = "[move]\nmove in: {on(@moves_in)}\nmove out: {on(@moves_in + @nights)}\n[paydays]\n"
+  for pay in @pays() {
+    timing = if pay.often is some(often) { "{often.words} from" } else { "on" }
+    text += "payday: {money(pay.cents)} {timing} {on(pay.first - 70)}\n"
+  }
+
+  if @present is some(home) {
+    text += "[present home]\n{home.terms.lines()}rent due: {on(@moves_in - home.due_before)}\n"
+    text += "notice: {home.notice.words()}\nnotice given: {on(home.given - 30)}\n"
+    text += "deposit: {money(home.deposit)}\ndeposit back: {home.back.words()}\n"
+  }
+
+  for index, home in @homes { text += "[offer {index}]\n{home.lines(@moves_in)}" }
+  text
+}
+
+fn Home.lines(self, moves_in: Int) -> Text {
+  var text = "{@terms.lines()}starts: {on(moves_in - @early)}\nrent due: {on(@rent_due)}\n"
+  text += "minimum term: {@term.words()}\nfee: {money(@exit_fee)} at end\n"
+  text += "deposit: {money(@deposit)} on {on(moves_in - @deposit_due)}\n"
+  text += "deposit back: {@deposit_back.words()}\n"
+  if @fee is some((cents, often)) { text += "fee: {money(cents)} {often.words}\n" }
+  for free in @free {
+    if free is some((first, more)) { text += "free: {on(first)} to {on(first + more)}\n" }
+  }
+
+  for (day, cents) in @dated_increases() { text += "increase: by {money(cents)} from {on(day)}\n" }
+  text
+}
+
+fn Home.dated_increases(self) -> List<(Int, Int)> {
+  var dated = List<(Int, Int)>(), day = 0
+  for increase in @increases {
+    some((gap, cents)) = increase else continue
+    day += gap
+    dated.push((day, cents))
+  }
+
+  dated
+}
+
+// The model starts here.
+
+fn falls_on(day: Int, anchor: Int, often: Often) -> Bool {
+  if often is not :monthly { return (day - anchor) % often.days == 0 }
+  is_month_end = on(day + 1).day == 1
+  on(day).day == on(anchor).day or (is_month_end and on(day).day < on(anchor).day)
+}
+
+fn Wait.from(self, start: Int) -> Int {
+  var day = start
+  for _ in 0..@count {
+    day += if @unit is :weeks { 7 } else { 1 }
+    while @unit is :months and not falls_on(day, start, :monthly) { day += 1 }
+  }
+
+  day
+}
+
+// All of one day's money.
+data Ledger { paid: Int = 0, refunded: Int = 0, cost: Int = 0 }
+type Books = Map<Int, Ledger>
+
+fn enter(edit books: Books, day: Int, paid: Int, cost: Int) {
+  edit ledger = books.get_or_insert(day, Ledger {})
+  if paid < 0 { ledger.refunded -= paid } else { ledger.paid += paid }
+  ledger.cost += cost
+}
+
+fn Terms.last_day(self, anchor: Int, at_least: Int) -> Int {
+  var last = at_least
+  while @is_full and not falls_on(last + 1, anchor, @often) { last += 1 }
+  last
+}
+
+// Enters the rent from `first` through `last`. Days before `counts_from` aren't a cost.
+fn enter_rent(
+  edit books: Books,
+  often: Often,
+  anchor: Int,
+  first: Int,
+  last: Int,
+  counts_from: Int,
+  price: fn(Int) -> Int,
+) {
+  for due in first..=last {
+    if due != first and not falls_on(due, anchor, often) { continue }
+    var opens = due, closes = due + 1
+    while not falls_on(opens, anchor, often) { opens -= 1 }
+    while not falls_on(closes, anchor, often) { closes += 1 }
+    var all = 0, before = 0
+    for day in due..min(closes, last + 1) {
+      all += price(day)
+      if day < counts_from { before += price(day) }
+    }
+
+    size = closes - opens
+    paid = (2 * all + size) / (2 * size)
+    enter(edit books, due, paid, paid - (2 * before + size) / (2 * size))
+  }
+}
+
+fn Home.price(self, day: Int) -> Int {
+  if @free.any(free => free is some((first, more)) and first <= day <= first + more) { return 0 }
+  @terms.price + @dated_increases().sum(((from, cents)) => if from <= day { cents } else { 0 })
+}
+
+fn Move.books(self, home: Home) -> Books {
+  var books = Books()
+  first = @moves_in - home.early
+  last = home.terms.last_day(home.rent_due, max(@moves_in + @nights, home.term.from(first) - 1))
+  enter_rent(
+    edit books,
+    home.terms.often,
+    home.rent_due,
+    first,
+    last,
+    first,
+    day => home.price(day),
+  )
+  for day in first..=last {
+    if home.fee is some((cents, often)) and falls_on(day, first, often) {
+      enter(edit books, day, cents, cents)
+    }
+  }
+
+  enter(edit books, last, home.exit_fee, home.exit_fee)
+  enter(edit books, @moves_in - home.deposit_due, home.deposit, 0)
+  enter(edit books, home.deposit_back.from(last), -home.deposit, 0)
+  if @present is some(present) {
+    due = @moves_in - present.due_before
+    ends = present.terms.last_day(due, max(@moves_in - 1, present.notice.from(present.given - 30)))
+    enter_rent(edit books, present.terms.often, due, due, ends, @moves_in, _ => present.terms.price)
+    enter(edit books, present.back.from(ends), -present.deposit, 0)
+  }
+
+  books
+}
+
+fn Pay.arrives(self, day: Int) -> Bool {
+  first = @first - 70
+  day == first or (day > first and @often is some(often) and falls_on(day, first, often))
+}
+
+// Returns the tightest stretch's payday, the cash that it needs and its shortfall.
+fn Move.tightest(self, books: Books) -> (Date?, Int, Int)? {
+  var worst: (Date?, Int, Int)? = none
+  var payday: Date? = none, pay = 0, spent = 0
+  for day in -70..=(books.keys().max() else 0) {
+    arriving = @pays().filter(each_pay => each_pay.arrives(day))
+    if not arriving.is_empty() {
+      payday = on(day)
+      pay = arriving.sum(each_pay => Int(each_pay.cents))
+      spent = 0
+    }
+
+    ledger = books.get(day) else continue
+    spent += ledger.paid
+    if spent > 0 and (worst is none or (worst is some((_, _, short)) and spent - pay > short)) {
+      worst = (payday, spent, spent - pay)
+    }
+
+    spent -= ledger.refunded
+  }
+
+  worst
+}
+
+test "costs, ranks, each day's cash and the tightest stretch match the model" (move: Move) {
+  entered = plan_file.parse(move.file())
+  homes = ranking.cheapest_first(entered)
+  books = move.homes.map(home => move.books(home))
+  costs = books.map(each_home => each_home.values().sum(ledger => ledger.cost))
+  order = if costs[1] < costs[0] { [1, 0] } else { [0, 1] }
+  for place, index in order {
+    home = homes[place]
+    expect home.offer.name == "{index}" and home.cost.units == costs[index]
+    expect home.payments.map(payment => payment.day).is_sorted()
+
+    var actual = Books()
+    for payment in home.payments {
+      enter(edit actual, payment.day - origin.day_number(), payment.cash.units, payment.cost.units)
+    }
+
+    expect actual == books[index]
+
+    found = stretches.tightest(stretches.divide(home.payments, entered.incomes)).map(stretch => {
+      payday = stretch.opens.map(opens => calendar.date(opens.day))
+      (payday, stretch.cash_needed.units, stretch.shortfall().units)
+    })
+
+    expect found == move.tightest(books[index])
+  }
+}
