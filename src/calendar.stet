@@ -82,6 +82,8 @@ pub fn Cycle.occurrence(self, index: Int) -> Day {
 // Returns the whole period, from one occurrence to the next, that this day is in.
 pub fn Cycle.period_of(self, day: Day) -> Days {
   claim result.has(day)
+  claim result.from == @occurrence(@latest_index(day))
+  claim result.until == @occurrence(@latest_index(day) + 1)
 
   index = @latest_index(day)
   Days { from: @occurrence(index), until: @occurrence(index + 1) }

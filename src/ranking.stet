@@ -10,6 +10,7 @@ pub fn cheapest_first(plan: Plan) -> List<Schedule> {
 
   claim result.size == plan.offers.size
   claim every offer in plan.offers { result.any(home => home.offer == offer) }
+  claim every home in result { home.cost == schedule.build(plan, home.offer).cost }
 
   plan.offers.map(offer => schedule.build(plan, offer)).sorted_by(home => home.cost)
 }

@@ -37,6 +37,12 @@ pub fn Rent.bills(self, tenancy: Days) -> List<Bill> {
     result.count(bill => bill.days.has(day)) == if tenancy.has(day) { 1 } else { 0 }
   }
 
+  // A bill stays inside one period, and is right to the nearest cent.
+  claim every bill in result {
+    period = @cycle.period_of(bill.days.from)
+    bill.days.until <= period.until and @is_due(bill.amount, bill.days, period)
+  }
+
   var bills = List<Bill>(), from = tenancy.from
   while from < tenancy.until {
     period = @cycle.period_of(from)
@@ -48,10 +54,34 @@ pub fn Rent.bills(self, tenancy: Days) -> List<Bill> {
   bills
 }
 
+// Whether the amount is within half a cent of these days' shares of the period's price.
+spec fn Rent.is_due(self, amount: Money, days: Days, period: Days) -> Bool {
+  size = period.until - period.from
+  -size < 2 * (amount.units * size - @sum_of_prices(days.from, days.until)) <= size
+}
+
+// Adds up, in cents, the price in force on each of these days that isn't free.
+spec fn Rent.sum_of_prices(self, from: Day, until: Day) -> Int {
+  decreases max(until - from, 0)
+
+  if until <= from { return 0 }
+  day = until - 1
+  is_free = any free in @free { free.from <= day < free.until }
+  price = if @changes.last_where(change => change.from <= day) is some(change) {
+    change.price
+  } else {
+    @price
+  }
+
+  @sum_of_prices(from, day) + if is_free { 0 } else { price.units }
+}
+
 // Returns the rent for some of the days of one period. Each day costs an equal share of the price
 // that's in force on it, and the sum is rounded once, to the nearest cent.
 fn Rent.charge(self, days: Days, period: Days) -> Money {
   require period.from <= days.from <= days.until <= period.until, period.from < period.until
+
+  claim @is_due(result, days, period)
 
   // A whole period costs just what was advertised, however long it is.
   claim if days == period and @free.is_empty() and @changes.is_empty() { result == @price }
@@ -59,6 +89,7 @@ fn Rent.charge(self, days: Days, period: Days) -> Money {
 
   var total: Money = 0
   for day in days.from..days.until {
+    invariant total.units == @sum_of_prices(days.from, day)
     invariant if @free.is_empty() and @changes.is_empty() {
       total.units == @price.units * (day - days.from)
     }

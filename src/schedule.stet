@@ -16,6 +16,10 @@ pub type Purpose =
 // toward the ranking.
 pub data Payment { day: Day, purpose: Purpose, cash: Money, cost: Money }
 
+spec fn Payment.pays_rent_for(self, day: Day) -> Bool {
+  @purpose is :rent(days) and days.from <= day < days.until
+}
+
 // The payments are in order of date. On one day, refunds come last, since she can't count on having
 // one in time to spend it.
 pub data Schedule { offer: Offer, tenancy: Days, payments: List<Payment>, cost: Money }
@@ -27,6 +31,16 @@ pub fn build(plan: Plan, offer: Offer) -> Schedule {
     == rent_payments(offer.rent, result.tenancy).sum(payment => payment.cost)
       + fee_payments(offer.fees, result.tenancy).sum(payment => payment.cost)
       + present_home_payments(plan).sum(payment => payment.cost)
+
+  // Each day of the tenancy is paid for once, and each deposit is paid on its day.
+  claim every day: Day {
+    result.payments.count(payment => payment.pays_rent_for(day))
+      == if result.tenancy.has(day) { 1 } else { 0 }
+  }
+
+  claim every deposit in offer.deposits {
+    result.payments.any(payment => payment.day == deposit.due and payment.cash == deposit.amount)
+  }
 
   tenancy = offer.tenancy(plan.stay)
   var payments = present_home_payments(plan)
@@ -52,11 +66,16 @@ fn spent(day: Day, purpose: Purpose, amount: Money) -> Payment {
 
 fn rent_payments(rent: Rent, tenancy: Days) -> List<Payment> {
   claim result.sum(payment => payment.cost) == rent.bills(tenancy).sum(bill => bill.amount)
+  claim every day: Day {
+    result.count(payment => payment.pays_rent_for(day)) == if tenancy.has(day) { 1 } else { 0 }
+  }
 
   rent.bills(tenancy).map(bill => spent(bill.days.from, :rent(bill.days), bill.amount))
 }
 
 fn fee_payments(fees: [Fee], tenancy: Days) -> List<Payment> {
+  claim every payment in result { payment.purpose is not :rent(_) }
+
   fees.flat_map(fee => fee_days(fee, tenancy).map(day => spent(day, :fee(fee.label), fee.amount)))
 }
 
@@ -70,6 +89,7 @@ fn fee_days(fee: Fee, tenancy: Days) -> List<Day> {
 }
 
 fn deposit_payments(deposits: [Deposit], comes_back: Day) -> List<Payment> {
+  claim every payment in result { payment.purpose is not :rent(_) }
   claim result.sum(payment => payment.cost) == 0
   claim result.sum(payment => payment.cash) == 0
   claim every deposit in deposits {
@@ -91,6 +111,8 @@ fn deposit_payments(deposits: [Deposit], comes_back: Day) -> List<Payment> {
 }
 
 fn present_home_payments(plan: Plan) -> List<Payment> {
+  claim every payment in result { payment.purpose is not :rent(_) }
+
   home = plan.present else return []
   tenancy = home.tenancy(plan.stay)
   var payments = home.rent.bills(tenancy).map(bill => present_rent(home, bill, plan.stay))
