@@ -1,0 +1,41 @@
+#!/bin/sh
+# Runs the widest dates and largest amounts that a plan may have, and then a great many offers.
+set -eu
+
+cat > widest <<'END'
+[move]
+move in: 2999-12-31
+move out: 2999-12-31
+[paydays]
+payday: 10,000,000,000 weekly from 1900-01-01
+[present home]
+rent: 10,000,000,000 weekly
+rent due: 1900-01-01
+notice: 9999 months
+notice given: 2999-12-31
+final period: full
+deposit: 10,000,000,000
+deposit back: 9999 months
+[offer Early]
+rent: 10,000,000,000 weekly
+starts: 1900-01-01
+rent due: 2999-12-31
+fee: 10,000,000,000 weekly
+[offer Long]
+rent: 10,000,000,000 monthly
+minimum term: 9999 months
+free: 9999 months after 9999 months
+increase: by 0% after 9999 months
+deposit: 10,000,000,000 on 1900-01-01
+deposit back: 9999 months
+END
+"$PROGRAM" --schedule widest > out
+grep -qF 'Cost: 99,990,000,000,000.00 rent' out
+grep -qF '2. Early' out
+
+printf '[move]\nmove in: 2027-01-01\nmove out: 2027-12-31\n' > many
+printf '[paydays]\npayday: monthly from 2026-12-25\n' >> many
+awk 'BEGIN { for (n = 5000; n > 0; n--) printf "[offer %d]\nrent: %d weekly\n", n, n }' >> many
+"$PROGRAM" many > out
+grep -qx '1\. 1' out
+grep -qx '5000\. 5000' out
