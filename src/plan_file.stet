@@ -10,7 +10,9 @@ import ./values
 
 type Kind = move | present_home | paydays | offer(name: Text)
 
-const timing_words = ["weekly", "fortnightly", "monthly", "week", "weeks", "month", "months"]
+const timing_words = [
+  "weekly", "fortnightly", "monthly", "week", "weeks", "month", "months", "yearly",
+]
 
 pub fn parse(text: Str) -> Plan {
   all = sections.split(text)
@@ -183,7 +185,7 @@ fn read_fees(edit section: Section, starts: Day) -> List<Fee> {
 // Reads "150", "150 on DATE", "150 at end" or "25 monthly", each with an optional "for LABEL".
 fn read_fee(text: Str, starts: Day) -> Fee {
   (terms, label) = text.cut_text(" for ")
-  if label is some(words) and words.words().any(word => is_timing(word)) {
+  if label is some(words) and mentions_timing(words) {
     fail BadValue { message: "say when it's paid before \"for\", as in 25 monthly for parking" }
   }
 
@@ -205,8 +207,10 @@ fn read_fee(text: Str, starts: Day) -> Fee {
 }
 
 // "25 for parking monthly" would otherwise be charged once, and "25 monthly for 3 months" forever.
-fn is_timing(word: Str) -> Bool {
-  timing_words.has(word.lower_ascii()) or time.Date.parse(word) is not none
+fn mentions_timing(label: Str) -> Bool {
+  lower = label.lower_ascii()
+  lower.contains("at end")
+    or lower.words().any(word => timing_words.has(word) or time.Date.parse(word) is not none)
 }
 
 fn read_deposit(text: Str, starts: Day, stay: Days) -> Deposit {

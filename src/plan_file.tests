@@ -105,6 +105,7 @@ test "a fee's timing can't hide in its label" {
     "25 for parking monthly",
     "25 monthly for 3 months",
     "9 for keys on 2027-02-10",
+    "9 for cleaning at end",
     "9 soon",
   )
   expect offer_with("fee: {fee}") fails Mistake { line: 6, .. }
