@@ -20,3 +20,23 @@ SPEC.md leaves these open. Each has the answer that the program gives today.
 5. No home is ranked above a cheaper one, and none is left out.
 6. No stretch between paydays is tighter than the one that I'm shown.
 7. A line of my plan that can't be understood is reported, and never ignored.
+
+## Other rules
+- A month after the 29th, 30th or 31st is the last day of a shorter month. Later rent days return to
+  the original date.
+- Each bill is rounded once, with half a cent rounded up. A percentage increase is rounded the same
+  way, and applies to the rent after the increases above it. An increase can't lower the rent.
+- Free periods don't lengthen a minimum term or reduce fees. Days that are free twice count once.
+  Free months that begin on a monthly rent day are whole rent periods.
+- A repeating fee is charged in full from the tenancy's first day for as long as the tenancy lasts.
+  A dated fee is always charged, even if its date is outside the tenancy.
+- A fee's name can't contain a date or words such as "monthly" or "at end", which would be ignored.
+- If she leaves during a minimum term, rent stays on its usual days and the deposit comes back after
+  the term. No reletting is assumed. A deposit can't be due after she moves out.
+- She pays for her present home until she moves, even if her notice ends sooner. Its last payment is
+  prorated on the day that it's due, even if she only gives notice after that day.
+- Homes that cost the same share a rank, and keep the plan's order. Two can't have the same name.
+- A stretch that needs no cash is never the tightest, and the earliest wins a tie. All the payments
+  before her first payday are one stretch with no pay, and all those from her last are one stretch.
+- Years run from 1900 to 2999, lengths to 9,999, and amounts to 10,000,000,000, as do one offer's
+  fees together. These keep dates and totals in range. `1,20` and `1.200` are refused as ambiguous.
