@@ -93,7 +93,8 @@ These are proved, for every plan that gets a report:
 - The cash needed for a run of payments is exactly enough to make them in order. Of the stretches
   that were found and need cash, none is tighter than the one that's chosen.
 
-The rest is only tested: reading the plan, working out increases, the dates of fees and refunds,
-where a full final period ends, the present home's share of the cost, dividing payments at paydays,
-and printing the report. Costs, each day's cash and the tightest stretch are also compared with a
-separate day-by-day model, on generated plans. Overflow is checked at run time.
+The rest is only tested: reading the plan, working out increases, the cash and date of each rent
+payment, fee and refund, where a full final period ends, the present home's share of the cost,
+dividing payments at paydays, and printing the report. Costs, each day's cash and the tightest
+stretch are also compared with a separate day-by-day model, on generated plans. Overflow is checked
+at run time.
