@@ -1,7 +1,7 @@
 // Reads a plan from the text that the home seeker wrote. README.md describes each line.
-import time
 import unicode
 import ./calendar { Cycle, Day, Days }
+import ./fee_names
 import ./money { Amount }
 import ./plan { Deposit, Fee, FeeDue, HeldDeposit, Income, Offer, Plan, PresentHome }
 import ./rent { FinalPeriod, PriceChange, Rent }
@@ -9,10 +9,6 @@ import ./sections { BadValue, Mistake, Section }
 import ./values
 
 type Kind = move | present_home | paydays | offer(name: Text)
-
-const timing_words = [
-  "weekly", "fortnightly", "monthly", "week", "weeks", "month", "months", "yearly",
-]
 
 pub fn parse(text: Str) -> Plan {
   all = sections.split(text)
@@ -185,10 +181,6 @@ fn read_fees(edit section: Section, starts: Day) -> List<Fee> {
 // Reads "150", "150 on DATE", "150 at end" or "25 monthly", each with an optional "for LABEL".
 fn read_fee(text: Str, starts: Day) -> Fee {
   (terms, label) = text.cut_text(" for ")
-  if label is some(words) and mentions_timing(words) {
-    fail BadValue { message: "say when it's paid before \"for\", as in 25 monthly for parking" }
-  }
-
   (price, timing) = terms.cut(' ')
   amount = values.amount(price)
   due: FeeDue = match timing {
@@ -203,14 +195,19 @@ fn read_fee(text: Str, starts: Day) -> Fee {
     }
   }
 
+  has_own_day = timing is not none and due is not :repeating(_)
+  if label is some(name) { check_fee_name(name, has_own_day) }
+
   Fee { label, amount, due }
 }
 
-// "25 for parking monthly" would otherwise be charged once, and "25 monthly for 3 months" forever.
-fn mentions_timing(label: Str) -> Bool {
-  lower = label.lower_ascii()
-  lower.contains("at end")
-    or lower.words().any(word => timing_words.has(word) or time.Date.parse(word) is not none)
+fn check_fee_name(name: Str, has_own_day: Bool) {
+  if fee_names.states_timing(name) or (fee_names.names_an_occasion(name) and not has_own_day) {
+    fail BadValue {
+      message: "say when it's paid before \"for\" and not in its name, as in 25 monthly for "
+        + "parking, 90 at end for cleaning or 40 on 2027-06-01 for the boiler",
+    }
+  }
 }
 
 fn read_deposit(text: Str, starts: Day, stay: Days) -> Deposit {

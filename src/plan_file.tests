@@ -111,6 +111,51 @@ test "a fee's timing can't hide in its label" {
   expect offer_with("fee: {fee}") fails Mistake { line: 6, .. }
 }
 
+test "nor can punctuation, an abbreviation or another word hide it" {
+  name = each(
+    "parking (monthly)",
+    "parking, monthly.",
+    "parking/month",
+    "parking pcm",
+    "parking quarterly",
+    "parking annually",
+    "parking p.c.m.",
+    "parking p/w",
+    "parking 4weekly",
+    "parking (Biweekly)",
+    "parking fortnightly",
+    "parking per annum",
+    "parking / day",
+    "parking, 5 a night",
+    "parking\u{202f}monthly",
+    "parking—yearly",
+    "keys (2027-02-10)",
+    "keys, 10/2/27.",
+    "cleaning (at-end)",
+  )
+  timing = each("", " monthly", " at end", " on 2027-06-01")
+  expect offer_with("fee: 25{timing} for {name}") fails Mistake { line: 6, .. }
+}
+
+test "a fee that's named for an occasion needs a day of its own" {
+  name = each("cleaning at the end", "End-of-tenancy clean", "check-out", "keys on 10 Feb")
+  expect offer_with("fee: 90{each("", " monthly")} for {name}") fails Mistake { line: 6, .. }
+  expect offer_with("fee: 90{each(" at end", " on 2027-06-01")} for {name}").fees[0].label == name
+}
+
+test "an ordinary name is kept" {
+  name = each(
+    "the application",
+    "weekend parking",
+    "West End permit",
+    "moving day van",
+    "24/7 gym",
+    "bay 12-14",
+    "café & spa",
+  )
+  expect offer_with("fee: 25{each("", " monthly")} for {name}").fees[0].label == name
+}
+
 test "fees that are too large together are refused" {
   expect offer_with("fee: 10,000,000,000 weekly\nfee: 1") fails Mistake { line: 7, .. }
 }
