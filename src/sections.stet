@@ -20,6 +20,10 @@ pub fn split(text: Str) -> List<Section> {
   var sections = List<Section>()
   for index, raw in text.trim_prefix("\u{feff}").lines() {
     line = index + 1
+    if unicode.trim(raw).chars.any(is_line_break) {
+      fail Mistake { line, message: "this line has an unusual line break in it, so retype that" }
+    }
+
     content = single_spaced(raw)
     if content.is_empty() or content.starts_with("#") { continue }
 
@@ -41,6 +45,12 @@ pub fn split(text: Str) -> List<Section> {
   }
 
   sections
+}
+
+// An editor may show a new line after any of these, while here it would be lost in a comment or a
+// name.
+fn is_line_break(char: Char) -> Bool {
+  char is '\r' | '\u{b}' | '\u{c}' | '\u{85}' | '\u{2028}' | '\u{2029}'
 }
 
 // Text that's pasted from a listing often has no-break spaces.

@@ -15,6 +15,13 @@ test "a line that has no place is a mistake" {
   expect split("[a]\n\n[b") fails Mistake { line: 3, .. }
 }
 
+test "a line can't hide behind another kind of line break" {
+  line_break = each("\r", "\u{b}", "\u{c}", "\u{85}", "\u{2028}", "\u{2029}")
+  above = each("# a comment", "fee: 5 for keys")
+  expect split("[a]\n{above}{line_break}fee: 6") fails Mistake { line: 2, .. }
+  expect only_section("[a]\n{line_break}fee: 6{line_break}\n").unread[0].value == "6"
+}
+
 test "a missing, repeated, unreadable or unknown key is reported with its line" {
   var section = only_section("[a]\nx: 1\nx: 2\ny: z\nw: 4")
   expect section.required("v", number) fails Mistake { line: 1, message: `[a] needs a "v" line` }
