@@ -62,6 +62,26 @@ pub table Frequency | words: Str {
 // Something that happens on the anchor, and at this frequency before and after it.
 pub data Cycle { frequency: Frequency, anchor: Day }
 
+// Says which days a cycle falls on, from the calendar alone.
+pub spec fn Cycle.falls_on(self, day: Day) -> Bool {
+  match @frequency {
+    :weekly => (day - @anchor) % 7 == 0
+    :every_two_weeks => (day - @anchor) % 14 == 0
+    :every_four_weeks => (day - @anchor) % 28 == 0
+    :monthly => {
+      on = date(day)
+      on.day == min(date(@anchor).day, time.days_in_month(on.year, on.month))
+    }
+  }
+}
+
+// Whether these days run from one day that the cycle falls on up to the very next.
+pub spec fn Cycle.is_period(self, days: Days) -> Bool {
+  @falls_on(days.from) and @falls_on(days.until) and every day: Day {
+    if days.from < day < days.until { not @falls_on(day) }
+  }
+}
+
 // Every date is worked out from the anchor, so that the 31st comes back after a short month.
 pub fn Cycle.occurrence(self, index: Int) -> Day {
   claim match @frequency {
@@ -81,7 +101,8 @@ pub fn Cycle.occurrence(self, index: Int) -> Day {
 
 // Returns the whole period, from one occurrence to the next, that this day is in.
 pub fn Cycle.period_of(self, day: Day) -> Days {
-  claim result.has(day)
+  claim result.from <= day < result.until
+  claim @is_period(result)
   claim result.from == @occurrence(@latest_index(day))
   claim result.until == @occurrence(@latest_index(day) + 1)
 
@@ -91,7 +112,24 @@ pub fn Cycle.period_of(self, day: Day) -> Days {
 
 // Returns the occurrences from the anchor up to the day before `until`.
 pub fn Cycle.occurrences_until(self, until: Day) -> List<Day> {
-  List.filled_by(max(@latest_index(until - 1) + 1, 0), index => @occurrence(index))
+  claim every day: Day {
+    result.count_of(day) == if @anchor <= day < until and @falls_on(day) { 1 } else { 0 }
+  }
+
+  days = List.filled_by(max(@latest_index(until - 1) + 1, 0), index => @occurrence(index))
+  prove every index, day in days { @falls_on(day) and @index_of(day) == index }
+  prove every day in days { @anchor <= day < until }
+  prove every day: Day {
+    if @anchor <= day < until and @falls_on(day) {
+      0 <= @index_of(day) < days.size and days[@index_of(day)] == day
+    }
+  }
+
+  prove every i in 0..days.size {
+    every j in 0..i { days[j] != days[i] }
+  }
+
+  days
 }
 
 // Returns the days that a length covers. Months that begin on a monthly occurrence are whole
@@ -115,5 +153,15 @@ fn Cycle.latest_index(self, day: Day) -> Int {
       months = date(@anchor).year_month().months_until(date(day).year_month())
       if @occurrence(months) <= day { months } else { months - 1 }
     }
+  }
+}
+
+// Says which occurrence a day is, if the cycle falls on it.
+spec fn Cycle.index_of(self, day: Day) -> Int {
+  match @frequency {
+    :weekly => (day - @anchor) / 7
+    :every_two_weeks => (day - @anchor) / 14
+    :every_four_weeks => (day - @anchor) / 28
+    :monthly => (date(day).year - date(@anchor).year) * 12 + date(day).month - date(@anchor).month
   }
 }
