@@ -37,6 +37,14 @@ pub fn Offer.tenancy(self, stay: Days) -> Days {
     result.until == stay.until or result.until == @minimum_term.after(@starts)
   }
 
+  // She pays for no longer than she has to.
+  claim @rent.can_stop_on(result.until)
+  claim every day: Day {
+    if day >= stay.until and day >= @minimum_term.after(@starts) and @rent.can_stop_on(day) {
+      result.until <= day
+    }
+  }
+
   Days { from: @starts, until: @rent.stops(max(stay.until, @minimum_term.after(@starts))) }
 }
 
@@ -56,6 +64,14 @@ pub fn PresentHome.tenancy(self, stay: Days) -> Days {
   claim result.from == @rent.cycle.anchor
   claim result.until >= stay.from and result.until > @notice.after(@notice_given)
   claim if @term_ends is some(last) { result.until > last }
+
+  // She pays for no longer than she has to.
+  claim @rent.can_stop_on(result.until)
+  claim every day: Day {
+    is_released =
+      day > @notice.after(@notice_given) and not (@term_ends is some(last) and day <= last)
+    if day >= stay.from and is_released and @rent.can_stop_on(day) { result.until <= day }
+  }
 
   notice_ends = @notice.after(@notice_given)
   last_owed = max(notice_ends, @term_ends else notice_ends)

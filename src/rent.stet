@@ -18,10 +18,19 @@ pub data PriceChange { from: Day, price: Amount }
 // Rent is paid in advance, so a bill is due on the first of its days.
 pub data Bill { days: Days, amount: Money }
 
+// Whether this can be the first day with no rent.
+pub spec fn Rent.can_stop_on(self, day: Day) -> Bool {
+  @final_period is :prorated or @cycle.falls_on(day)
+}
+
 // Returns the first day with no rent, for a tenant who could otherwise stop paying on `earliest`.
 pub fn Rent.stops(self, earliest: Day) -> Day {
   claim result >= earliest
   claim if @final_period is :prorated { result == earliest }
+  claim @can_stop_on(result)
+  claim every day: Day {
+    if day >= earliest and @can_stop_on(day) { result <= day }
+  }
 
   match @final_period {
     :prorated => earliest
