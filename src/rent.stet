@@ -46,21 +46,35 @@ pub fn Rent.bills(self, tenancy: Days) -> List<Bill> {
     result.count(bill => bill.days.has(day)) == if tenancy.has(day) { 1 } else { 0 }
   }
 
-  // A bill stays inside one period, and is right to the nearest cent.
   claim every bill in result {
-    period = @cycle.period_of(bill.days.from)
-    bill.days.until <= period.until and @is_due(bill.amount, bill.days, period)
+    @is_bill(bill.amount, bill.days, @cycle.period_of(bill.days.from), tenancy)
   }
 
   var bills = List<Bill>(), from = tenancy.from
   while from < tenancy.until {
+    invariant from >= tenancy.from
+    invariant from == tenancy.from or from >= tenancy.until or @cycle.falls_on(from)
+    invariant every bill in bills {
+      @is_bill(bill.amount, bill.days, @cycle.period_of(bill.days.from), tenancy)
+    }
+
     period = @cycle.period_of(from)
+    prove from == max(period.from, tenancy.from)
     days = Days { from, until: min(period.until, tenancy.until) }
     bills.push(Bill { days, amount: @charge(days, period) })
     from = days.until
   }
 
   bills
+}
+
+// Whether these days are all of the period that's inside the tenancy, and the amount is right for
+// them. So rent falls due on the tenancy's first day and on rent days, and at no other time.
+pub spec fn Rent.is_bill(self, amount: Money, days: Days, period: Days, tenancy: Days) -> Bool {
+  days.from < days.until
+    and days.from == max(period.from, tenancy.from)
+    and days.until == min(period.until, tenancy.until)
+    and @is_due(amount, days, period)
 }
 
 // Whether the amount is within half a cent of these days' shares of the period's price.

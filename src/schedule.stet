@@ -20,12 +20,23 @@ spec fn Payment.pays_rent_for(self, day: Day) -> Bool {
   @purpose is :rent(days) and days.from <= day < days.until
 }
 
-// The payments are in order of date. On one day, refunds come last, since she can't count on having
-// one in time to spend it.
+// Whether the payments are in order of date. On one day, refunds come last, since she can't count
+// on having one in time to spend it.
+pub spec fn is_in_order(payments: [Payment]) -> Bool {
+  every later in 0..payments.size {
+    every earlier in 0..later {
+      first = payments[earlier]
+      second = payments[later]
+      first.day < second.day or (first.day == second.day and (first.cash >= 0 or second.cash < 0))
+    }
+  }
+}
+
 pub data Schedule { offer: Offer, tenancy: Days, payments: List<Payment>, cost: Money }
 
 pub fn build(plan: Plan, offer: Offer) -> Schedule {
   claim result.offer == offer and result.tenancy == offer.tenancy(plan.stay)
+  claim is_in_order(result.payments)
   claim result.cost == result.payments.sum(payment => payment.cost)
   claim result.cost
     == rent_payments(offer.rent, result.tenancy).sum(payment => payment.cost)
@@ -36,6 +47,16 @@ pub fn build(plan: Plan, offer: Offer) -> Schedule {
   claim every day: Day {
     result.payments.count(payment => payment.pays_rent_for(day))
       == if result.tenancy.has(day) { 1 } else { 0 }
+  }
+
+  // Rent is paid in advance, and all of it is a cost.
+  claim every payment in result.payments {
+    if payment.purpose is :rent(days) {
+      period = offer.rent.cycle.period_of(days.from)
+      payment.day == days.from
+        and payment.cost == payment.cash
+        and offer.rent.is_bill(payment.cash, days, period, result.tenancy)
+    }
   }
 
   claim every deposit in offer.deposits {
@@ -68,6 +89,13 @@ fn rent_payments(rent: Rent, tenancy: Days) -> List<Payment> {
   claim result.sum(payment => payment.cost) == rent.bills(tenancy).sum(bill => bill.amount)
   claim every day: Day {
     result.count(payment => payment.pays_rent_for(day)) == if tenancy.has(day) { 1 } else { 0 }
+  }
+
+  claim every payment in result {
+    payment.purpose is :rent(days)
+      and payment.day == days.from
+      and payment.cost == payment.cash
+      and rent.is_bill(payment.cash, days, rent.cycle.period_of(days.from), tenancy)
   }
 
   rent.bills(tenancy).map(bill => spent(bill.days.from, :rent(bill.days), bill.amount))
