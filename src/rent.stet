@@ -83,6 +83,40 @@ spec fn Rent.is_due(self, amount: Money, days: Days, period: Days) -> Bool {
   -size < 2 * (amount.units * size - @sum_of_prices(days.from, days.until)) <= size
 }
 
+// Returns the part of a bill that pays for `first` and the days after it.
+pub fn Rent.share_from(self, first: Day, bill: Bill) -> Money {
+  claim if @is_due(bill.amount, bill.days, @cycle.period_of(bill.days.from)) {
+    @is_share_from(first, result, bill.amount, bill.days, @cycle.period_of(bill.days.from))
+  }
+
+  earlier = Days { from: bill.days.from, until: first.clamp(bill.days.from, bill.days.until) }
+  proof prices_add_up(self, bill.days.from, earlier.until, bill.days.until)
+  bill.amount - @charge(earlier, @cycle.period_of(bill.days.from))
+}
+
+// Whether `share` is the part of a bill's amount that pays for `first` and the days after it. If
+// that splits the bill, it's rounded twice, and is less than a cent out.
+pub spec fn Rent.is_share_from(
+  self,
+  first: Day,
+  share: Money,
+  amount: Money,
+  days: Days,
+  period: Days,
+) -> Bool {
+  if first <= days.from { return share == amount }
+  if first >= days.until { return share == 0 }
+  size = period.until - period.from
+  -size < share.units * size - @sum_of_prices(first, days.until) < size
+}
+
+proof fn prices_add_up(rent: Rent, from: Day, middle: Day, until: Day) {
+  claim if from <= middle <= until {
+    rent.sum_of_prices(from, until)
+      == rent.sum_of_prices(from, middle) + rent.sum_of_prices(middle, until)
+  }
+}
+
 // Adds up, in cents, the price in force on each of these days that isn't free.
 spec fn Rent.sum_of_prices(self, from: Day, until: Day) -> Int {
   decreases max(until - from, 0)

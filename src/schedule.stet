@@ -1,8 +1,10 @@
 // Lists every payment that taking an offer leads to.
+part schedule_rules
+
 import ./calendar { Cycle, Day, Days }
 import ./money { Money }
-import ./plan { Deposit, Fee, Offer, Plan, PresentHome }
-import ./rent { Bill, Rent }
+import ./plan { Deposit, Fee, Offer, Plan }
+import ./rent { Rent }
 
 pub type Purpose =
   | rent(Days)
@@ -18,6 +20,10 @@ pub data Payment { day: Day, purpose: Purpose, cash: Money, cost: Money }
 
 spec fn Payment.pays_rent_for(self, day: Day) -> Bool {
   @purpose is :rent(days) and days.from <= day < days.until
+}
+
+spec fn Payment.pays_present_rent_for(self, day: Day) -> Bool {
+  @purpose is :present_rent(days) and days.from <= day < days.until
 }
 
 // Whether the payments are in order of date. On one day, refunds come last, since she can't count
@@ -43,21 +49,14 @@ pub fn build(plan: Plan, offer: Offer) -> Schedule {
       + fee_payments(offer.fees, result.tenancy).sum(payment => payment.cost)
       + present_home_payments(plan).sum(payment => payment.cost)
 
-  // Each day of the tenancy is paid for once, and each deposit is paid on its day.
-  claim every day: Day {
-    result.payments.count(payment => payment.pays_rent_for(day))
-      == if result.tenancy.has(day) { 1 } else { 0 }
-  }
-
-  // Rent is paid in advance, and all of it is a cost.
-  claim every payment in result.payments {
-    if payment.purpose is :rent(days) {
-      period = offer.rent.cycle.period_of(days.from)
-      payment.day == days.from
-        and payment.cost == payment.cash
-        and offer.rent.is_bill(payment.cash, days, period, result.tenancy)
-    }
-  }
+  // Sorting neither drops nor repeats a payment.
+  claim is_permutation(
+    result.payments,
+    present_home_payments(plan)
+      + rent_payments(offer.rent, result.tenancy)
+      + fee_payments(offer.fees, result.tenancy)
+      + deposit_payments(offer.deposits, offer.deposit_back.after(result.tenancy.last())),
+  )
 
   claim every deposit in offer.deposits {
     result.payments.any(payment => payment.day == deposit.due and payment.cash == deposit.amount)
@@ -102,7 +101,7 @@ fn rent_payments(rent: Rent, tenancy: Days) -> List<Payment> {
 }
 
 fn fee_payments(fees: [Fee], tenancy: Days) -> List<Payment> {
-  claim every payment in result { payment.purpose is not :rent(_) }
+  claim every payment in result { payment.purpose is :fee(_) }
 
   fees.flat_map(fee => fee_days(fee, tenancy).map(day => spent(day, :fee(fee.label), fee.amount)))
 }
@@ -117,7 +116,7 @@ fn fee_days(fee: Fee, tenancy: Days) -> List<Day> {
 }
 
 fn deposit_payments(deposits: [Deposit], comes_back: Day) -> List<Payment> {
-  claim every payment in result { payment.purpose is not :rent(_) }
+  claim every payment in result { payment.purpose is :deposit | :deposit_back }
   claim result.sum(payment => payment.cost) == 0
   claim result.sum(payment => payment.cash) == 0
   claim every deposit in deposits {
@@ -139,11 +138,17 @@ fn deposit_payments(deposits: [Deposit], comes_back: Day) -> List<Payment> {
 }
 
 fn present_home_payments(plan: Plan) -> List<Payment> {
-  claim every payment in result { payment.purpose is not :rent(_) }
+  claim every payment in result { payment.purpose is :present_rent(_) | :present_deposit_back }
+  claim if plan.present is some(home) {
+    every day: Day {
+      result.count(payment => payment.pays_present_rent_for(day))
+        == if home.tenancy(plan.stay).has(day) { 1 } else { 0 }
+    }
+  }
 
   home = plan.present else return []
   tenancy = home.tenancy(plan.stay)
-  var payments = home.rent.bills(tenancy).map(bill => present_rent(home, bill, plan.stay))
+  var payments = present_rent_payments(home.rent, tenancy, plan.stay.from)
   if home.deposit is some(deposit) {
     day = deposit.back.after(tenancy.last())
     payments.push(Payment { day, purpose: :present_deposit_back, cash: -deposit.amount, cost: 0 })
@@ -152,11 +157,32 @@ fn present_home_payments(plan: Plan) -> List<Payment> {
   payments
 }
 
-// All of the bill takes cash, but only its days from the move onward are a cost of this stay.
-fn present_rent(home: PresentHome, bill: Bill, stay: Days) -> Payment {
-  lived_in = Days { from: bill.days.from, until: min(bill.days.until, stay.from) }
-  cost = bill.amount - home.rent.total(lived_in)
-  Payment { day: bill.days.from, purpose: :present_rent(bill.days), cash: bill.amount, cost }
+// All of a bill takes cash, but only its days from the move onward are a cost of this stay.
+fn present_rent_payments(rent: Rent, tenancy: Days, moving_day: Day) -> List<Payment> {
+  claim every day: Day {
+    result.count(payment => payment.pays_present_rent_for(day))
+      == if tenancy.has(day) { 1 } else { 0 }
+  }
+
+  claim every payment in result {
+    payment.purpose is :present_rent(days)
+      and payment.day == days.from
+      and rent.is_bill(payment.cash, days, rent.cycle.period_of(days.from), tenancy)
+      and rent.is_share_from(
+        moving_day,
+        payment.cost,
+        payment.cash,
+        days,
+        rent.cycle.period_of(days.from),
+      )
+  }
+
+  rent.bills(tenancy).map(bill => Payment {
+    day: bill.days.from,
+    purpose: :present_rent(bill.days),
+    cash: bill.amount,
+    cost: rent.share_from(moving_day, bill),
+  })
 }
 
 // Returns the days on which she pays for both homes.
