@@ -36,6 +36,8 @@ pub fn Length.after(self, day: Day) -> Day {
     :months(count) => is_months_after(result, day, count)
   }
 
+  claim result >= day
+
   match self {
     :days(count) => day + count
     :weeks(count) => day + 7 * count

@@ -3,7 +3,7 @@ part schedule_rules
 
 import ./calendar { Cycle, Day, Days }
 import ./money { Money }
-import ./plan { Deposit, Fee, Offer, Plan }
+import ./plan { Deposit, Fee, Offer, Plan, PresentHome }
 import ./rent { Rent }
 
 pub type Purpose =
@@ -24,6 +24,11 @@ spec fn Payment.pays_rent_for(self, day: Day) -> Bool {
 
 spec fn Payment.pays_present_rent_for(self, day: Day) -> Bool {
   @purpose is :present_rent(days) and days.from <= day < days.until
+}
+
+// Returns the payment's cash in cents, if it has this purpose and day.
+spec fn Payment.cash_for(self, purpose: Purpose, day: Day) -> Int {
+  if @purpose == purpose and @day == day { @cash.units } else { 0 }
 }
 
 // Whether the payments are in order of date. On one day, refunds come last, since she can't count
@@ -71,15 +76,6 @@ pub fn build(plan: Plan, offer: Offer) -> Schedule {
   Schedule { offer, tenancy, payments, cost: payments.sum(payment => payment.cost) }
 }
 
-// No change to an offer's deposits changes its cost.
-pub proof fn deposits_are_not_costs(plan: Plan, offer: Offer, other: Offer) {
-  require other == Offer { ..offer, deposits: other.deposits, deposit_back: other.deposit_back }
-
-  claim if build(plan, offer) returns one and build(plan, other) returns two {
-    one.cost == two.cost
-  }
-}
-
 fn spent(day: Day, purpose: Purpose, amount: Money) -> Payment {
   Payment { day, purpose, cash: amount, cost: amount }
 }
@@ -116,6 +112,18 @@ fn fee_days(fee: Fee, tenancy: Days) -> List<Day> {
 }
 
 fn deposit_payments(deposits: [Deposit], comes_back: Day) -> List<Payment> {
+  claim every payment in result { payment.purpose is :deposit or payment.day == comes_back }
+  claim every payment in result { payment.cost == 0 }
+  claim every day: Day {
+    result.sum(payment => payment.cash_for(:deposit, day))
+      == deposits.sum(deposit => if deposit.due == day { deposit.amount.units } else { 0 })
+  }
+
+  claim every day: Day {
+    result.sum(payment => payment.cash_for(:deposit_back, day))
+      == if day == comes_back { -deposits.sum(deposit => deposit.amount.units) } else { 0 }
+  }
+
   claim every payment in result { payment.purpose is :deposit | :deposit_back }
   claim result.sum(payment => payment.cost) == 0
   claim result.sum(payment => payment.cash) == 0

@@ -74,6 +74,130 @@ pub proof fn present_rent_costs_from_moving_day(plan: Plan, offer: Offer) {
   }
 }
 
+// The offer's deposits are paid on their own days, and all come back after the agreed wait.
+pub proof fn deposits_are_paid_and_returned(plan: Plan, offer: Offer, day: Day) {
+  claim if build(plan, offer) returns home {
+    home.payments.sum(payment => payment.cash_for(:deposit, day))
+      == offer.deposits.sum(deposit => if deposit.due == day { deposit.amount.units } else { 0 })
+  }
+
+  claim if build(plan, offer) returns home {
+    is_back = day == offer.deposit_back.after(home.tenancy.until - 1)
+    home.payments.sum(payment => payment.cash_for(:deposit_back, day))
+      == if is_back { -offer.deposits.sum(deposit => deposit.amount.units) } else { 0 }
+  }
+
+  sums_by_kind(plan, offer, payment => payment.cash_for(:deposit, day))
+  sums_by_kind(plan, offer, payment => payment.cash_for(:deposit_back, day))
+  if build(plan, offer) returns home {
+    prove present_home_payments(plan).sum(payment => payment.cash_for(:deposit, day)) == 0
+    prove rent_payments(offer.rent, home.tenancy).sum(payment => payment.cash_for(:deposit, day))
+      == 0
+    prove fee_payments(offer.fees, home.tenancy).sum(payment => payment.cash_for(:deposit, day))
+      == 0
+    prove present_home_payments(plan).sum(payment => payment.cash_for(:deposit_back, day)) == 0
+    prove rent_payments(offer.rent, home.tenancy)
+        .sum(payment => payment.cash_for(:deposit_back, day))
+      == 0
+    prove fee_payments(offer.fees, home.tenancy)
+        .sum(payment => payment.cash_for(:deposit_back, day))
+      == 0
+  }
+}
+
+// Her present home's deposit comes back once, after the wait from that tenancy's last day.
+pub proof fn present_deposit_is_returned(plan: Plan, offer: Offer, day: Day) {
+  claim if build(plan, offer) returns home {
+    refund = home.payments.sum(payment => payment.cash_for(:present_deposit_back, day))
+    if plan.present is some(present) and present.deposit is some(deposit) {
+      is_back = day == deposit.back.after(present.tenancy(plan.stay).until - 1)
+      refund == if is_back { -deposit.amount.units } else { 0 }
+    } else {
+      refund == 0
+    }
+  }
+
+  sums_by_kind(plan, offer, payment => payment.cash_for(:present_deposit_back, day))
+  if build(plan, offer) returns home {
+    comes_back = offer.deposit_back.after(home.tenancy.last())
+    prove rent_payments(offer.rent, home.tenancy)
+        .sum(payment => payment.cash_for(:present_deposit_back, day))
+      == 0
+    prove fee_payments(offer.fees, home.tenancy)
+        .sum(payment => payment.cash_for(:present_deposit_back, day))
+      == 0
+    prove deposit_payments(offer.deposits, comes_back)
+        .sum(payment => payment.cash_for(:present_deposit_back, day))
+      == 0
+    if plan.present is some(present) {
+      bills = present_rent_payments(present.rent, present.tenancy(plan.stay), plan.stay.from)
+      prove bills.sum(payment => payment.cash_for(:present_deposit_back, day)) == 0
+      if present.deposit is some(deposit) {
+        is_back = day == deposit.back.after(present.tenancy(plan.stay).until - 1)
+        prove present_home_payments(plan)
+            .sum(payment => payment.cash_for(:present_deposit_back, day))
+          == if is_back { -deposit.amount.units } else { 0 }
+      }
+    }
+  }
+}
+
+// She's never told to count on a deposit before her last day in that home.
+pub proof fn no_refund_comes_early(plan: Plan, offer: Offer) {
+  claim if build(plan, offer) returns home {
+    every payment in home.payments {
+      match payment.purpose {
+        :deposit_back => payment.day >= plan.stay.until - 1
+        :present_deposit_back => payment.day >= plan.stay.from - 1
+        else => true
+      }
+    }
+  }
+}
+
+// No deposit is ever a cost, whether it's paid or comes back.
+pub proof fn deposits_cost_nothing(plan: Plan, offer: Offer) {
+  claim if build(plan, offer) returns home {
+    every payment in home.payments {
+      if payment.purpose is :deposit | :deposit_back | :present_deposit_back { payment.cost == 0 }
+    }
+  }
+}
+
+// Whether the offers differ in nothing but their deposits.
+pub spec fn differ_only_in_deposits(offer: Offer, other: Offer) -> Bool {
+  other == Offer { ..offer, deposits: other.deposits, deposit_back: other.deposit_back }
+}
+
+// Whether the plans have the same dates, and the same present home apart from its deposit.
+pub spec fn is_same_move(plan: Plan, other: Plan) -> Bool {
+  plan.stay == other.stay and match (plan.present, other.present) {
+    (some(one), some(two)) => two == PresentHome { ..one, deposit: two.deposit }
+    (none, none) => true
+    else => false
+  }
+}
+
+// No change to the deposits of either home changes the cost.
+pub proof fn deposits_are_not_costs(plan: Plan, offer: Offer, other_plan: Plan, other: Offer) {
+  require is_same_move(plan, other_plan), differ_only_in_deposits(offer, other)
+
+  claim if build(plan, offer) returns one and build(other_plan, other) returns two {
+    one.cost == two.cost
+  }
+}
+
+proof fn sums_by_kind(plan: Plan, offer: Offer, cents: fn(Payment) -> Int) {
+  claim if build(plan, offer) returns home {
+    comes_back = offer.deposit_back.after(home.tenancy.last())
+    home.payments.sum(cents)
+      == present_home_payments(plan).sum(cents)
+        + rent_payments(offer.rent, home.tenancy).sum(cents)
+        + fee_payments(offer.fees, home.tenancy).sum(cents)
+        + deposit_payments(offer.deposits, comes_back).sum(cents)
+  }
+}
+
 proof fn counts_by_kind(plan: Plan, offer: Offer, is_wanted: fn(Payment) -> Bool) {
   claim if build(plan, offer) returns home {
     comes_back = offer.deposit_back.after(home.tenancy.last())
