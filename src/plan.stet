@@ -1,5 +1,5 @@
 // Everything that the home seeker has entered.
-import ./calendar { Day, Days, Frequency, Length }
+import ./calendar { Cycle, Day, Days, Frequency, Length }
 import ./money { Amount }
 import ./rent { Rent }
 
@@ -26,6 +26,20 @@ pub data Offer {
 pub data Fee { label: Text?, amount: Amount, due: FeeDue }
 
 pub type FeeDue = on(Day) | at_end | repeating(Frequency)
+
+pub spec fn Fee.is_due(self, day: Day, tenancy: Days) -> Bool {
+  match @due {
+    :on(date) => day == date
+    :at_end => day == tenancy.until - 1
+    :repeating(frequency) => tenancy.from <= day < tenancy.until
+      and Cycle { frequency, anchor: tenancy.from }.falls_on(day)
+  }
+}
+
+// Returns what's owed for this fee on this day, in cents.
+pub spec fn Fee.owed_on(self, day: Day, tenancy: Days) -> Int {
+  if @is_due(day, tenancy) { @amount.units } else { 0 }
+}
 
 pub data Deposit { amount: Amount, due: Day }
 

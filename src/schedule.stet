@@ -31,6 +31,10 @@ spec fn Payment.cash_for(self, purpose: Purpose, day: Day) -> Int {
   if @purpose == purpose and @day == day { @cash.units } else { 0 }
 }
 
+spec fn Payment.fee_on(self, day: Day) -> Int {
+  if @purpose is :fee(_) and @day == day { @cash.units } else { 0 }
+}
+
 // Whether the payments are in order of date. On one day, refunds come last, since she can't count
 // on having one in time to spend it.
 pub spec fn is_in_order(payments: [Payment]) -> Bool {
@@ -97,12 +101,19 @@ fn rent_payments(rent: Rent, tenancy: Days) -> List<Payment> {
 }
 
 fn fee_payments(fees: [Fee], tenancy: Days) -> List<Payment> {
-  claim every payment in result { payment.purpose is :fee(_) }
+  claim every payment in result { payment.purpose is :fee(_) and payment.cost == payment.cash }
+  claim every day: Day {
+    result.sum(payment => payment.fee_on(day)) == fees.sum(fee => fee.owed_on(day, tenancy))
+  }
 
   fees.flat_map(fee => fee_days(fee, tenancy).map(day => spent(day, :fee(fee.label), fee.amount)))
 }
 
 fn fee_days(fee: Fee, tenancy: Days) -> List<Day> {
+  claim every day: Day {
+    result.count_of(day) == if fee.is_due(day, tenancy) { 1 } else { 0 }
+  }
+
   match fee.due {
     :on(day) => [day]
     :at_end => [tenancy.last()]

@@ -74,6 +74,28 @@ pub proof fn present_rent_costs_from_moving_day(plan: Plan, offer: Offer) {
   }
 }
 
+// Each fee is paid in full on just the days that it's due, and all of it is a cost.
+pub proof fn fees_are_paid_when_due(plan: Plan, offer: Offer, day: Day) {
+  claim if build(plan, offer) returns home {
+    home.payments.sum(payment => payment.fee_on(day))
+      == offer.fees.sum(fee => fee.owed_on(day, home.tenancy))
+  }
+
+  claim if build(plan, offer) returns home {
+    every payment in home.payments {
+      if payment.purpose is :fee(_) { payment.cost == payment.cash }
+    }
+  }
+
+  sums_by_kind(plan, offer, payment => payment.fee_on(day))
+  if build(plan, offer) returns home {
+    comes_back = offer.deposit_back.after(home.tenancy.last())
+    prove present_home_payments(plan).sum(payment => payment.fee_on(day)) == 0
+    prove rent_payments(offer.rent, home.tenancy).sum(payment => payment.fee_on(day)) == 0
+    prove deposit_payments(offer.deposits, comes_back).sum(payment => payment.fee_on(day)) == 0
+  }
+}
+
 // The offer's deposits are paid on their own days, and all come back after the agreed wait.
 pub proof fn deposits_are_paid_and_returned(plan: Plan, offer: Offer, day: Day) {
   claim if build(plan, offer) returns home {
