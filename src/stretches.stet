@@ -1,10 +1,9 @@
 // Divides a schedule at her paydays, and finds the stretch that's hardest to pay for.
-import ./calendar { Cycle, Day }
+import ./calendar { Day }
 import ./money { Money }
+import ./pay { Payday }
 import ./plan { Income }
 import ./schedule { Payment }
-
-pub data Payday { day: Day, pay: Money }
 
 // A stretch runs from one payday to the day before the next, so pay can be spent on its own day.
 pub data Stretch {
@@ -32,7 +31,7 @@ pub fn tightest(stretches: [Stretch]) -> Stretch? {
 // Returns the stretches that have payments, which have to be in order of date.
 pub fn divide(payments: [Payment], incomes: [Income]) -> List<Stretch> {
   last = payments.last() else return []
-  paydays = paydays_past(last.day, incomes)
+  paydays = pay.paydays_past(last.day, incomes)
   var stretches = List<Stretch>()
   for group in payments.chunks_by(payment => count_by(payment.day, paydays)) {
     passed = count_by(group[0].day, paydays)
@@ -50,20 +49,4 @@ pub fn divide(payments: [Payment], incomes: [Income]) -> List<Stretch> {
 // Returns how many paydays are on or before this day.
 fn count_by(day: Day, paydays: [Payday]) -> Int {
   paydays.partition_point(payday => payday.day <= day)
-}
-
-// Lists the paydays in order, far enough to include the next one after this day. Incomes that
-// arrive together make one payday.
-fn paydays_past(day: Day, incomes: [Income]) -> List<Payday> {
-  var pay_by_day = Map<Day, Money>()
-  for income in incomes {
-    for payday in days_paid(income, day) { pay_by_day.get_or_insert(payday, 0) += income.amount }
-  }
-
-  pay_by_day.map((payday, pay) => Payday { day: payday, pay }).sorted_by(payday => payday.day)
-}
-
-fn days_paid(income: Income, past: Day) -> List<Day> {
-  cycle = Cycle { frequency: income.repeats else return [income.first], anchor: income.first }
-  cycle.occurrences_until(max(cycle.period_of(past).until, income.first) + 1)
 }

@@ -1,0 +1,96 @@
+// Works out her paydays, and what she's paid on each.
+import ./calendar { Cycle, Day }
+import ./money { Money }
+import ./plan { Income }
+
+pub data Payday { day: Day, pay: Money }
+
+pub spec fn arrives_on(income: Income, day: Day) -> Bool {
+  some(frequency) = income.repeats else return day == income.first
+  day >= income.first and Cycle { frequency, anchor: income.first }.falls_on(day)
+}
+
+pub spec fn is_payday(day: Day, incomes: [Income]) -> Bool {
+  any income in incomes { arrives_on(income, day) }
+}
+
+// Returns all the pay that arrives on this day, in cents.
+pub spec fn pay_on(day: Day, incomes: [Income]) -> Int {
+  incomes.sum(income => if arrives_on(income, day) { income.amount.units } else { 0 })
+}
+
+// Lists the paydays in order, far enough to include the next one after `last`. Incomes that arrive
+// together make one payday.
+pub fn paydays_past(last: Day, incomes: [Income]) -> List<Payday> {
+  claim every later in 0..result.size {
+    every earlier in 0..later { result[earlier].day < result[later].day }
+  }
+
+  claim every payday in result { is_payday(payday.day, incomes) }
+  claim every payday in result {
+    if payday.day <= last { payday.pay.units == pay_on(payday.day, incomes) }
+  }
+
+  // No payday is missed, until one after `last` has been listed.
+  claim every day: Day {
+    if is_payday(day, incomes) {
+      any payday in result { stands_for(payday.day, day, last) }
+    }
+  }
+
+  var pay_by_day = Map<Day, Money>()
+  for at, income in incomes {
+    invariant every day, _ in pay_by_day { is_payday(day, incomes) }
+    invariant every day: Day {
+      if day <= last {
+        (pay_by_day.get(day) else 0).units == pay_on(day, incomes[..at])
+      }
+    }
+
+    invariant every day: Day {
+      if is_payday(day, incomes[..at]) {
+        any listed, _ in pay_by_day { stands_for(listed, day, last) }
+      }
+    }
+
+    add_pay(edit pay_by_day, days_paid(income, last), income.amount)
+  }
+
+  pay_by_day.map((day, pay) => Payday { day, pay }).sorted_by(payday => payday.day)
+}
+
+// Whether `listed` is this day, or else they're both after `last` and it comes first.
+pub spec fn stands_for(listed: Day, day: Day, last: Day) -> Bool {
+  listed == day or last < listed < day
+}
+
+fn add_pay(edit pay_by_day: Map<Day, Money>, days: [Day], amount: Money) {
+  claim every day: Day {
+    pay_by_day.has(day) == ((old pay_by_day).has(day) or days.has(day))
+  }
+
+  claim every day: Day {
+    (pay_by_day.get(day) else 0).units
+      == ((old pay_by_day).get(day) else 0).units + days.count_of(day) * amount.units
+  }
+
+  for day in days { pay_by_day.get_or_insert(day, 0) += amount }
+}
+
+fn days_paid(income: Income, last: Day) -> List<Day> {
+  claim every day in result { arrives_on(income, day) }
+  claim every day: Day {
+    if day <= last {
+      result.count_of(day) == if arrives_on(income, day) { 1 } else { 0 }
+    }
+  }
+
+  claim every day: Day {
+    if arrives_on(income, day) {
+      any listed in result { stands_for(listed, day, last) }
+    }
+  }
+
+  cycle = Cycle { frequency: income.repeats else return [income.first], anchor: income.first }
+  cycle.occurrences_until(max(cycle.period_of(last).until, income.first) + 1)
+}
