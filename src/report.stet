@@ -80,6 +80,8 @@ fn cost_parts(home: Schedule) -> Text {
 }
 
 fn tightest_stretch(home: Schedule, incomes: [Income]) -> Text {
+  proved require schedule.is_in_order(home.payments)
+
   stretch = stretches.tightest(stretches.divide(home.payments, incomes))
     else return "Tightest stretch: none, since there's nothing to pay"
   var verdict = "You need {show(stretch.cash_needed)}"
