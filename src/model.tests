@@ -260,7 +260,7 @@ test "costs, ranks, each day's cash and the tightest stretch match the model" (m
 
     expect actual == books[index]
 
-    found = stretches.tightest(stretches.divide(home.payments, entered.incomes)).map(stretch => {
+    found = stretches.tightest(home.payments, entered.incomes).map(stretch => {
       payday = stretch.opens.map(opens => calendar.date(opens.day))
       (payday, stretch.cash_needed.units, stretch.shortfall().units)
     })

@@ -82,7 +82,7 @@ fn cost_parts(home: Schedule) -> Text {
 fn tightest_stretch(home: Schedule, incomes: [Income]) -> Text {
   proved require schedule.is_in_order(home.payments)
 
-  stretch = stretches.tightest(stretches.divide(home.payments, incomes))
+  stretch = stretches.tightest(home.payments, incomes)
     else return "Tightest stretch: none, since there's nothing to pay"
   var verdict = "You need {show(stretch.cash_needed)}"
   if incomes.any(income => income.amount > 0) and stretch.opens is some(payday) {

@@ -14,7 +14,15 @@ pub data Stretch {
 }
 
 // Returns how much has to come from earlier pay or savings. It's negative if there's pay to spare.
-pub fn Stretch.shortfall(self) -> Money { @cash_needed - (@opens?.pay else 0) }
+pub fn Stretch.shortfall(self) -> Money {
+  claim if @opens is some(payday) {
+    payday.pay + result == @cash_needed
+  } else {
+    result == @cash_needed
+  }
+
+  @cash_needed - (@opens?.pay else 0)
+}
 
 pub spec fn Stretch.covers(self, day: Day) -> Bool {
   not (@opens is some(payday) and day < payday.day)
@@ -34,8 +42,68 @@ pub spec fn Stretch.is_between_paydays(self, incomes: [Income]) -> Bool {
   }
 }
 
+// Whether it lies between paydays, and has just the payments that fall there.
+pub spec fn Stretch.is_part_of(self, all: [Payment], incomes: [Income]) -> Bool {
+  @is_between_paydays(incomes) and @payments == all.filter(payment => @covers(payment.day))
+}
+
 // The earliest wins a tie. There's none if she never needs any cash.
-pub fn tightest(stretches: [Stretch]) -> Stretch? {
+pub fn tightest(payments: [Payment], incomes: [Income]) -> Stretch? {
+  proved require schedule.is_in_order(payments)
+
+  claim if result is some(shown) {
+    shown.is_part_of(payments, incomes)
+      and shown.cash_needed == schedule.cash_needed(shown.payments)
+  }
+
+  // No stretch that needs cash is tighter. This covers all that there are, found or not.
+  claim every other: Stretch {
+    if other.is_part_of(payments, incomes)
+        and schedule.cash_needed(other.payments) returns needed
+        and needed > 0 {
+      result is some(shown)
+        and needed - (other.opens?.pay else 0) <= shown.cash_needed - (shown.opens?.pay else 0)
+    }
+  }
+
+  claim if result is some(shown) { shown.cash_needed > 0 }
+
+  stretches = divide(payments, incomes)
+  prove every other: Stretch {
+    if other.is_part_of(payments, incomes) and other.payments.size > 0 {
+      any found in stretches {
+        found.opens == other.opens and found.payments == other.payments
+      }
+    }
+  } by {
+    day = other.payments[0].day
+    prove payments.has(other.payments[0]) and other.covers(day)
+    prove any found in stretches { found.covers(day) }
+    prove every found in stretches {
+      if found.covers(day) {
+        found.opens == other.opens and found.payments == other.payments
+      }
+    } by {
+      one_stretch_covers_a_day(found, other, day, incomes)
+      filter_same(
+        payments,
+        payment => found.covers(payment.day),
+        payment => other.covers(payment.day),
+      )
+    }
+  }
+
+  tightest_among(stretches)
+}
+
+proof fn one_stretch_covers_a_day(one: Stretch, other: Stretch, day: Day, incomes: [Income]) {
+  require one.is_between_paydays(incomes), other.is_between_paydays(incomes)
+  require one.covers(day), other.covers(day)
+
+  claim one.opens == other.opens and one.next_payday == other.next_payday
+}
+
+fn tightest_among(stretches: [Stretch]) -> Stretch? {
   claim (result is none) == stretches.all(stretch => stretch.cash_needed <= 0)
   claim if result is some(found) {
     stretches.has(found) and found.cash_needed > 0 and every stretch in stretches {
@@ -47,7 +115,7 @@ pub fn tightest(stretches: [Stretch]) -> Stretch? {
 }
 
 // Returns the stretches that have payments.
-pub fn divide(payments: [Payment], incomes: [Income]) -> List<Stretch> {
+fn divide(payments: [Payment], incomes: [Income]) -> List<Stretch> {
   proved require schedule.is_in_order(payments)
 
   claim every stretch in result { stretch.is_between_paydays(incomes) }

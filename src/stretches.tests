@@ -8,7 +8,7 @@ fn tightest_for(offer: Str, paydays: [Str]) -> Text {
     "[move]\nmove in: 2027-03-01\nmove out: 2027-04-30\n[offer A]\n{offer}\n[paydays]\n{lines}"
   )
   payments = schedule.build(entered, entered.offers[0]).payments
-  found = tightest(divide(payments, entered.incomes)) else return "none"
+  found = tightest(payments, entered.incomes) else return "none"
   from = found.opens.map(payday => "{date(payday.day)}") else ""
   until = found.next_payday.map(day => "{date(day)}") else ""
   "{from}..{until} needs {found.cash_needed}, short {found.shortfall()}"
