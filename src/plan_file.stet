@@ -62,6 +62,8 @@ fn only_section(all: [Section], kind: Kind) -> Section? {
 }
 
 fn read_stay(take section: Section) -> Days {
+  claim if succeeds { Section.finish returned _ }
+
   from = section.required("move in", values.day)
   last = section.required("move out", text => {
     day = values.day(text)
@@ -75,6 +77,8 @@ fn read_stay(take section: Section) -> Days {
 }
 
 fn read_present_home(take section: Section, stay: Days) -> PresentHome {
+  claim if succeeds { Section.finish returned _ }
+
   (price, frequency) = section.required("rent", values.repeating_amount)
   anchor =
     section.required("rent due", text => { day_by_move(text, stay, "so give an earlier rent day") })
@@ -97,6 +101,8 @@ fn read_held_deposit(edit section: Section) -> HeldDeposit? {
 
 // Stretches can't be compared if the pay is known for only some of them.
 fn read_paydays(take section: Section) -> List<Income> {
+  claim if succeeds { Section.finish returned _ }
+
   var expects_amount: Bool? = none
   incomes = section.repeated("payday", text => {
     (first_word, rest) = text.cut(' ')
@@ -133,6 +139,8 @@ fn read_income(amount: Amount, timing: Str) -> Income {
 }
 
 fn read_offer(take section: Section, name: Str, stay: Days) -> Offer {
+  claim if succeeds { Section.finish returned _ }
+
   (price, frequency) = section.required("rent", values.repeating_amount)
   starts = section.optional("starts", text => {
     day_by_move(text, stay, "so the home doesn't cover your dates")

@@ -64,6 +64,12 @@ pub fn Section.repeated<T: Owned>(
   key: Str,
   parse: fn(Str) -> T fails BadValue,
 ) -> List<T> {
+  // A line stops being unread only by giving a value.
+  claim if succeeds {
+    @unread == (old @unread).filter(entry => entry.key != key)
+      and result.size == (old @unread).count(entry => entry.key == key)
+  }
+
   var values = List<T>()
   for entry in @unread {
     if entry.key != key { continue }
@@ -80,6 +86,12 @@ pub fn Section.repeated<T: Owned>(
 }
 
 pub fn Section.optional<T: Owned>(edit self, key: Str, parse: fn(Str) -> T fails BadValue) -> T? {
+  // A second line with this key is never dropped.
+  claim if succeeds {
+    @unread == (old @unread).filter(entry => entry.key != key)
+      and (old @unread).count(entry => entry.key == key) == if result is none { 0 } else { 1 }
+  }
+
   if @unread.filter(entry => entry.key == key).get(1) is some(second) {
     fail Mistake { line: second.line, message: "[{@title}] already has a \"{key}\" line" }
   }
