@@ -50,6 +50,16 @@ test "the ranking and the schedules" with scenarios {
   })
 }
 
+test "homes that cost the same are printed with one rank, whatever their deposits" with scenarios {
+  twin = "\n[offer Twin]\nrent: 1200 monthly\ndeposit: 9000"
+  with_tool(() => {
+    lines = run_command("-", input: small_plan + twin).stdout.lines().map(line => "{line}")
+    expect lines[3..6].map(row => row.words().list()[..2].join(" "))
+      == ["1 Monthly", "1 Twin", "3 Four-weekly"]
+    expect lines.filter(line => line.get(1) == '.') == ["1. Monthly", "1. Twin", "3. Four-weekly"]
+  })
+}
+
 fn expect_stretch(payday: Str, dates: Str, verdict: Str) {
   result = run_command("-", input: "{small_plan}\n[paydays]\npayday: {payday}")
   expect result.stdout.contains("1,800.00 rent\n   Tightest stretch: {dates}\n      {verdict}\n")
@@ -77,6 +87,13 @@ test "each way to describe the tightest stretch" with scenarios {
       "2027-03-01 to 2027-03-07 (7 days)",
       "You need 1,200.00, which leaves 300.00 of your pay of 1,500.00.",
     )
+  })
+}
+
+test "a home with nothing to pay has no tightest stretch" with scenarios {
+  with_tool(() => {
+    plan = "{small_plan.replace("1200", "0")}\n[paydays]\npayday: 2027-03-01"
+    expect run_command("-", input: plan).stdout.count("stretch: none, since there's nothing") == 2
   })
 }
 

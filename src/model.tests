@@ -4,6 +4,7 @@ import time { Date }
 import ./calendar
 import ./plan_file
 import ./ranking
+import ./report
 import ./stretches
 
 // Days are counted from here, so that they often fall on month ends and around a leap day.
@@ -34,6 +35,7 @@ data Home {
   increases: [(Soon, Cents)?; 2],
   fee: (Cents, Often)?,
   exit_fee: Cents,
+  dated_fee: (Cents, Later),
   deposit: Cents,
   deposit_due: Soon,
   deposit_back: Wait,
@@ -44,6 +46,7 @@ data Present {
   due_before: Soon,
   given: Soon,
   notice: Wait,
+  term_ends: Later?,
   deposit: Cents,
   back: Wait,
 }
@@ -84,6 +87,7 @@ fn Move.file(self) -> Text {
     text += "[present home]\n{home.terms.lines()}rent due: {on(@moves_in - home.due_before)}\n"
     text += "notice: {home.notice.words()}\nnotice given: {on(home.given - 30)}\n"
     text += "deposit: {money(home.deposit)}\ndeposit back: {home.back.words()}\n"
+    if home.term_ends is some(last) { text += "term ends: {on(last)}\n" }
   }
 
   for index, home in @homes { text += "[offer {index}]\n{home.lines(@moves_in)}" }
@@ -95,6 +99,7 @@ fn Home.lines(self, moves_in: Int) -> Text {
   text += "minimum term: {@term.words()}\nfee: {money(@exit_fee)} at end\n"
   text += "deposit: {money(@deposit)} on {on(moves_in - @deposit_due)}\n"
   text += "deposit back: {@deposit_back.words()}\n"
+  text += "fee: {money(@dated_fee.0)} on {on(@dated_fee.1 - 70)} for keys\n"
   if @fee is some((cents, often)) { text += "fee: {money(cents)} {often.words}\n" }
   for free in @free {
     if free is some((first, more)) { text += "free: {on(first)} to {on(first + more)}\n" }
@@ -201,11 +206,14 @@ fn Move.books(self, home: Home) -> Books {
   }
 
   enter(edit books, last, home.exit_fee, home.exit_fee)
+  enter(edit books, home.dated_fee.1 - 70, home.dated_fee.0, home.dated_fee.0)
   enter(edit books, @moves_in - home.deposit_due, home.deposit, 0)
   enter(edit books, home.deposit_back.from(last), -home.deposit, 0)
   if @present is some(present) {
     due = @moves_in - present.due_before
-    ends = present.terms.last_day(due, max(@moves_in - 1, present.notice.from(present.given - 30)))
+    var owed = max(@moves_in - 1, present.notice.from(present.given - 30))
+    if present.term_ends is some(term) { owed = max(owed, term) }
+    ends = present.terms.last_day(due, owed)
     enter_rent(edit books, present.terms.often, due, due, ends, @moves_in, _ => present.terms.price)
     enter(edit books, present.back.from(ends), -present.deposit, 0)
   }
@@ -266,5 +274,64 @@ test "costs, ranks, each day's cash and the tightest stretch match the model" (m
     })
 
     expect found == move.tightest(books[index])
+  }
+}
+
+// Returns the words of each line, with no commas.
+fn words_by_line(text: Str) -> List<List<Text>> {
+  text.replace(",", "").lines().map(line => line.words().map(word => "{word}"))
+}
+
+// Checks the part of the report that describes one home.
+fn expect_printed(details: Str, move: Move, books: Books) {
+  (summary, some(table)) = details.cut_text("Cash needed\n") else panic("there's a schedule")
+
+  // Only the last row of each day has three amounts, and the third is the cash for that day.
+  rows = words_by_line(table).filter(row => row.count(word => word.contains(".")) == 3)
+  expect rows.map(row => "{row[0]} {row[row.size - 1]}")
+    == books.keys().sorted().map(day => "{on(day)} {money(books[day].paid)}")
+
+  lines = words_by_line(summary).map(words => words.join(" "))
+  at = lines.find_where(line => line.starts_with("Tightest")) else panic("there are paydays")
+  some((payday, needed, short)) = move.tightest(books) else {
+    expect lines[at] == "Tightest stretch: none since there's nothing to pay"
+    return
+  }
+
+  var verdict = "You need {money(needed)}"
+  if payday is some(date) {
+    expect lines[at].starts_with("Tightest stretch: {date} to ")
+      or lines[at] == "Tightest stretch: from your last payday {date}"
+    if move.pays().any(pay => pay.cents > 0) {
+      gap = if short > 0 { "is {money(short)} more than" } else { "leaves {money(-short)} of" }
+      verdict += " which {gap} your pay of {money(needed - short)}"
+    }
+  } else {
+    expect lines[at].starts_with("Tightest stretch: before your first payday")
+  }
+
+  expect lines[at + 1] == "{verdict}."
+}
+
+// With `is_tie`, the homes differ only in their deposits.
+test "the printed report matches the model" (generated: Move, is_tie: Bool) {
+  var move = copy generated
+  if is_tie {
+    move.homes[1] = Home { ..move.homes[0], deposit: generated.homes[1].deposit }
+  }
+
+  text = report.write(plan_file.parse(move.file()), true)
+  books = move.homes.map(home => move.books(home))
+  costs = books.map(each_home => each_home.values().sum(ledger => ledger.cost))
+  order = if costs[1] < costs[0] { [1, 0] } else { [0, 1] }
+  ranks = if costs[0] == costs[1] { [1, 1] } else { [1, 2] }
+  (_, some(both)) = text.cut_text("\n{ranks[0]}. {order[0]}\n") else panic("the first heading")
+  (first, some(second)) = both.cut_text("\n{ranks[1]}. {order[1]}\n") else panic("the second one")
+  for place, index in order {
+    row = words_by_line(text)[3 + place]
+    extra = costs[index] - costs[order[0]]
+    expect row[..2] == ["{ranks[place]}", "{index}"]
+    expect row[row.size - 3..row.size - 1] == [money(costs[index]), "+{money(extra)}"]
+    expect_printed(if place == 0 { first } else { second }, move, books[index])
   }
 }

@@ -32,6 +32,12 @@ expect_text out '1. Monthly'
 expect_text out '14,400.00'
 expect_text out '15,642.86'
 
+# A report that was cut short mustn't pass for a whole one.
+if [ -w /dev/full ]; then
+  expect_exit 3 sh -c '"$PROGRAM" plan > /dev/full'
+  expect_text err 'the output is incomplete'
+fi
+
 echo 'bond: 500' >> plan
 expect_exit 1 "$PROGRAM" plan
 expect_text err 'line 8'
