@@ -12,7 +12,11 @@ pub const max_count = 9999
 pub type Count = Int where 0 <= it <= max_count
 pub type Length = days(Count) | weeks(Count) | months(Count)
 
-pub fn date(day: Day) -> time.Date { time.Date.from_day_number(day) }
+pub fn date(day: Day) -> time.Date {
+  claim result.day_number() == day
+
+  time.Date.from_day_number(day)
+}
 
 // Whether `later` has the date of `day` that many months on, or the last day of a shorter month.
 pub spec fn is_months_after(later: Day, day: Day, months: Int) -> Bool {

@@ -292,6 +292,9 @@ fn expect_printed(details: Str, move: Move, books: Books) {
     == books.keys().sorted().map(day => "{on(day)} {money(books[day].paid)}")
 
   lines = words_by_line(summary).map(words => words.join(" "))
+  parts = lines[1].words().filter_map(word => word.replace(".", "").to_int())
+  expect lines[1].starts_with("Cost:") and parts.sum() == books.values().sum(ledger => ledger.cost)
+
   at = lines.find_where(line => line.starts_with("Tightest")) else panic("there are paydays")
   some((payday, needed, short)) = move.tightest(books) else {
     expect lines[at] == "Tightest stretch: none since there's nothing to pay"

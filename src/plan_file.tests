@@ -22,6 +22,13 @@ test "rent falls due from the start, unless another day is given" {
   expect offer_with("rent due: 2027-03-05").rent.cycle.anchor == day("2027-03-05")
 }
 
+test "a fee or a deposit is due when rent starts, and a deposit is back the day after it ends" {
+  offer = offer_with("starts: 2027-02-20\nfee: 9\ndeposit: 500")
+  expect offer.fees[0].due == :on(day("2027-02-20"))
+  expect offer.deposits == [Deposit { amount: 500, due: day("2027-02-20") }]
+  expect offer.deposit_back == :days(1)
+}
+
 test "dates that don't make a stay are refused" {
   expect parse("[move]\nmove in: 2027-03-01\nmove out: 2027-02-28") fails Mistake { line: 3, .. }
   expect offer_with("starts: 2027-03-02") fails Mistake { line: 6, .. }
@@ -61,6 +68,16 @@ test "a free month is a whole rent period, even after a short month" {
   entered =
     parse("{move}[offer A]\nrent: 900 monthly\nstarts: 2027-01-31\nfree: 1 month after 1 month")
   expect entered.offers[0].rent.free == [days("2027-02-28", "2027-03-30")]
+}
+
+test "a free month that begins between rent days is a calendar month" {
+  entered = parse("{move}[offer A]\nrent: 900 monthly\nfree: 1 month from 2027-04-10")
+  expect entered.offers[0].rent.free == [days("2027-04-10", "2027-05-09")]
+}
+
+test "a wait in months follows the calendar from the end of a short month" {
+  offer = offer_with("starts: 2027-02-28\nincrease: by 5 after 1 month")
+  expect offer.rent.changes[0].from == day("2027-03-28")
 }
 
 test "increases build on each other" {

@@ -16,6 +16,11 @@ test "a minimum term is owed even if she leaves earlier" {
   expect home.rent_after_leaving(stay) == 5400
 }
 
+test "rent from before she moves in isn't rent after she leaves" {
+  home = schedule_for("rent: 70 weekly\nstarts: 2027-02-15\nminimum term: 10 weeks")
+  expect home.rent_after_leaving(stay) == 100
+}
+
 test "a term in months is in calendar months, even if the rent isn't" {
   home = schedule_for("rent: 1400 every four weeks\nminimum term: 6 months")
   expect home.tenancy == days("2027-03-01", "2027-08-31")
@@ -130,4 +135,20 @@ test "the overlap runs from the new tenancy's start to the old one's end" {
     """)
   expect entered.offers.map(offer => build(entered, offer).overlap(entered))
     == [none, days("2027-02-15", "2027-02-28")]
+}
+
+test "the overlap ends with the new tenancy, if the old one outlasts it" {
+  entered = plan_file.parse("""
+    [move]
+    move in: 2027-03-01
+    move out: 2027-04-15
+    [present home]
+    rent: 70 weekly
+    rent due: 2027-03-01
+    notice: 6 months
+    notice given: 2027-01-31
+    [offer A]
+    rent: 70 weekly
+    """)
+  expect build(entered, entered.offers[0]).overlap(entered) == stay
 }

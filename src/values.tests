@@ -35,6 +35,12 @@ test "a frequency reads back as it's shown" {
   expect repeating_amount("5 {how_often.words}") == (5, how_often)
 }
 
+test frequency {
+  "fortnightly"   => :every_two_weeks
+  "every 2 weeks" => :every_two_weeks
+  "every 4 weeks" => :every_four_weeks
+}
+
 test "a rent has to say how often it's paid" {
   expect repeating_amount(each("1200", "1200 often", "weekly")) fails BadValue { .. }
 }
