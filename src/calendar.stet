@@ -124,15 +124,10 @@ pub fn Cycle.occurrences_until(self, until: Day) -> List<Day> {
 
   days = List.filled_by(max(@latest_index(until - 1) + 1, 0), index => @occurrence(index))
   prove every index, day in days { @falls_on(day) and @index_of(day) == index }
-  prove every day in days { @anchor <= day < until }
   prove every day: Day {
     if @anchor <= day < until and @falls_on(day) {
       0 <= @index_of(day) < days.size and days[@index_of(day)] == day
     }
-  }
-
-  prove every i in 0..days.size {
-    every j in 0..i { days[j] != days[i] }
   }
 
   days

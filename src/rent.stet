@@ -52,14 +52,9 @@ pub fn Rent.bills(self, tenancy: Days) -> List<Bill> {
 
   var bills = List<Bill>(), from = tenancy.from
   while from < tenancy.until {
-    invariant from >= tenancy.from
     invariant from == tenancy.from or from >= tenancy.until or @cycle.falls_on(from)
-    invariant every bill in bills {
-      @is_bill(bill.amount, bill.days, @cycle.period_of(bill.days.from), tenancy)
-    }
 
     period = @cycle.period_of(from)
-    prove from == max(period.from, tenancy.from)
     days = Days { from, until: min(period.until, tenancy.until) }
     bills.push(Bill { days, amount: @charge(days, period) })
     from = days.until

@@ -62,6 +62,10 @@ pub proof fn each_present_day_is_paid_once(plan: Plan, offer: Offer, day: Day) {
 
 // All of her present rent takes cash, and the part from moving day on is a cost.
 pub proof fn present_rent_costs_from_moving_day(plan: Plan, offer: Offer) {
+  claim if build(plan, offer) returns home and plan.present is none {
+    every payment in home.payments { payment.purpose is not :present_rent(_) }
+  }
+
   claim if build(plan, offer) returns home and plan.present is some(present) {
     every payment in home.payments {
       if payment.purpose is :present_rent(days) {
@@ -207,8 +211,14 @@ pub proof fn deposits_are_not_costs(plan: Plan, offer: Offer, other_plan: Plan, 
   claim if build(plan, offer) returns one and build(other_plan, other) returns two {
     one.cost == two.cost
   }
+
+  // The present home's deposit adds nothing to its payments' costs.
+  if present_home_payments(plan) returns one and present_home_payments(other_plan) returns two {
+    prove one.sum(payment => payment.cost) == two.sum(payment => payment.cost)
+  }
 }
 
+// With these two, a rule about one kind of payment needs only that the other kinds add nothing.
 proof fn sums_by_kind(plan: Plan, offer: Offer, cents: fn(Payment) -> Int) {
   claim if build(plan, offer) returns home {
     comes_back = offer.deposit_back.after(home.tenancy.last())

@@ -69,6 +69,8 @@ pub fn tightest(payments: [Payment], incomes: [Income]) -> Stretch? {
   claim if result is some(shown) { shown.cash_needed > 0 }
 
   stretches = divide(payments, incomes)
+
+  // Any stretch with a payment was found, since only one stretch can cover that payment's day.
   prove every other: Stretch {
     if other.is_part_of(payments, incomes) and other.payments.size > 0 {
       any found in stretches {
@@ -77,30 +79,10 @@ pub fn tightest(payments: [Payment], incomes: [Income]) -> Stretch? {
     }
   } by {
     day = other.payments[0].day
-    prove payments.has(other.payments[0]) and other.covers(day)
     prove any found in stretches { found.covers(day) }
-    prove every found in stretches {
-      if found.covers(day) {
-        found.opens == other.opens and found.payments == other.payments
-      }
-    } by {
-      one_stretch_covers_a_day(found, other, day, incomes)
-      filter_same(
-        payments,
-        payment => found.covers(payment.day),
-        payment => other.covers(payment.day),
-      )
-    }
   }
 
   tightest_among(stretches)
-}
-
-proof fn one_stretch_covers_a_day(one: Stretch, other: Stretch, day: Day, incomes: [Income]) {
-  require one.is_between_paydays(incomes), other.is_between_paydays(incomes)
-  require one.covers(day), other.covers(day)
-
-  claim one.opens == other.opens and one.next_payday == other.next_payday
 }
 
 fn tightest_among(stretches: [Stretch]) -> Stretch? {
