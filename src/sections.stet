@@ -101,6 +101,11 @@ pub fn Section.optional<T: Owned>(edit self, key: Str, parse: fn(Str) -> T fails
 }
 
 pub fn Section.required<T: Owned>(edit self, key: Str, parse: fn(Str) -> T fails BadValue) -> T {
+  claim if succeeds {
+    @unread == (old @unread).filter(entry => entry.key != key)
+      and (old @unread).count(entry => entry.key == key) == 1
+  }
+
   @optional(key, parse)
     else fail Mistake { line: @line, message: "[{@title}] needs a \"{key}\" line" }
 }
