@@ -51,7 +51,7 @@ or `6 months`. Amounts have no currency sign. Anything that repeats is `weekly`,
 | `final period: full` | if the last period is charged whole. Otherwise it's `prorated`, by the day |
 | `free: LENGTH` + | from the start. Or `2 weeks from DATE`, `1 month after 6 months`, `DATE to DATE` |
 | `increase: by 3% from DATE` + | or `by 20`, or `to 1350`, and `after LENGTH` in place of the date. List them in order |
-| `fee: 150` + | paid at the start. Or `150 on DATE`, `150 at end`, `25 monthly`. End with `for parking` to name it |
+| `fee: 150` + | paid at the start. Or `150 on DATE`, `150 at end`, `25 monthly`. End with `for parking` to name it. The name can't say when it's paid |
 | `deposit: 1200` + | refundable, and paid at the start. Or `1200 on DATE` |
 | `deposit back: LENGTH` | counted from the tenancy's last day. Otherwise it's back the next day |
 
@@ -81,20 +81,41 @@ For pay twice a month, write two monthly lines. For the last day of each month, 
   with nothing carried over. A refund helps only with payments on later days.
 
 ## What's proved, and what's tested
+The proofs start from the plan as it was read, and stop before the report is printed.
 These are proved, for every plan that gets a report:
-- Monthly rent days follow the calendar, and four-weekly ones are 28 days apart.
-- A new tenancy lasts at least until you move out and until its minimum term ends. Your present one
-  lasts at least until you move, your notice has run and its term has ended.
-- Each day of a new tenancy is on exactly one rent payment. Each bill is its days' share of the rent
-  in force, to the nearest cent, with nothing for free days.
-- A home's cost is the sum of the costs in its schedule. An offer's deposits are in the schedule on
-  the days that they're due, and changing them never changes the cost.
-- Every offer is ranked, and none comes before a cheaper one.
-- The cash needed for a run of payments is exactly enough to make them in order. Of the stretches
-  that were found and need cash, none is tighter than the one that's chosen.
+- **Dates.** Monthly rent days, fees and paydays follow the calendar, and four-weekly ones are 28
+  days apart.
+- **Tenancies.** A new one lasts until you move out and its minimum term has ended. Your present one
+  lasts until you move, your notice has run and its term has ended. Neither lasts longer, except
+  that a full final period runs to the end of that period.
+- **Rent.** Each day of either tenancy is on exactly one rent payment, which is made on the
+  tenancy's first day or on a rent day. Its cash is its days' share of the rent in force, to the
+  nearest cent, with nothing for free days.
+- **Fees.** Each is paid in full on the days that it's due, and on no others.
+- **Cost.** It's all of the new home's rent and fees, and your present home's rent from moving day
+  on. The share of a payment that spans moving day is less than a cent out.
+- **Deposits.** An offer's are paid on their own days. Each home's come back in full, after its wait
+  from that tenancy's last day, and never before your last day there. Changing them, for either
+  home, changes no cost and no rank.
+- **Ranks.** Every offer is ranked once, and none comes before a cheaper one. A home's rank is its
+  place in the list, unless it costs the same as the one above, whose rank it then shares.
+- **Stretches.** Each runs from one of your paydays to the next, or lies before the first or after
+  the last, and has just its own payday's pay. Each payment is in just the stretch of its date. The
+  cash needed is exactly enough to make those payments in order, with a day's refunds last. Of all
+  the stretches that need cash, none is tighter than the one that's chosen.
+- **Lines.** Reading a key gives one value for each of its lines, or reports a mistake. Each
+  section's reader also runs a check that refuses any line that's left over. Giving every section to
+  its reader, and using each value, are only tested.
 
-The rest is only tested: reading the plan, working out increases, the cash and date of each rent
-payment, fee and refund, where a full final period ends, the present home's share of the cost,
-dividing payments at paydays, and printing the report. Costs, each day's cash and the tightest
-stretch are also compared with a separate day-by-day model, on generated plans. Overflow is checked
-at run time.
+These are only tested:
+- Reading the plan: splitting it into lines and sections, its dates, amounts and defaults, which
+  days a free period covers, and the date and new rent of an increase.
+- Noticing a fee's timing in its name. That goes by a list of English words and forms of dates, so
+  it can miss an unusual wording. `--schedule` shows when each fee is really charged.
+- Which of two tied homes or stretches comes first.
+- Printing each rank, cost and stretch beside the right home, and the report's other figures: the
+  extra cost, the cost per day, the cost's parts, the overlap, what free periods save and what's
+  owed after you leave.
+
+On generated plans, the printed ranks, costs, cash for each day and tightest stretch are compared
+with a separate day-by-day model. Overflow is checked at run time.
