@@ -154,6 +154,11 @@ test "nor can punctuation, an abbreviation or another word hide it" {
   expect offer_with("fee: 25{timing} for {name}") fails Mistake { line: 6, .. }
 }
 
+test "a named fee isn't taken to be paid once, at the start" {
+  name = each("parking (recurring)", "parking /m", "parking mensuel", "final cleaning")
+  expect offer_with("fee: 25 for {name}") fails Mistake { line: 6, .. }
+}
+
 test "a fee that's named for an occasion needs a day of its own" {
   name = each("cleaning at the end", "End-of-tenancy clean", "check-out", "keys on 10 Feb")
   expect offer_with("fee: 90{each("", " monthly")} for {name}") fails Mistake { line: 6, .. }
