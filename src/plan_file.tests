@@ -159,6 +159,20 @@ test "a named fee isn't taken to be paid once, at the start" {
   expect offer_with("fee: 25 for {name}") fails Mistake { line: 6, .. }
 }
 
+// No list of words can tell what a name means, so this takes any name at all.
+test "a named fee is due only when its line says, before the name" (name: Text) {
+  timings: List<(Text, FeeDue?)> = [
+    ("", none),
+    (" at end", :at_end),
+    (" on 2027-06-01", :on(day("2027-06-01"))),
+    (" monthly", :repeating(:monthly)),
+  ]
+  for (timing, stated) in timings {
+    fee = read_fee("25{timing} for {name}", day("2027-03-01")) catch _ { continue }
+    expect fee.due == stated
+  }
+}
+
 test "a fee that's named for an occasion needs a day of its own" {
   name = each("cleaning at the end", "End-of-tenancy clean", "check-out", "keys on 10 Feb")
   expect offer_with("fee: 90{each("", " monthly")} for {name}") fails Mistake { line: 6, .. }
