@@ -11,8 +11,8 @@ SPEC.md leaves these open. Each has the answer that the program gives today.
   month's notice on 10 February makes 10 March the last day.
 - **What if an offer starts after her moving day?** The plan is refused. That home would look cheap
   only because it houses her for fewer days.
-- **Should a named fee have to say when it's paid?** Today it needn't, and is then charged once. A
-  timing in its name is caught by a list of English words, so `25 for parking mensuel` gets past.
+- **Should a named fee have to say when it's paid?** It has to, so `150 for the application` is
+  refused until it says `at start`. A default would charge `25 for parking (recurring)` just once.
 
 ## Rules that must always hold
 1. A month is a calendar month, and is never treated as four weeks.
@@ -34,7 +34,7 @@ SPEC.md leaves these open. Each has the answer that the program gives today.
   A dated fee is always charged, even if its date is outside the tenancy.
 - A fee's name can't contain a date or words such as "monthly", "pcm", "per" or "at end", however
   they're punctuated, since they would be ignored. It can mention an occasion, as in "exit cleaning"
-  or "June parking", only if the fee is due `on DATE` or `at end`.
+  or "June parking", only if the fee doesn't repeat.
 - Lines end with LF or CR LF. Any other line break inside one is refused, even in a comment.
 - If she leaves during a minimum term, rent stays on its usual days and the deposit comes back after
   the term. No reletting is assumed. A deposit can't be due after she moves out.

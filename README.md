@@ -51,7 +51,7 @@ or `6 months`. Amounts have no currency sign. Anything that repeats is `weekly`,
 | `final period: full` | if the last period is charged whole. Otherwise it's `prorated`, by the day |
 | `free: LENGTH` + | from the start. Or `2 weeks from DATE`, `1 month after 6 months`, `DATE to DATE` |
 | `increase: by 3% from DATE` + | or `by 20`, or `to 1350`, and `after LENGTH` in place of the date. List them in order |
-| `fee: 150` + | paid at the start. Or `150 on DATE`, `150 at end`, `25 monthly`. End with `for parking` to name it. The name can't say when it's paid |
+| `fee: 150` + | paid at the start. Or `150 at start`, `150 at end`, `150 on DATE`, `25 monthly`. To name it, say when it's paid first, as in `25 monthly for parking` |
 | `deposit: 1200` + | refundable, and paid at the start. Or `1200 on DATE` |
 | `deposit back: LENGTH` | counted from the tenancy's last day. Otherwise it's back the next day |
 
@@ -110,8 +110,9 @@ These are proved, for every plan that gets a report:
 These are only tested:
 - Reading the plan: splitting it into lines and sections, its dates, amounts and defaults, which
   days a free period covers, and the date and new rent of an increase.
-- Noticing a fee's timing in its name. That goes by a list of English words and forms of dates, so
-  it can miss an unusual wording. `--schedule` shows when each fee is really charged.
+- That a named fee has to say when it's paid, before its name. Noticing a name that says otherwise
+  goes by a list of English words, so it can miss `25 monthly for parking until Easter`.
+  `--schedule` shows when each fee is really charged.
 - Which of two tied homes or stretches comes first.
 - Printing each rank, cost and stretch beside the right home, and the report's other figures: the
   extra cost, the cost per day, the cost's parts, the overlap, what free periods save and what's

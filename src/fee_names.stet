@@ -1,5 +1,5 @@
-// Looks for a fee's timing in its name, where it would have no effect. "25 for parking monthly"
-// would be charged once, and "25 monthly for 3 months" for the whole tenancy.
+// Looks for a fee's timing in its name, where it would have no effect. "25 at start for parking
+// monthly" would be charged once, and "25 monthly for 3 months" for the whole tenancy.
 import unicode
 
 const repeating_words = [

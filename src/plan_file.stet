@@ -186,35 +186,41 @@ fn read_fees(edit section: Section, starts: Day) -> List<Fee> {
   })
 }
 
-// Reads "150", "150 on DATE", "150 at end" or "25 monthly", each with an optional "for LABEL".
+// Reads "150", or else "150 at start", "150 at end", "150 on DATE" or "25 monthly", each with an
+// optional "for LABEL".
 fn read_fee(text: Str, starts: Day) -> Fee {
   (terms, label) = text.cut_text(" for ")
   (price, timing) = terms.cut(' ')
   amount = values.amount(price)
   due: FeeDue = match timing {
-    none => :on(starts)
+    // A name may say when it's paid in words that no list has, so a named fee has no default.
+    none if label is not none => fail timing_not_before_name()
+    none | some("at start") => :on(starts)
     some("at end") => :at_end
     some(other) => if other.strip_prefix("on ") is some(date) {
       :on(values.day(date))
     } else {
       :repeating(values.frequency(other) catch _ {
-        fail values.expected("on DATE, at end, or a frequency such as monthly", other)
+        fail values.expected("at start, at end, on DATE, or a frequency such as monthly", other)
       })
     }
   }
 
-  has_own_day = timing is not none and due is not :repeating(_)
-  if label is some(name) { check_fee_name(name, has_own_day) }
+  if label is some(name) { check_fee_name(name, due) }
 
   Fee { label, amount, due }
 }
 
-fn check_fee_name(name: Str, has_own_day: Bool) {
-  if fee_names.states_timing(name) or (fee_names.names_an_occasion(name) and not has_own_day) {
-    fail BadValue {
-      message: "say when it's paid before \"for\" and not in its name, as in 25 monthly for "
-        + "parking, 90 at end for cleaning or 40 on 2027-06-01 for the boiler",
-    }
+fn check_fee_name(name: Str, due: FeeDue) {
+  if fee_names.states_timing(name) or (fee_names.names_an_occasion(name) and due is :repeating(_)) {
+    fail timing_not_before_name()
+  }
+}
+
+fn timing_not_before_name() -> BadValue {
+  BadValue {
+    message: "say when it's paid before \"for\" and not in its name, as in 150 at start for the "
+      + "application, 25 monthly for parking, 90 at end for cleaning or 40 on 2027-06-01 for keys",
   }
 }
 

@@ -23,8 +23,9 @@ test "rent falls due from the start, unless another day is given" {
 }
 
 test "a fee or a deposit is due when rent starts, and a deposit is back the day after it ends" {
-  offer = offer_with("starts: 2027-02-20\nfee: 9\ndeposit: 500")
+  offer = offer_with("starts: 2027-02-20\nfee: 9\nfee: 8 at start for keys\ndeposit: 500")
   expect offer.fees[0].due == :on(day("2027-02-20"))
+  expect offer.fees[1] == Fee { label: "keys", amount: 8, due: :on(day("2027-02-20")) }
   expect offer.deposits == [Deposit { amount: 500, due: day("2027-02-20") }]
   expect offer.deposit_back == :days(1)
 }
@@ -150,7 +151,7 @@ test "nor can punctuation, an abbreviation or another word hide it" {
     "keys, 10/2/27.",
     "cleaning (at-end)",
   )
-  timing = each("", " monthly", " at end", " on 2027-06-01")
+  timing = each("", " at start", " monthly", " at end", " on 2027-06-01")
   expect offer_with("fee: 25{timing} for {name}") fails Mistake { line: 6, .. }
 }
 
@@ -163,6 +164,7 @@ test "a named fee isn't taken to be paid once, at the start" {
 test "a named fee is due only when its line says, before the name" (name: Text) {
   timings: List<(Text, FeeDue?)> = [
     ("", none),
+    (" at start", :on(day("2027-03-01"))),
     (" at end", :at_end),
     (" on 2027-06-01", :on(day("2027-06-01"))),
     (" monthly", :repeating(:monthly)),
@@ -176,7 +178,8 @@ test "a named fee is due only when its line says, before the name" (name: Text) 
 test "a fee that's named for an occasion needs a day of its own" {
   name = each("cleaning at the end", "End-of-tenancy clean", "check-out", "keys on 10 Feb")
   expect offer_with("fee: 90{each("", " monthly")} for {name}") fails Mistake { line: 6, .. }
-  expect offer_with("fee: 90{each(" at end", " on 2027-06-01")} for {name}").fees[0].label == name
+  own_day = each(" at start", " at end", " on 2027-06-01")
+  expect offer_with("fee: 90{own_day} for {name}").fees[0].label == name
 }
 
 test "an ordinary name is kept" {
@@ -189,7 +192,7 @@ test "an ordinary name is kept" {
     "bay 12-14",
     "café & spa",
   )
-  expect offer_with("fee: 25{each("", " monthly")} for {name}").fees[0].label == name
+  expect offer_with("fee: 25{each(" at start", " monthly")} for {name}").fees[0].label == name
 }
 
 test "fees that are too large together are refused" {
