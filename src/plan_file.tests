@@ -182,6 +182,11 @@ test "a fee that's named for an occasion needs a day of its own" {
   expect offer_with("fee: 90{own_day} for {name}").fees[0].label == name
 }
 
+test "a second charge can't hide in a fee's name" {
+  name = each("parking and 40 for storage", "parking + £40 storage", "parking plus 20% VAT")
+  expect offer_with("fee: 25 monthly for {name}") fails Mistake { line: 6, .. }
+}
+
 test "an ordinary name is kept" {
   name = each(
     "the application",
