@@ -1,3 +1,4 @@
+import ./money
 import ./samples { day, days }
 
 const move = "[move]\nmove in: 2027-03-01\nmove out: 2027-08-31\n"
@@ -185,6 +186,17 @@ test "a fee that's named for an occasion needs a day of its own" {
 test "a second charge can't hide in a fee's name" {
   name = each("parking and 40 for storage", "parking + £40 storage", "parking plus 20% VAT")
   expect offer_with("fee: 25 monthly for {name}") fails Mistake { line: 6, .. }
+}
+
+test "a line is one fee, so a second amount is refused whatever comes before it" (
+  first: Amount,
+  second: Amount,
+  words: Text,
+) {
+  price = money.show(second)
+  charge = each(price, price.trim_suffix(".00"), "£{price}", "{price}€", "({price})", "{price}/-")
+  line = "{money.show(first)} at end for {words}{each(" ", ", ", "+", " - ")}{charge} for storage"
+  expect read_fee(line, day("2027-03-01")) fails BadValue { .. }
 }
 
 test "an ordinary name is kept" {
