@@ -35,6 +35,8 @@ SPEC.md leaves these open. Each has the answer that the program gives today.
 - A fee's name can't contain a date or words such as "monthly", "pcm", "per" or "at end", however
   they're punctuated, since they would be ignored. It can mention an occasion, as in "exit cleaning"
   or "June parking", only if the fee doesn't repeat.
+- Nor can a fee's name have a number that stands alone, since that may be a second charge. So
+  "bay 12" is refused, while "bay-12" and "24/7 gym" are names.
 - Lines end with LF or CR LF. Any other line break inside one is refused, even in a comment.
 - If she leaves during a minimum term, rent stays on its usual days and the deposit comes back after
   the term. No reletting is assumed. A deposit can't be due after she moves out.

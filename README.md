@@ -110,9 +110,9 @@ These are proved, for every plan that gets a report:
 These are only tested:
 - Reading the plan: splitting it into lines and sections, its dates, amounts and defaults, which
   days a free period covers, and the date and new rent of an increase.
-- That a named fee has to say when it's paid, before its name. Noticing a name that says otherwise
-  goes by a list of English words, so it can miss `25 monthly for parking until Easter`.
-  `--schedule` shows when each fee is really charged.
+- That a named fee has to say when it's paid, and that its name hides no other timing or amount.
+  That goes by English words and numbers that stand alone, so it misses a name such as
+  `parking until Easter` or `parking and 40gbp storage`. `--schedule` shows what's really charged.
 - Which of two tied homes or stretches comes first.
 - Printing each rank, cost and stretch beside the right home, and the report's other figures: the
   extra cost, the cost per day, the cost's parts, the overlap, what free periods save and what's

@@ -1,5 +1,5 @@
-// Looks for a fee's timing in its name, where it would have no effect. "25 at start for parking
-// monthly" would be charged once, and "25 monthly for 3 months" for the whole tenancy.
+// Looks for a timing or an amount in a fee's name, where it would have no effect. "25 at start for
+// parking monthly" would be charged once, and "25 monthly for 3 months" for the whole tenancy.
 import unicode
 
 const repeating_words = [
@@ -39,6 +39,16 @@ pub fn names_an_occasion(name: Str) -> Bool {
   words = words_of(name)
   occasions.any(phrase => has_phrase(words, phrase))
 }
+
+// Whether the name has a number of its own, as "parking + £40 storage" does. One that's part of a
+// word, as in "24/7 gym" or "bay B12", isn't an amount.
+pub fn has_amount(name: Str) -> Bool {
+  unicode
+    .split_where(name, char => not unicode.is_letter(char) and char is not '0'..='9' | '-' | '/')
+    .any(word => word.trim_chars(joiners).parse_digits(10) is not none)
+}
+
+const joiners = ascii_set("-/")
 
 // Returns the runs of letters, so that no punctuation or digit can hide a word.
 fn words_of(name: Str) -> List<Text> {

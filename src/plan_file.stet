@@ -215,6 +215,13 @@ fn check_fee_name(name: Str, due: FeeDue) {
   if fee_names.states_timing(name) or (fee_names.names_an_occasion(name) and due is :repeating(_)) {
     fail timing_not_before_name()
   }
+
+  if fee_names.has_amount(name) {
+    fail BadValue {
+      message: "a number in its name wouldn't be charged, so give each amount a fee line of its "
+        + "own, or join the number to a word, as in bay-12",
+    }
+  }
 }
 
 fn timing_not_before_name() -> BadValue {

@@ -150,6 +150,7 @@ test "nor can punctuation, an abbreviation or another word hide it" {
     "parking—yearly",
     "keys (2027-02-10)",
     "keys, 10/2/27.",
+    "keys on 10 Feb",
     "cleaning (at-end)",
   )
   timing = each("", " at start", " monthly", " at end", " on 2027-06-01")
@@ -177,7 +178,7 @@ test "a named fee is due only when its line says, before the name" (name: Text) 
 }
 
 test "a fee that's named for an occasion needs a day of its own" {
-  name = each("cleaning at the end", "End-of-tenancy clean", "check-out", "keys on 10 Feb")
+  name = each("cleaning at the end", "End-of-tenancy clean", "check-out", "keys in Feb")
   expect offer_with("fee: 90{each("", " monthly")} for {name}") fails Mistake { line: 6, .. }
   own_day = each(" at start", " at end", " on 2027-06-01")
   expect offer_with("fee: 90{own_day} for {name}").fees[0].label == name
@@ -207,6 +208,8 @@ test "an ordinary name is kept" {
     "moving day van",
     "24/7 gym",
     "bay 12-14",
+    "bay-12",
+    "bay B12",
     "café & spa",
   )
   expect offer_with("fee: 25{each(" at start", " monthly")} for {name}").fees[0].label == name
