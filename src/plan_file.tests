@@ -77,6 +77,12 @@ test "a free month that begins between rent days is a calendar month" {
   expect entered.offers[0].rent.free == [days("2027-04-10", "2027-05-09")]
 }
 
+test "a term's last month is free to its last day, even after a short month" {
+  offer = offer_with("starts: 2026-03-31\nminimum term: 12 months\nfree: 1 month after 11 months")
+  expect offer.minimum_term.after(offer.starts) == day("2027-03-31")
+  expect offer.rent.free == [days("2027-02-28", "2027-03-30")]
+}
+
 test "a wait in months follows the calendar from the end of a short month" {
   offer = offer_with("starts: 2027-02-28\nincrease: by 5 after 1 month")
   expect offer.rent.changes[0].from == day("2027-03-28")
