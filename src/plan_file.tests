@@ -83,6 +83,32 @@ test "a term's last month is free to its last day, even after a short month" {
   expect offer.rent.free == [days("2027-02-28", "2027-03-30")]
 }
 
+// These are days from 26 December, so that they often fall on the end of a month.
+type Winter = Int where 0 <= it <= 65
+type Few = Int where 0 <= it <= 14
+
+test "free periods that follow each other cover the same days as one long one" (
+  starts: Winter,
+  rent_due: Winter,
+  frequency: calendar.Frequency,
+  first: Few,
+  second: Few,
+) {
+  unit = each("days", "weeks", "months")
+  lines = """
+    [offer A]
+    rent: 300 {frequency.words}
+    starts: {calendar.date(day("2026-12-26") + starts)}
+    rent due: {calendar.date(day("2026-12-26") + rent_due)}
+    free: {first} {unit}
+    free: {second} {unit} after {first} {unit}
+    free: {first + second} {unit}
+    """
+  [earlier, later, both] = parse(move + lines).offers[0].rent.free else panic("there are three")
+  expect earlier.until == later.from
+  expect Days { from: earlier.from, until: later.until } == both
+}
+
 test "a wait in months follows the calendar from the end of a short month" {
   offer = offer_with("starts: 2027-02-28\nincrease: by 5 after 1 month")
   expect offer.rent.changes[0].from == day("2027-03-28")
