@@ -29,7 +29,8 @@ SPEC.md leaves these open. Each has the answer that the program gives today.
 - Each bill is rounded once, with half a cent rounded up. A percentage increase is rounded the same
   way, and applies to the rent after the increases above it. An increase can't lower the rent.
 - Free periods don't lengthen a minimum term or reduce fees. Days that are free twice count once.
-  Free months that begin on a monthly rent day are whole rent periods.
+  Free months that are counted from a monthly rent day are whole rent periods. `1 month after
+  11 months` is counted from the tenancy's start, so it's all of the twelfth month.
 - A repeating fee is charged in full from the tenancy's first day for as long as the tenancy lasts.
   A dated fee is always charged, even if its date is outside the tenancy.
 - A fee's name can't contain a date or words such as "monthly", "pcm", "per" or "at end", however

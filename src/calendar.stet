@@ -133,15 +133,14 @@ pub fn Cycle.occurrences_until(self, until: Day) -> List<Day> {
   days
 }
 
-// Returns the days that a length covers. Months that begin on a monthly occurrence are whole
+// Returns the days of `count` months, after the first `skipped` from `start`. Both ends are counted
+// from `start`, so a short month in between loses no days. From a monthly occurrence they're whole
 // periods, so on a cycle of the 31st, the month from 28 February runs through 30 March.
-pub fn Cycle.days_from(self, from: Day, length: Length) -> Days {
-  index = @latest_index(from)
-  if @frequency is :monthly and length is :months(count) and @occurrence(index) == from {
-    return Days { from, until: @occurrence(index + count) }
-  }
-
-  Days { from, until: length.after(from) }
+pub fn Cycle.months_from(self, start: Day, skipped: Count, count: Count) -> Days {
+  is_on_cycle = @frequency is :monthly and @period_of(start).from == start
+  months = if is_on_cycle { self } else { Cycle { frequency: :monthly, anchor: start } }
+  first = months.latest_index(start) + skipped
+  Days { from: months.occurrence(first), until: months.occurrence(first + count) }
 }
 
 // Returns the index of the latest occurrence on or before this day.

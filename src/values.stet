@@ -73,7 +73,14 @@ pub fn free_days(text: Str, tenancy_starts: Day, rent_cycle: Cycle) -> Days {
   }
 
   (how_long, begins) = cut_beginning(text, tenancy_starts)
-  rent_cycle.days_from(begins else tenancy_starts, length(how_long))
+  from = begins else tenancy_starts
+  lasts = length(how_long)
+  :months(count) = lasts else return Days { from, until: lasts.after(from) }
+  if text.cut_text(" after ") is (_, some(wait)) and length(wait) is :months(skipped) {
+    return rent_cycle.months_from(tenancy_starts, skipped, count)
+  }
+
+  rent_cycle.months_from(from, 0, count)
 }
 
 // Separates an ending of "from DATE" or "after LENGTH" from the rest.
