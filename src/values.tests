@@ -18,6 +18,10 @@ test "an amount reads back as it's shown" (price: Amount) {
   expect amount(money.show(price)) == price
 }
 
+test "a decimal comma isn't read as a comma between thousands" {
+  expect raised_price(each("by 2,125%", "by 0,125%", "by 0,500"), 1200) fails BadValue { .. }
+}
+
 test "dates have to exist" {
   expect day("1970-01-02") == 1
   expect day(each("2027-02-29", "1/3/2027", "0227-03-01", "3000-01-01", "")) fails BadValue { .. }
