@@ -22,6 +22,20 @@ test "a decimal comma isn't read as a comma between thousands" {
   expect raised_price(each("by 2,125%", "by 0,125%", "by 0,500"), 1200) fails BadValue { .. }
 }
 
+type Digit = Int where 0 <= it <= 9
+
+test "commas are taken only in an amount that would be shown with them" (
+  before: [Digit; 3],
+  after: [Digit; 3],
+) {
+  whole = before[..each(1..=3)].map(digit => "{digit}").join("")
+  text = "{whole},{after.map(digit => "{digit}").join("")}"
+  expect raised_price("by {text}%", 1200) fails BadValue { .. }
+
+  price = amount(text) catch _ { return }
+  expect money.show(price) == "{text}.00"
+}
+
 test "dates have to exist" {
   expect day("1970-01-02") == 1
   expect day(each("2027-02-29", "1/3/2027", "0227-03-01", "3000-01-01", "")) fails BadValue { .. }
