@@ -47,4 +47,5 @@ SPEC.md leaves these open. Each has the answer that the program gives today.
 - A stretch that needs no cash is never the tightest, and the earliest wins a tie. All the payments
   before her first payday are one stretch with no pay, and all those from her last are one stretch.
 - Years run from 1900 to 2999, lengths to 9,999, and amounts to 10,000,000,000, as do one offer's
-  fees together. These keep dates and totals in range. `1,20` and `1.200` are refused as ambiguous.
+  fees together. These keep dates and totals in range.
+- `1,20`, `0,125`, `1.200` and a percentage with a comma are refused as ambiguous.

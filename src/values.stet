@@ -17,11 +17,12 @@ pub fn day(text: Str) -> Day {
   date.day_number()
 }
 
-// "1,20" and "1.200" mean different sums in different countries, so both are refused.
+// "1,20", "0,125" and "1.200" mean different sums in different countries, so they're refused.
 pub fn amount(text: Str) -> Amount {
   (whole, cents) = text.cut('.')
   digits = whole.replace(",", "")
-  is_plain = is_digits(digits) and (whole == digits or whole == digits.with_commas())
+  is_in_thousands = whole == digits.with_commas() and not whole.starts_with("0")
+  is_plain = is_digits(digits) and (whole == digits or is_in_thousands)
   if not is_plain or (cents is some(places) and not (is_digits(places) and places.size <= 2)) {
     fail expected("an amount such as 1200 or 1,200.50, with no currency sign", text)
   }
@@ -99,7 +100,9 @@ pub fn raised_price(text: Str, price: Amount) -> Amount {
   raised: Money = match text.cut(' ') {
     ("to", some(target)) => amount(target)
     ("by", some(step)) => if step.strip_suffix("%") is some(digits) {
-      percent = amount(digits) catch _ { fail expected("a percentage such as 3.25%", step) }
+      unreadable = expected("a percentage such as 3.25%", step)
+      if digits.contains(",") { fail unreadable }  // "2,125%" is far likelier to mean 2.125%.
+      percent = amount(digits) catch _ { fail unreadable }
       price + (price.mul_div(percent.units, 100_00, :half_up) else fail too_large)
     } else {
       price + amount(step)
