@@ -36,6 +36,10 @@ test "commas are taken only in an amount that would be shown with them" (
   expect money.show(price) == "{text}.00"
 }
 
+test "a raise that only just fits in an integer is refused" {
+  expect raised_price("by 922337203.68%", 10_000_000_000) fails BadValue { .. }
+}
+
 test "dates have to exist" {
   expect day("1970-01-02") == 1
   expect day(each("2027-02-29", "1/3/2027", "0227-03-01", "3000-01-01", "")) fails BadValue { .. }
