@@ -96,6 +96,8 @@ pub fn cut_beginning(text: Str, tenancy_starts: Day) -> (Str, Day?) {
 
 // Reads "by 5%", "by 20" or "to 1350", and returns the new price.
 pub fn raised_price(text: Str, price: Amount) -> Amount {
+  claim never panics
+
   too_large = BadValue { message: "this makes the rent too large" }
   raised: Money = match text.cut(' ') {
     ("to", some(target)) => amount(target)
