@@ -105,7 +105,8 @@ pub fn raised_price(text: Str, price: Amount) -> Amount {
       unreadable = expected("a percentage such as 3.25%", step)
       if digits.contains(",") { fail unreadable }  // "2,125%" is far likelier to mean 2.125%.
       percent = amount(digits) catch _ { fail unreadable }
-      price + (price.mul_div(percent.units, 100_00, :half_up) else fail too_large)
+      raise = price.mul_div(percent.units, 100_00, :half_up) else fail too_large
+      price.checked_add(raise) else fail too_large
     } else {
       price + amount(step)
     }
