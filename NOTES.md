@@ -3,10 +3,16 @@
 ## Open questions
 SPEC.md leaves these open. Each has the answer that the program gives today.
 
+- **If she gives notice after her last rent day, must she pay that rent in full first?** Today it's
+  prorated on the day that it's due, which can hide her tightest stretch. With 1,550 due on 1 March,
+  a week's notice on the 3rd and a move on the 10th, she's told that she needs 500 on the 1st. To
+  charge it in full, the plan would have to say when the other 1,050 comes back.
 - **What is part of a rent period worth?** Its days, over the days of that same period. So ten days
   of a 31-day month cost 10/31 of the rent. Some landlords use 12/365 or 1/30 a day instead.
 - **What is the "tightest" stretch?** The one whose cash needs most exceed its pay, or simply the
-  one that needs most cash if she gives no pay. Nothing is carried over from earlier stretches.
+  one that needs most cash if she gives no pay. Nothing is carried over from earlier stretches,
+  so a small second income can raise a false alarm. If she's paid 3,000 one day and 25 the next,
+  rent of 1,200 that week is shown as 1,175 more than her pay.
 - **Does the day that she gives notice count toward it?** No, which is the dearer reading. One
   month's notice on 10 February makes 10 March the last day.
 - **What if an offer starts after her moving day?** The plan is refused. That home would look cheap
@@ -41,8 +47,8 @@ SPEC.md leaves these open. Each has the answer that the program gives today.
 - Lines end with LF or CR LF. Any other line break inside one is refused, even in a comment.
 - If she leaves during a minimum term, rent stays on its usual days and the deposit comes back after
   the term. No reletting is assumed. A deposit can't be due after she moves out.
-- She pays for her present home until she moves, even if her notice ends sooner. Its last payment is
-  prorated on the day that it's due, even if she only gives notice after that day.
+- She pays for her present home until she moves, even if her notice ends sooner. Of the payment
+  that spans moving day, the earlier days are rounded and the rest is the cost.
 - Homes that cost the same share a rank, and keep the plan's order. Two can't have the same name.
 - A stretch that needs no cash is never the tightest, and the earliest wins a tie. All the payments
   before her first payday are one stretch with no pay, and all those from her last are one stretch.

@@ -69,13 +69,17 @@ or `6 months`. Amounts have no currency sign. Anything that repeats is `weekly`,
 |-|-|
 | `payday: 1600 monthly from DATE` + | or `500 on DATE`. Start on or before your first payment. Leave the amounts off every line to give just the dates |
 
-For pay twice a month, write two monthly lines. For the last day of each month, start on a 31st.
+For pay twice a month, write two monthly lines. For pay or rent on the last day of each month, give
+a date that's a 31st.
 
 ## How it counts
 - **Total cost** is the rent for the whole tenancy, its fees, and your present home's rent from the
   day that you move. A tenancy runs until you move out or its minimum term ends, whichever is later.
 - **Part of a period** costs its share of that period's days. Free days and increases work the same
   way, so four free weeks of a 31-day month leave three days to pay.
+- **Your last rent** in either home covers only the days that you owe, even if it's due before you
+  give notice. If your landlord takes the whole period and refunds the rest, you'll need more cash
+  on that day than is shown.
 - **A stretch** runs from a payday to the day before the next. The tightest is the one where the cash
   that you need, including deposits, is highest compared with that payday's pay. Each stands alone,
   with nothing carried over. A refund helps only with payments on later days.
