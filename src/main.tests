@@ -97,6 +97,53 @@ test "a home with nothing to pay has no tightest stretch" with scenarios {
   })
 }
 
+// Her rent is due on 1 March, and she moves on the 10th. These lines finish [present home].
+fn march_move(lines: Str) -> Text {
+  """
+    [move]
+    move in: 2027-03-10
+    move out: 2027-05-09
+    [paydays]
+    payday: 1,400 every two weeks from 2027-02-19
+    [offer Elm]
+    rent: 900 monthly
+    [present home]
+    rent: 1,550 monthly
+    rent due: 2027-03-01
+    {lines}
+    """
+}
+
+test "rent that's due before she gives notice is needed in full" with scenarios {
+  expected = """
+    Your stay: 2027-03-10 to 2027-05-09 (61 days)
+
+    Rank  Home  Advertised      Total cost  Extra  Per day
+       1  Elm   900.00 monthly    1,850.00  +0.00    30.33
+
+    1. Elm
+       Tenancy: 2027-03-10 to 2027-05-09 (61 days)
+       Cost: 1,800.00 rent + 50.00 for your present home after you move
+       Overlap with your present home: 2027-03-10 to 2027-03-10 (1 day)
+       Tightest stretch: 2027-02-19 to 2027-03-04 (14 days)
+          You need 1,550.00, which is 150.00 more than your pay of 1,400.00.
+          2027-03-01  Present home's rent to 2027-03-10    500.00
+          2027-03-01  Present home's rent overpaid       1,050.00
+
+       Date        Payment                               Amount    Cost  Cash needed
+       2027-03-01  Present home's rent to 2027-03-10     500.00   50.00
+       2027-03-01  Present home's rent overpaid        1,050.00    0.00     1,550.00
+       2027-03-10  Rent to 2027-04-09                    900.00  900.00       900.00
+       2027-03-11  Present home's overpaid rent back  -1,050.00    0.00         0.00
+       2027-04-10  Rent to 2027-05-09                    900.00  900.00       900.00
+
+    """
+  with_tool(() => {
+    expect run_command("-s -", input: march_move("notice: 1 week\nnotice given: 2027-03-03"))
+      == CommandResult { stdout: expected }
+  })
+}
+
 const example_report: [u8] = embed "../test/example-report.txt"
 
 test "the example plan" with scenarios {
