@@ -47,8 +47,7 @@ data Present {
   given: Soon,
   notice: Wait,
   term_ends: Later?,
-  deposit: Cents,
-  back: Wait,
+  deposit: (Cents, Wait)?,
 }
 
 data Pay { cents: Cents, first: Later, often: Often? }
@@ -86,7 +85,10 @@ fn Move.file(self) -> Text {
   if @present is some(home) {
     text += "[present home]\n{home.terms.lines()}rent due: {on(@moves_in - home.due_before)}\n"
     text += "notice: {home.notice.words()}\nnotice given: {on(home.given - 30)}\n"
-    text += "deposit: {money(home.deposit)}\ndeposit back: {home.back.words()}\n"
+    if home.deposit is some((cents, back)) {
+      text += "deposit: {money(cents)}\ndeposit back: {back.words()}\n"
+    }
+
     if home.term_ends is some(last) { text += "term ends: {on(last)}\n" }
   }
 
@@ -187,7 +189,7 @@ fn Home.price(self, day: Int) -> Int {
 }
 
 fn Move.books(self, home: Home) -> Books {
-  var books = Books()
+  var books = @present.map(present => present.books(@moves_in)) else Books()
   first = @moves_in - home.early
   last = home.terms.last_day(home.rent_due, max(@moves_in + @nights, home.term.from(first) - 1))
   enter_rent(
@@ -209,13 +211,29 @@ fn Move.books(self, home: Home) -> Books {
   enter(edit books, home.dated_fee.1 - 70, home.dated_fee.0, home.dated_fee.0)
   enter(edit books, @moves_in - home.deposit_due, home.deposit, 0)
   enter(edit books, home.deposit_back.from(last), -home.deposit, 0)
-  if @present is some(present) {
-    due = @moves_in - present.due_before
-    var owed = max(@moves_in - 1, present.notice.from(present.given - 30))
-    if present.term_ends is some(term) { owed = max(owed, term) }
-    ends = present.terms.last_day(due, owed)
-    enter_rent(edit books, present.terms.often, due, due, ends, @moves_in, _ => present.terms.price)
-    enter(edit books, present.back.from(ends), -present.deposit, 0)
+  books
+}
+
+fn Present.books(self, moves_in: Int) -> Books {
+  var books = Books()
+  due = moves_in - @due_before
+  var owed = max(moves_in - 1, @notice.from(@given - 30))
+  if @term_ends is some(term) { owed = max(owed, term) }
+  ends = @terms.last_day(due, owed)
+  enter_rent(edit books, @terms.often, due, due, ends, moves_in, _ => @terms.price)
+
+  // Until she gives notice, her landlord takes the whole rent, whatever she turns out to owe.
+  var overpaid = 0
+  for day in due..@given - 30 {
+    if not falls_on(day, due, @terms.often) { continue }
+    overpaid += @terms.price - books[day].paid
+    books[day].paid = @terms.price
+  }
+
+  if @deposit is some((cents, back)) {
+    enter(edit books, back.from(ends), -cents - overpaid, 0)
+  } else if overpaid > 0 {
+    enter(edit books, ends + 1, -overpaid, 0)
   }
 
   books

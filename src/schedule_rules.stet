@@ -78,6 +78,17 @@ pub proof fn present_rent_costs_from_moving_day(plan: Plan, offer: Offer) {
   }
 }
 
+// Her landlord doesn't know that she's leaving until she gives notice. So on each rent day before
+// that, the cash that she's told to have covers the whole rent.
+pub proof fn whole_rent_is_needed_before_notice(plan: Plan, offer: Offer, day: Day) {
+  claim if build(plan, offer) returns home
+      and plan.present is some(present)
+      and present.is_rent_day_before_notice(day)
+      and cash_needed(home.payments.filter(payment => payment.day == day)) returns needed {
+    needed >= present.rent.price
+  }
+}
+
 // Each fee is paid in full on just the days that it's due, and all of it is a cost.
 pub proof fn fees_are_paid_when_due(plan: Plan, offer: Offer, day: Day) {
   claim if build(plan, offer) returns home {
