@@ -144,6 +144,97 @@ test "rent that's due before she gives notice is needed in full" with scenarios 
   })
 }
 
+// Checks that the report has these lines in a row, indented as they are under a home's name.
+fn expect_lines(text: Str, lines: Str) {
+  expect text.contains(lines.lines().map(line => "   {line}\n").join(""))
+}
+
+fn schedules(plan_text: Str) -> Text { report.write(plan_file.parse(plan_text), true) }
+
+test "overpaid rent comes back with the deposit, for every offer, and costs nothing" {
+  text = schedules(march_move("""
+    notice: 1 week
+    notice given: 2027-03-03
+    deposit: 1,000
+    deposit back: 10 days
+    [offer Oak]
+    rent: 200 weekly
+    deposit: 400
+    """))
+  expect_lines(text, """
+    1  Oak   200.00 weekly     1,792.86   +0.00    29.39
+    2  Elm   900.00 monthly    1,850.00  +57.14    30.33
+    """)
+  expect text.count("You need 1,550.00, which is 150.00 more than your pay of 1,400.00.") == 2
+  expect text.count("""
+       2027-03-20  Present home's overpaid rent back  -1,050.00    0.00
+       2027-03-20  Present home's deposit back        -1,000.00    0.00         0.00
+
+    """)
+    == 2
+}
+
+test "overpaid rent doesn't help with a payment on the day that it comes back" {
+  text = schedules("""
+    [move]
+    move in: 2027-03-13
+    move out: 2027-04-12
+    [present home]
+    rent: 250 weekly
+    rent due: 2027-03-01
+    notice: 2 days
+    notice given: 2027-03-09
+    [offer Elm]
+    rent: 900 monthly
+    """)
+  expect_lines(text, """
+    Date        Payment                            Amount    Cost  Cash needed
+    2027-03-01  Present home's rent to 2027-03-07  250.00    0.00       250.00
+    2027-03-08  Present home's rent to 2027-03-12  178.57    0.00
+    2027-03-08  Present home's rent overpaid        71.43    0.00       250.00
+    2027-03-13  Rent to 2027-04-12                 900.00  900.00
+    2027-03-13  Present home's overpaid rent back  -71.43    0.00       900.00
+    """)
+}
+
+test "rent is overpaid too if the end of her term sets the last day" {
+  text = schedules(march_move("notice: 1 week\nnotice given: 2027-03-02\nterm ends: 2027-03-20"))
+  expect_lines(text, """
+    Cost: 1,800.00 rent + 550.00 for your present home after you move
+    Overlap with your present home: 2027-03-10 to 2027-03-20 (11 days)
+    Tightest stretch: 2027-02-19 to 2027-03-04 (14 days)
+       You need 1,550.00, which is 150.00 more than your pay of 1,400.00.
+       2027-03-01  Present home's rent to 2027-03-20  1,000.00
+       2027-03-01  Present home's rent overpaid         550.00
+    """)
+}
+
+test "nothing is overpaid if she has given notice by the last rent day" {
+  expect_lines(schedules(march_move("notice: 9 days\nnotice given: 2027-03-01")), """
+    Date        Payment                            Amount    Cost  Cash needed
+    2027-03-01  Present home's rent to 2027-03-10  500.00   50.00       500.00
+    2027-03-10  Rent to 2027-04-09                 900.00  900.00       900.00
+    2027-04-10  Rent to 2027-05-09                 900.00  900.00       900.00
+    """)
+  expect_lines(schedules(march_move("notice: 1 month\nnotice given: 2027-03-03")), """
+    Date        Payment                              Amount      Cost  Cash needed
+    2027-03-01  Present home's rent to 2027-03-31  1,550.00  1,100.00     1,550.00
+    2027-03-10  Rent to 2027-04-09                   900.00    900.00       900.00
+    2027-04-01  Present home's rent to 2027-04-03    155.00    155.00       155.00
+    2027-04-10  Rent to 2027-05-09                   900.00    900.00       900.00
+    """)
+}
+
+test "nothing is overpaid if the final period is full" {
+  text = schedules(march_move("notice: 1 week\nnotice given: 2027-03-03\nfinal period: full"))
+  expect_lines(text, """
+    Date        Payment                              Amount      Cost  Cash needed
+    2027-03-01  Present home's rent to 2027-03-31  1,550.00  1,100.00     1,550.00
+    2027-03-10  Rent to 2027-04-09                   900.00    900.00       900.00
+    2027-04-10  Rent to 2027-05-09                   900.00    900.00       900.00
+    """)
+}
+
 const example_report: [u8] = embed "../test/example-report.txt"
 
 test "the example plan" with scenarios {

@@ -130,6 +130,8 @@ fn describe(purpose: Purpose) -> Text {
     :deposit => "Deposit"
     :deposit_back => "Deposit back"
     :present_rent(days) => "Present home's rent to {date(days.last())}"
+    :present_overpaid => "Present home's rent overpaid"
+    :present_overpaid_back => "Present home's overpaid rent back"
     :present_deposit_back => "Present home's deposit back"
   }
 }

@@ -12,6 +12,8 @@ pub type Purpose =
   | deposit
   | deposit_back
   | present_rent(Days)
+  | present_overpaid
+  | present_overpaid_back
   | present_deposit_back
 
 // `cash` changes hands on the day, and is negative if it comes back to her. `cost` is what counts
@@ -157,7 +159,13 @@ fn deposit_payments(deposits: [Deposit], comes_back: Day) -> List<Payment> {
 }
 
 fn present_home_payments(plan: Plan) -> List<Payment> {
-  claim every payment in result { payment.purpose is :present_rent(_) | :present_deposit_back }
+  claim every payment in result {
+    payment.purpose is :present_rent(_)
+      | :present_overpaid
+      | :present_overpaid_back
+      | :present_deposit_back
+  }
+
   claim if plan.present is some(home) {
     every day: Day {
       result.count(payment => payment.pays_present_rent_for(day))
@@ -168,12 +176,24 @@ fn present_home_payments(plan: Plan) -> List<Payment> {
   home = plan.present else return []
   tenancy = home.tenancy(plan.stay)
   var payments = present_rent_payments(home.rent, tenancy, plan.stay.from)
+  day = (home.deposit?.back else :days(1)).after(tenancy.last())
+  if payments.last() is some(last_rent) { payments += overpayment(home, last_rent, day) }
   if home.deposit is some(deposit) {
-    day = deposit.back.after(tenancy.last())
     payments.push(Payment { day, purpose: :present_deposit_back, cash: -deposit.amount, cost: 0 })
   }
 
   payments
+}
+
+// Until she gives notice, her landlord takes the whole rent, even for a period that she'll leave
+// partway through. Returns the excess and its refund, if there is any.
+fn overpayment(home: PresentHome, last_rent: Payment, comes_back: Day) -> List<Payment> {
+  excess = home.rent.price - last_rent.cash
+  if last_rent.day >= home.notice_given or excess == 0 { return [] }
+  [
+    Payment { day: last_rent.day, purpose: :present_overpaid, cash: excess, cost: 0 },
+    Payment { day: comes_back, purpose: :present_overpaid_back, cash: -excess, cost: 0 },
+  ]
 }
 
 // All of a bill takes cash, but only its days from the move onward are a cost of this stay.
