@@ -37,6 +37,10 @@ spec fn Payment.fee_on(self, day: Day) -> Int {
   if @purpose is :fee(_) and @day == day { @cash.units } else { 0 }
 }
 
+fn Payment.is_empty_refund(self) -> Bool {
+  @purpose is :deposit_back | :present_deposit_back and @cash == 0
+}
+
 // Whether the payments are in order of date. On one day, refunds come last, since she can't count
 // on having one in time to spend it.
 pub spec fn is_in_order(payments: [Payment]) -> Bool {
@@ -44,7 +48,8 @@ pub spec fn is_in_order(payments: [Payment]) -> Bool {
     every earlier in 0..later {
       first = payments[earlier]
       second = payments[later]
-      first.day < second.day or (first.day == second.day and (first.cash >= 0 or second.cash < 0))
+      may_follow = first.cash >= 0 or second.cash < 0 or second.is_empty_refund()
+      first.day < second.day or (first.day == second.day and may_follow)
     }
   }
 }
@@ -78,7 +83,13 @@ pub fn build(plan: Plan, offer: Offer) -> Schedule {
   payments += rent_payments(offer.rent, tenancy)
   payments += fee_payments(offer.fees, tenancy)
   payments += deposit_payments(offer.deposits, offer.deposit_back.after(tenancy.last()))
-  payments.sort_by(payment => (payment.day, payment.cash < 0))
+
+  // Overpaid rent is listed before any deposit that comes back that day, even one of 0.00.
+  rent_back = payments.first_where(payment => payment.purpose is :present_overpaid_back)?.day
+  payments.sort_by(payment => {
+    (payment.day, payment.cash < 0 or (payment.day == rent_back and payment.is_empty_refund()))
+  })
+
   Schedule { offer, tenancy, payments, cost: payments.sum(payment => payment.cost) }
 }
 

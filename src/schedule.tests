@@ -163,6 +163,18 @@ test "overpaid rent comes back just before the deposit" {
     == [(:present_overpaid_back, -434), (:present_deposit_back, -900)]
 }
 
+test "a deposit of nothing still sets the day, and is listed after the overpaid rent" {
+  home = leaving("{late_notice}\ndeposit: 0\ndeposit back: 1 day")
+  expect home.rows_on("2027-03-01").map(row => row.0)
+    == [:rent(days("2027-03-01", "2027-03-31")), :present_overpaid_back, :present_deposit_back]
+  expect leaving("{late_notice}\ndeposit: 0\ndeposit back: 10 days").rows_on("2027-03-10")
+    == [(:present_overpaid_back, -434), (:present_deposit_back, 0)]
+
+  // With nothing overpaid, its row comes before the new home's.
+  on_time = leaving("notice: 1 week\nnotice given: 2027-02-15\ndeposit: 0\ndeposit back: 1 day")
+  expect on_time.rows_on("2027-03-01")[0] == (:present_deposit_back, 0)
+}
+
 test "overpaid rent comes back on a later day, however short the waits" {
   entered = plan_file.parse("""
     [move]
