@@ -50,6 +50,10 @@ pub fn Rent.bills(self, tenancy: Days) -> List<Bill> {
     @is_bill(bill.amount, bill.days, @cycle.period_of(bill.days.from), tenancy)
   }
 
+  claim every later in 0..result.size {
+    every earlier in 0..later { result[earlier].days.until <= result[later].days.from }
+  }
+
   var bills = List<Bill>(), from = tenancy.from
   while from < tenancy.until {
     invariant from == tenancy.from or from >= tenancy.until or @cycle.falls_on(from)
@@ -110,6 +114,32 @@ proof fn prices_add_up(rent: Rent, from: Day, middle: Day, until: Day) {
     rent.sum_of_prices(from, until)
       == rent.sum_of_prices(from, middle) + rent.sum_of_prices(middle, until)
   }
+}
+
+// With no free days or increases, no bill is above the price, and a whole period's is just that.
+pub proof fn bill_is_within_price(
+  rent: Rent,
+  amount: Money,
+  days: Days,
+  period: Days,
+  tenancy: Days,
+) {
+  require rent.free.is_empty(), rent.changes.is_empty()
+  require rent.is_bill(amount, days, period, tenancy)
+
+  claim 0 <= amount <= rent.price
+  claim if days == period { amount == rent.price }
+
+  one_price_adds_up(rent, days.from, days.until)
+}
+
+proof fn one_price_adds_up(rent: Rent, from: Day, until: Day) {
+  require rent.free.is_empty(), rent.changes.is_empty(), from <= until
+  decreases until - from
+
+  claim rent.sum_of_prices(from, until) == rent.price.units * (until - from)
+
+  if from < until { one_price_adds_up(rent, from, until - 1) }
 }
 
 // Adds up, in cents, the price in force on each of these days that isn't free.

@@ -33,6 +33,11 @@ spec fn Payment.cash_for(self, purpose: Purpose, day: Day) -> Int {
   if @purpose == purpose and @day == day { @cash.units } else { 0 }
 }
 
+// Returns the cents that it gives her present landlord as rent on this day, owed or not.
+spec fn Payment.present_rent_on(self, day: Day) -> Int {
+  if @purpose is :present_rent(_) | :present_overpaid and @day == day { @cash.units } else { 0 }
+}
+
 spec fn Payment.fee_on(self, day: Day) -> Int {
   if @purpose is :fee(_) and @day == day { @cash.units } else { 0 }
 }
@@ -225,6 +230,12 @@ fn present_rent_payments(rent: Rent, tenancy: Days, moving_day: Day) -> List<Pay
         days,
         rent.cycle.period_of(days.from),
       )
+  }
+
+  claim every later in 0..result.size {
+    every earlier in 0..later {
+      result[earlier].purpose is :present_rent(days) and days.until <= result[later].day
+    }
   }
 
   rent.bills(tenancy).map(bill => Payment {

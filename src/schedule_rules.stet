@@ -87,6 +87,77 @@ pub proof fn whole_rent_is_needed_before_notice(plan: Plan, offer: Offer, day: D
       and cash_needed(home.payments.filter(payment => payment.day == day)) returns needed {
     needed >= present.rent.price
   }
+
+  whole_rent_is_paid_before_notice(plan, offer, day)
+  if build(plan, offer) returns home {
+    rows = home.payments.filter(payment => payment.day == day)
+    prove is_in_order(rows)
+    payments_come_first(rows, day)
+    prove rows.sum(payment => max(payment.cash.units, 0))
+      >= rows.sum(payment => payment.present_rent_on(day))
+    prove rows.sum(payment => payment.present_rent_on(day))
+      == home.payments.sum(payment => payment.present_rent_on(day))
+  }
+}
+
+// No refund of the same day lessens the cash for that day.
+proof fn payments_come_first(rows: [Payment], day: Day) {
+  require is_in_order(rows), every row in rows { row.day == day }
+
+  claim any count in 0..=rows.size {
+    rows[..count].sum(payment => payment.cash.units)
+      == rows.sum(payment => max(payment.cash.units, 0))
+  }
+
+  count = rows.find_where(payment => payment.cash < 0) else rows.size
+  prove rows[..count].sum(payment => payment.cash.units)
+    == rows[..count].sum(payment => max(payment.cash.units, 0))
+  prove rows[count..].sum(payment => max(payment.cash.units, 0)) == 0
+}
+
+// What she owes and what she overpays on such a day add up to exactly one period's rent.
+pub proof fn whole_rent_is_paid_before_notice(plan: Plan, offer: Offer, day: Day) {
+  claim if build(plan, offer) returns home
+      and plan.present is some(present)
+      and present.is_rent_day_before_notice(day) {
+    home.payments.sum(payment => payment.present_rent_on(day)) == present.rent.price.units
+  }
+
+  sums_by_kind(plan, offer, payment => payment.present_rent_on(day))
+  if build(plan, offer) returns home
+      and plan.present is some(present)
+      and present.is_rent_day_before_notice(day) {
+    comes_back = offer.deposit_back.after(home.tenancy.last())
+    prove rent_payments(offer.rent, home.tenancy).sum(payment => payment.present_rent_on(day)) == 0
+    prove fee_payments(offer.fees, home.tenancy).sum(payment => payment.present_rent_on(day)) == 0
+    prove deposit_payments(offer.deposits, comes_back).sum(payment => payment.present_rent_on(day))
+      == 0
+    landlord_takes_whole_rent(plan, present, day)
+  }
+}
+
+proof fn landlord_takes_whole_rent(plan: Plan, present: PresentHome, day: Day) {
+  require plan.present == present, present.is_rent_day_before_notice(day)
+
+  claim if present_home_payments(plan) returns payments {
+    payments.sum(payment => payment.present_rent_on(day)) == present.rent.price.units
+  }
+
+  if present_home_payments(plan) returns _ {
+    tenancy = present.tenancy(plan.stay)
+    bills = present_rent_payments(present.rent, tenancy, plan.stay.from)
+    prove bills.count(payment => payment.pays_present_rent_for(day)) == 1
+    if bills.find_where(payment => payment.pays_present_rent_for(day)) is some(at)
+        and bills[at].purpose is :present_rent(days) {
+      period = present.rent.cycle.period_of(days.from)
+      prove bills[at].day == day
+      rent.bill_is_within_price(present.rent, bills[at].cash, days, period, tenancy)
+      prove bills[..at].sum(payment => payment.present_rent_on(day)) == 0
+      prove bills[at + 1..].sum(payment => payment.present_rent_on(day)) == 0
+      prove bills.sum(payment => payment.present_rent_on(day)) == bills[at].cash.units
+      prove if at < bills.size - 1 { days == period and bills[bills.size - 1].day > day }
+    }
+  }
 }
 
 // Each fee is paid in full on just the days that it's due, and all of it is a cost.
