@@ -38,6 +38,10 @@ spec fn Payment.present_rent_on(self, day: Day) -> Int {
   if @purpose is :present_rent(_) | :present_overpaid and @day == day { @cash.units } else { 0 }
 }
 
+spec fn Payment.overpaid(self) -> Int {
+  if @purpose is :present_overpaid { @cash.units } else { 0 }
+}
+
 spec fn Payment.fee_on(self, day: Day) -> Int {
   if @purpose is :fee(_) and @day == day { @cash.units } else { 0 }
 }

@@ -160,6 +160,121 @@ proof fn landlord_takes_whole_rent(plan: Plan, present: PresentHome, day: Day) {
   }
 }
 
+// Rent is overpaid only on a rent day before her notice, and is never a cost.
+pub proof fn overpaid_rent_costs_nothing(plan: Plan, offer: Offer) {
+  claim if build(plan, offer) returns home {
+    every payment in home.payments {
+      match payment.purpose {
+        :present_overpaid => payment.cost == 0
+          and payment.cash > 0
+          and plan.present is some(present)
+          and present.is_rent_day_before_notice(payment.day)
+        :present_overpaid_back => payment.cost == 0 and payment.cash < 0
+        else => true
+      }
+    }
+  }
+
+  overpayment_spans_notice(plan)
+}
+
+// All that she overpays comes back with her deposit, or the day after the tenancy if she has none.
+pub proof fn overpaid_rent_is_returned(plan: Plan, offer: Offer, day: Day) {
+  claim if build(plan, offer) returns home and plan.present is some(present) {
+    until = present.tenancy(plan.stay).until
+    back = if present.deposit is some(deposit) { deposit.back.after(until - 1) } else { until }
+    is_back = day == back
+    home.payments.sum(payment => payment.cash_for(:present_overpaid_back, day))
+      == if is_back { -home.payments.sum(payment => payment.overpaid()) } else { 0 }
+  }
+
+  sums_by_kind(plan, offer, payment => payment.cash_for(:present_overpaid_back, day))
+  sums_by_kind(plan, offer, payment => payment.overpaid())
+  if build(plan, offer) returns home and plan.present is some(present) {
+    comes_back = offer.deposit_back.after(home.tenancy.last())
+    rents = rent_payments(offer.rent, home.tenancy)
+    fees = fee_payments(offer.fees, home.tenancy)
+    deposits = deposit_payments(offer.deposits, comes_back)
+    bills = present_rent_payments(present.rent, present.tenancy(plan.stay), plan.stay.from)
+    prove rents.sum(payment => payment.cash_for(:present_overpaid_back, day)) == 0
+    prove fees.sum(payment => payment.cash_for(:present_overpaid_back, day)) == 0
+    prove deposits.sum(payment => payment.cash_for(:present_overpaid_back, day)) == 0
+    prove bills.sum(payment => payment.cash_for(:present_overpaid_back, day)) == 0
+    prove rents.sum(payment => payment.overpaid()) == 0
+    prove fees.sum(payment => payment.overpaid()) == 0
+    prove deposits.sum(payment => payment.overpaid()) == 0
+    prove bills.sum(payment => payment.overpaid()) == 0
+    is_back = day == (present.deposit?.back else :days(1)).after(present.tenancy(plan.stay).last())
+    prove present_home_payments(plan).sum(payment => payment.cash_for(:present_overpaid_back, day))
+      == if is_back {
+        -present_home_payments(plan).sum(payment => payment.overpaid())
+      } else {
+        0
+      }
+  }
+}
+
+// It comes back at most once, and never in time to pay for itself.
+pub proof fn overpaid_rent_comes_back_later(plan: Plan, offer: Offer) {
+  claim if build(plan, offer) returns home {
+    home.payments.count(payment => payment.purpose is :present_overpaid_back) <= 1
+  }
+
+  claim if build(plan, offer) returns home {
+    every paid in home.payments {
+      every refund in home.payments {
+        if paid.purpose is :present_overpaid and refund.purpose is :present_overpaid_back {
+          paid.day < refund.day
+        }
+      }
+    }
+  }
+
+  overpayment_spans_notice(plan)
+  counts_by_kind(plan, offer, payment => payment.purpose is :present_overpaid_back)
+  if build(plan, offer) returns home {
+    comes_back = offer.deposit_back.after(home.tenancy.last())
+    prove rent_payments(offer.rent, home.tenancy)
+        .count(payment => payment.purpose is :present_overpaid_back)
+      == 0
+    prove fee_payments(offer.fees, home.tenancy)
+        .count(payment => payment.purpose is :present_overpaid_back)
+      == 0
+    prove deposit_payments(offer.deposits, comes_back)
+        .count(payment => payment.purpose is :present_overpaid_back)
+      == 0
+    if plan.present is some(present) {
+      bills = present_rent_payments(present.rent, present.tenancy(plan.stay), plan.stay.from)
+      prove bills.count(payment => payment.purpose is :present_overpaid_back) == 0
+    }
+
+    prove present_home_payments(plan).count(payment => payment.purpose is :present_overpaid_back)
+      <= 1
+  }
+}
+
+// The day of her notice lies between the overpayment and its refund.
+proof fn overpayment_spans_notice(plan: Plan) {
+  claim if present_home_payments(plan) returns payments and plan.present is some(present) {
+    every payment in payments {
+      match payment.purpose {
+        :present_overpaid => payment.cash > 0 and present.is_rent_day_before_notice(payment.day)
+        :present_overpaid_back => payment.cash < 0 and payment.day >= present.notice_given
+        else => true
+      }
+    }
+  }
+
+  if present_home_payments(plan) returns _ and plan.present is some(present) {
+    tenancy = present.tenancy(plan.stay)
+    bills = present_rent_payments(present.rent, tenancy, plan.stay.from)
+    if bills.last() is some(last) and last.purpose is :present_rent(days) {
+      period = present.rent.cycle.period_of(days.from)
+      rent.bill_is_within_price(present.rent, last.cash, days, period, tenancy)
+    }
+  }
+}
+
 // Each fee is paid in full on just the days that it's due, and all of it is a cost.
 pub proof fn fees_are_paid_when_due(plan: Plan, offer: Offer, day: Day) {
   claim if build(plan, offer) returns home {
