@@ -11,10 +11,14 @@ pub proof fn each_day_is_paid_once(plan: Plan, offer: Offer, day: Day) {
   counts_by_kind(plan, offer, payment => payment.pays_rent_for(day))
   if build(plan, offer) returns home {
     comes_back = offer.deposit_back.after(home.tenancy.last())
+
+    // The other kinds of payment add nothing.
     prove present_home_payments(plan).count(payment => payment.pays_rent_for(day)) == 0
     prove fee_payments(offer.fees, home.tenancy).count(payment => payment.pays_rent_for(day)) == 0
     prove deposit_payments(offer.deposits, comes_back).count(payment => payment.pays_rent_for(day))
       == 0
+
+    // So the count is that of the rent alone.
     prove rent_payments(offer.rent, home.tenancy).count(payment => payment.pays_rent_for(day))
       == if home.tenancy.has(day) { 1 } else { 0 }
   }
@@ -108,11 +112,6 @@ proof fn payments_come_first(rows: [Payment], day: Day) {
     rows[..count].sum(payment => payment.cash.units)
       == rows.sum(payment => max(payment.cash.units, 0))
   }
-
-  count = rows.find_where(payment => payment.cash < 0) else rows.size
-  prove rows[..count].sum(payment => payment.cash.units)
-    == rows[..count].sum(payment => max(payment.cash.units, 0))
-  prove rows[count..].sum(payment => max(payment.cash.units, 0)) == 0
 }
 
 // What she owes and what she overpays on such a day add up to exactly one period's rent.
