@@ -190,7 +190,13 @@ test "nor can punctuation, an abbreviation or another word hide it" {
 }
 
 test "a named fee isn't taken to be paid once, at the start" {
-  name = each("parking (recurring)", "parking /m", "parking mensuel", "final cleaning")
+  name = each(
+    "parking (recurring)",
+    "parking /m",
+    "parking mensuel",
+    "final cleaning",
+    "the application",
+  )
   expect offer_with("fee: 25 for {name}") fails Mistake { line: 6, .. }
 }
 

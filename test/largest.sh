@@ -33,6 +33,12 @@ END
 grep -qF 'Cost: 99,990,000,000,000.00 rent' out
 grep -qF '2. Early' out
 
+# With no notice to run, she owes two days of her last week, and waits centuries for the rest.
+sed -e 's/^notice: .*/notice: 0 days/' -e '/^final period/d' widest > overpaid
+"$PROGRAM" --schedule overpaid > out
+grep -q "2999-12-30  Present home's rent overpaid  *7,142,857,142.86 " out
+grep -q "3833-03-31  Present home's overpaid rent back  *-7,142,857,142.86 " out
+
 printf '[move]\nmove in: 2027-01-01\nmove out: 2027-12-31\n' > many
 printf '[paydays]\npayday: monthly from 2026-12-25\n' >> many
 awk 'BEGIN { for (n = 5000; n > 0; n--) printf "[offer %d]\nrent: %d weekly\n", n, n }' >> many
