@@ -1,24 +1,9 @@
 # Notes
 
 ## Open questions
-SPEC.md leaves these open. Each has the answer that the program gives today.
-
-- **If she gives notice after her last rent day, must she pay that rent in full first?** Today it's
-  prorated on the day that it's due, which can hide her tightest stretch. With 1,550 due on 1 March,
-  a week's notice on the 3rd and a move on the 10th, she's told that she needs 500 on the 1st. To
-  charge it in full, the plan would have to say when the other 1,050 comes back.
-- **What is part of a rent period worth?** Its days, over the days of that same period. So ten days
-  of a 31-day month cost 10/31 of the rent. Some landlords use 12/365 or 1/30 a day instead.
-- **What is the "tightest" stretch?** The one whose cash needs most exceed its pay, or simply the
-  one that needs most cash if she gives no pay. Nothing is carried over from earlier stretches,
-  so a small second income can raise a false alarm. If she's paid 3,000 one day and 25 the next,
-  rent of 1,200 that week is shown as 1,175 more than her pay.
-- **Does the day that she gives notice count toward it?** No, which is the dearer reading. One
-  month's notice on 10 February makes 10 March the last day.
-- **What if an offer starts after her moving day?** The plan is refused. That home would look cheap
-  only because it houses her for fewer days.
-- **Should a named fee have to say when it's paid?** It has to, so `150 for the application` is
-  refused until it says `at start`. A default would charge `25 for parking (recurring)` just once.
+- **Is `deposit: 0` on her present home the same as having no deposit?** Today it isn't. Overpaid
+  rent waits for that deposit's `deposit back` day, since an early guess could hide her tightest
+  stretch.
 
 ## Rules that must always hold
 1. A month is a calendar month, and is never treated as four weeks.
@@ -28,8 +13,22 @@ SPEC.md leaves these open. Each has the answer that the program gives today.
 5. No home is ranked above a cheaper one, and none is left out.
 6. No stretch between paydays is tighter than the one that I'm shown.
 7. A line of my plan that can't be understood is reported, and never ignored.
+8. On every rent day before I give notice, I'm shown the whole of my present home's rent as cash
+   that I need.
+9. Rent that I overpay comes back in full, once, on a later day, and never changes a home's cost or
+   rank.
 
 ## Other rules
+- Part of a period is worth its days over that period's own days, so ten days of a 31-day month cost
+  10/31 of the rent.
+- The day that she gives notice doesn't count toward it. One month's notice on 10 February makes
+  10 March the last day.
+- Each stretch stands alone, with nothing carried over, even if a small second income opens it. If
+  she gives no pay, the tightest is the one that needs most cash.
+- An offer that starts after her moving day is refused.
+- A named fee has to say when it's paid, so `150 for the application` is refused.
+- Overpaid rent is listed directly after the payment that it completes. Its refund is first among
+  that day's refunds, and so just before her present home's deposit, even one of 0.00.
 - A month after the 29th, 30th or 31st is the last day of a shorter month. Later rent days return to
   the original date.
 - Each bill is rounded once, with half a cent rounded up. A percentage increase is rounded the same

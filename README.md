@@ -77,8 +77,12 @@ a date that's a 31st.
   day that you move. A tenancy runs until you move out or its minimum term ends, whichever is later.
 - **Part of a period** costs its share of that period's days. Free days and increases work the same
   way, so four free weeks of a 31-day month leave three days to pay.
-- **Your last rent** in either home covers only the days that you owe, even if it's due before you
-  give notice. If your landlord takes the whole period and refunds the rest, you'll need more cash
+- **Your present home's last rent** is paid whole if it's due before the day that you give notice.
+  The part that you don't owe is shown as `Present home's rent overpaid`. It comes back with that
+  home's deposit, or on the day after the tenancy's last day if you have no deposit there. It counts
+  toward the cash that you need, and never toward a cost.
+- **A new home's last rent** covers only the days that you owe, even if it's due before you give
+  notice there. If your landlord takes the whole period and refunds the rest, you'll need more cash
   on that day than is shown.
 - **A stretch** runs from a payday to the day before the next. The tightest is the one where the cash
   that you need, including deposits, is highest compared with that payday's pay. Each stands alone,
@@ -95,6 +99,11 @@ These are proved, for every plan that gets a report:
 - **Rent.** Each day of either tenancy is on exactly one rent payment, which is made on the
   tenancy's first day or on a rent day. Its cash is its days' share of the rent in force, to the
   nearest cent, with nothing for free days.
+- **Overpaid rent.** On each of your present home's rent days from `rent due` until the day before
+  you give notice, what you owe and what you overpay add up to exactly the whole rent, and that
+  day's cash needed is at least that much. Nothing is overpaid on any other day. It all comes back
+  in one refund, on a later day: the deposit's, or else the day after the tenancy. Neither row has
+  a cost.
 - **Fees.** Each is paid in full on the days that it's due, and on no others.
 - **Cost.** It's all of the new home's rent and fees, and your present home's rent from moving day
   on. The share of a payment that spans moving day is less than a cent out.
@@ -117,7 +126,8 @@ These are only tested:
 - That a named fee has to say when it's paid, and that its name hides no other timing or amount.
   That goes by English words and numbers that stand alone, so it misses a name such as
   `parking until Easter` or `parking and 40gbp storage`. `--schedule` shows what's really charged.
-- Which of two tied homes or stretches comes first.
+- Which of two tied homes or stretches comes first, and where the overpaid rent's rows come among
+  that day's payments or refunds.
 - Printing each rank, cost and stretch beside the right home, and the report's other figures: the
   extra cost, the cost per day, the cost's parts, the overlap, what free periods save and what's
   owed after you leave.
