@@ -1,9 +1,10 @@
 # Notes
 
 ## Open questions
-- **Is `deposit: 0` on her present home the same as having no deposit?** Today it isn't. Overpaid
-  rent waits for that deposit's `deposit back` day, since an early guess could hide her tightest
-  stretch.
+- **Should her balance count her present home's rent days before `rent due`?** Today it doesn't,
+  since that home's schedule starts at `rent due` and a budget never changes its payments. So if a
+  rent day lies between the savings date and `rent due`, her balance is too high by that rent.
+  README.md tells her to give the first one. Refusing such a plan would be safer.
 
 ## Rules that must always hold
 1. A month is a calendar month, and is never treated as four weeks.
@@ -17,6 +18,11 @@
    that I need.
 9. Rent that I overpay comes back in full, once, on a later day, and never changes a home's cost or
    rank.
+10. If I start with the savings that I'm told I need, no day's balance is below my cushion. If I need
+    any, then with a cent less some day's is.
+11. From the savings date on, my balance counts each pay, spending, payment and refund exactly once,
+    and no refund helps on the day that it arrives.
+12. A budget never changes a home's cost, rank, payments or tightest stretch.
 
 ## Other rules
 - Part of a period is worth its days over that period's own days, so ten days of a 31-day month cost
@@ -29,6 +35,7 @@
 - A named fee has to say when it's paid, so `150 for the application` is refused.
 - Overpaid rent is listed directly after the payment that it completes. Its refund is first among
   that day's refunds, and so just before her present home's deposit, even one of 0.00.
+- `deposit: 0` on her present home is still a deposit, so overpaid rent waits for its day.
 - A month after the 29th, 30th or 31st is the last day of a shorter month. Later rent days return to
   the original date.
 - Each bill is rounded once, with half a cent rounded up. A percentage increase is rounded the same
@@ -51,6 +58,14 @@
 - Homes that cost the same share a rank, and keep the plan's order. Two can't have the same name.
 - A stretch that needs no cash is never the tightest, and the earliest wins a tie. All the payments
   before her first payday are one stretch with no pay, and all those from her last are one stretch.
+- The earliest day wins a tie for the lowest balance. A balance that equals her cushion isn't below
+  it.
+- An amount of 0.00 moves no money, so it gets no row in the balance table. It still makes the
+  balance run to its day if it's the schedule's last row, and an offer's fee or deposit of 0.00 is
+  still refused before the savings date.
+- With a budget, the spending lines' amounts together can't exceed 10,000,000,000, and nor can the
+  payday lines'. That's reported at the `savings` line, but one amount that's too large by itself
+  is reported at its own.
 - Years run from 1900 to 2999, lengths to 9,999, and amounts to 10,000,000,000, as do one offer's
   fees together. These keep dates and totals in range.
 - `1,20`, `0,125`, `1.200` and a percentage with a comma are refused as ambiguous.
