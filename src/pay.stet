@@ -1,34 +1,34 @@
 // Works out her paydays, and what she's paid on each.
 import ./calendar { Cycle, Day }
 import ./money { Money }
-import ./plan { Income }
+import ./plan { Flow }
 
 pub data Payday { day: Day, pay: Money }
 
-pub spec fn arrives_on(income: Income, day: Day) -> Bool {
-  some(frequency) = income.repeats else return day == income.first
-  day >= income.first and Cycle { frequency, anchor: income.first }.falls_on(day)
+pub spec fn arrives_on(flow: Flow, day: Day) -> Bool {
+  some(frequency) = flow.repeats else return day == flow.first
+  day >= flow.first and Cycle { frequency, anchor: flow.first }.falls_on(day)
 }
 
-pub spec fn is_payday(day: Day, incomes: [Income]) -> Bool {
+pub spec fn is_payday(day: Day, incomes: [Flow]) -> Bool {
   any income in incomes { arrives_on(income, day) }
 }
 
-// Returns all the pay that arrives on this day, in cents.
-pub spec fn pay_on(day: Day, incomes: [Income]) -> Int {
-  incomes.sum(income => if arrives_on(income, day) { income.amount.units } else { 0 })
+// Returns all that these flows move on this day, in cents.
+pub spec fn total_on(day: Day, flows: [Flow]) -> Int {
+  flows.sum(flow => if arrives_on(flow, day) { flow.amount.units } else { 0 })
 }
 
 // Lists the paydays in order, far enough to include the next one after `last`. Incomes that arrive
 // together make one payday.
-pub fn paydays_past(last: Day, incomes: [Income]) -> List<Payday> {
+pub fn paydays_past(last: Day, incomes: [Flow]) -> List<Payday> {
   claim every later in 0..result.size {
     every earlier in 0..later { result[earlier].day < result[later].day }
   }
 
   claim every payday in result { is_payday(payday.day, incomes) }
   claim every payday in result {
-    if payday.day <= last { payday.pay.units == pay_on(payday.day, incomes) }
+    if payday.day <= last { payday.pay.units == total_on(payday.day, incomes) }
   }
 
   // No payday is missed, until one after `last` has been listed.
@@ -43,7 +43,7 @@ pub fn paydays_past(last: Day, incomes: [Income]) -> List<Payday> {
     invariant every day, _ in pay_by_day { is_payday(day, incomes) }
     invariant every day: Day {
       if day <= last {
-        (pay_by_day.get(day) else 0).units == pay_on(day, incomes[..at])
+        (pay_by_day.get(day) else 0).units == total_on(day, incomes[..at])
       }
     }
 
@@ -77,20 +77,20 @@ fn add_pay(edit pay_by_day: Map<Day, Money>, days: [Day], amount: Money) {
   for day in days { pay_by_day.get_or_insert(day, 0) += amount }
 }
 
-fn days_paid(income: Income, last: Day) -> List<Day> {
-  claim every day in result { arrives_on(income, day) }
+fn days_paid(flow: Flow, last: Day) -> List<Day> {
+  claim every day in result { arrives_on(flow, day) }
   claim every day: Day {
     if day <= last {
-      result.count_of(day) == if arrives_on(income, day) { 1 } else { 0 }
+      result.count_of(day) == if arrives_on(flow, day) { 1 } else { 0 }
     }
   }
 
   claim every day: Day {
-    if arrives_on(income, day) {
+    if arrives_on(flow, day) {
       any listed in result { stands_for(listed, day, last) }
     }
   }
 
-  cycle = Cycle { frequency: income.repeats else return [income.first], anchor: income.first }
-  cycle.occurrences_until(max(cycle.period_of(last).until, income.first) + 1)
+  cycle = Cycle { frequency: flow.repeats else return [flow.first], anchor: flow.first }
+  cycle.occurrences_until(max(cycle.period_of(last).until, flow.first) + 1)
 }

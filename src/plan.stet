@@ -6,12 +6,13 @@ import ./rent { Rent }
 pub data Plan {
   stay: Days,  // These are the days that she'll live in the new home.
   present: PresentHome?,
-  incomes: List<Income>,
+  incomes: List<Flow>,
   offers: List<Offer>,
 }
 
-// The amount is 0 if she only gave the dates.
-pub data Income { amount: Amount, first: Day, repeats: Frequency? }
+// Money that comes in or goes out, once or repeatedly. A payday's amount is 0 if she only gave the
+// dates.
+pub data Flow { amount: Amount, first: Day, repeats: Frequency? }
 
 pub data Offer {
   name: Text,

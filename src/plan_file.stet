@@ -3,7 +3,7 @@ import unicode
 import ./calendar { Cycle, Day, Days }
 import ./fee_names
 import ./money { Amount }
-import ./plan { Deposit, Fee, FeeDue, HeldDeposit, Income, Offer, Plan, PresentHome }
+import ./plan { Deposit, Fee, FeeDue, Flow, HeldDeposit, Offer, Plan, PresentHome }
 import ./rent { FinalPeriod, PriceChange, Rent }
 import ./sections { BadValue, Mistake, Section }
 import ./values
@@ -100,7 +100,7 @@ fn read_held_deposit(edit section: Section) -> HeldDeposit? {
 }
 
 // Stretches can't be compared if the pay is known for only some of them.
-fn read_paydays(take section: Section) -> List<Income> {
+fn read_paydays(take section: Section) -> List<Flow> {
   claim if succeeds { Section.finish returned _ }
 
   var expects_amount: Bool? = none
@@ -113,9 +113,9 @@ fn read_paydays(take section: Section) -> List<Income> {
 
     expects_amount = has_amount
     if has_amount and rest is some(timing) {
-      read_income(values.amount(first_word), timing)
+      read_flow(values.amount(first_word), timing)
     } else {
-      read_income(0, text)
+      read_flow(0, text)
     }
   })
 
@@ -125,9 +125,9 @@ fn read_paydays(take section: Section) -> List<Income> {
 }
 
 // Reads "DATE", "on DATE" or "monthly from DATE".
-fn read_income(amount: Amount, timing: Str) -> Income {
+fn read_flow(amount: Amount, timing: Str) -> Flow {
   if timing.cut_text(" from ") is (how_often, some(first)) {
-    return Income { amount, first: values.day(first), repeats: values.frequency(how_often) }
+    return Flow { amount, first: values.day(first), repeats: values.frequency(how_often) }
   }
 
   date = timing.trim_prefix("on ")
@@ -135,7 +135,7 @@ fn read_income(amount: Amount, timing: Str) -> Income {
     fail values.expected("on DATE, or dates such as monthly from 2027-01-25", timing)
   }
 
-  Income { amount, first: values.day(date), repeats: none }
+  Flow { amount, first: values.day(date), repeats: none }
 }
 
 fn read_offer(take section: Section, name: Str, stay: Days) -> Offer {

@@ -270,18 +270,18 @@ test "a present home needs its rent day, its notice and the wait for its deposit
   expect offer_with("{present}rent due: 2027-02-01\nbond: 900") fails Mistake { line: 11, .. }
 }
 
-fn incomes_of(lines: Str) -> List<Income> {
+fn incomes_of(lines: Str) -> List<Flow> {
   parse("{move}[offer A]\nrent: 300 weekly\n[paydays]\n{lines}").incomes
 }
 
 test "paydays repeat or not, and have amounts or not" {
   first = day("2027-01-08")
   expect incomes_of("payday: 1,400 fortnightly from 2027-01-08\npayday: 50 on 2027-01-08") == [
-    Income { amount: 1400, first, repeats: :every_two_weeks },
-    Income { amount: 50, first, repeats: none },
+    Flow { amount: 1400, first, repeats: :every_two_weeks },
+    Flow { amount: 50, first, repeats: none },
   ]
   expect incomes_of("payday: monthly from 2027-01-08\npayday: 2027-01-08")
-    == [Income { amount: 0, first, repeats: :monthly }, Income { amount: 0, first, repeats: none }]
+    == [Flow { amount: 0, first, repeats: :monthly }, Flow { amount: 0, first, repeats: none }]
 }
 
 test "a payday needs a date, and amounts are all or none" {

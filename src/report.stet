@@ -3,7 +3,7 @@ import printf
 import unicode
 import ./calendar { Days, date }
 import ./money { show }
-import ./plan { Income, Plan }
+import ./plan { Flow, Plan }
 import ./ranking
 import ./schedule { Payment, Purpose, Schedule }
 import ./stretches { Stretch }
@@ -79,7 +79,7 @@ fn cost_parts(home: Schedule) -> Text {
   text
 }
 
-fn tightest_stretch(home: Schedule, incomes: [Income]) -> Text {
+fn tightest_stretch(home: Schedule, incomes: [Flow]) -> Text {
   proved require schedule.is_in_order(home.payments)
 
   stretch = stretches.tightest(home.payments, incomes)

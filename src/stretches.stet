@@ -2,7 +2,7 @@
 import ./calendar { Day }
 import ./money { Money }
 import ./pay { Payday }
-import ./plan { Income }
+import ./plan { Flow }
 import ./schedule { Payment }
 
 // A stretch runs from one payday to the day before the next, so pay can be spent on its own day.
@@ -30,10 +30,10 @@ pub spec fn Stretch.covers(self, day: Day) -> Bool {
 }
 
 // Whether it runs from one of her paydays to the very next, and has just that payday's pay.
-pub spec fn Stretch.is_between_paydays(self, incomes: [Income]) -> Bool {
+pub spec fn Stretch.is_between_paydays(self, incomes: [Flow]) -> Bool {
   if @opens is some(payday) {
     if not pay.is_payday(payday.day, incomes) { return false }
-    if payday.pay.units != pay.pay_on(payday.day, incomes) { return false }
+    if payday.pay.units != pay.total_on(payday.day, incomes) { return false }
   }
 
   if @next_payday is some(next) and not pay.is_payday(next, incomes) { return false }
@@ -43,12 +43,12 @@ pub spec fn Stretch.is_between_paydays(self, incomes: [Income]) -> Bool {
 }
 
 // Whether it lies between paydays, and has just the payments that fall there.
-pub spec fn Stretch.is_part_of(self, all: [Payment], incomes: [Income]) -> Bool {
+pub spec fn Stretch.is_part_of(self, all: [Payment], incomes: [Flow]) -> Bool {
   @is_between_paydays(incomes) and @payments == all.filter(payment => @covers(payment.day))
 }
 
 // The earliest wins a tie. There's none if she never needs any cash.
-pub fn tightest(payments: [Payment], incomes: [Income]) -> Stretch? {
+pub fn tightest(payments: [Payment], incomes: [Flow]) -> Stretch? {
   proved require schedule.is_in_order(payments)
 
   claim if result is some(shown) {
@@ -97,7 +97,7 @@ fn tightest_among(stretches: [Stretch]) -> Stretch? {
 }
 
 // Returns the stretches that have payments.
-fn divide(payments: [Payment], incomes: [Income]) -> List<Stretch> {
+fn divide(payments: [Payment], incomes: [Flow]) -> List<Stretch> {
   proved require schedule.is_in_order(payments)
 
   claim every stretch in result { stretch.is_between_paydays(incomes) }
