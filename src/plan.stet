@@ -8,11 +8,19 @@ pub data Plan {
   present: PresentHome?,
   incomes: List<Flow>,
   offers: List<Offer>,
+  budget: Budget?,
 }
 
 // Money that comes in or goes out, once or repeatedly. A payday's amount is 0 if she only gave the
 // dates.
 pub data Flow { amount: Amount, first: Day, repeats: Frequency? }
+
+pub data Budget {
+  savings: Amount,  // She has this as the day `from` begins.
+  from: Day,
+  spending: List<Flow>,
+  cushion: Amount,  // This is the least that she wants to keep.
+}
 
 pub data Offer {
   name: Text,
@@ -43,6 +51,17 @@ pub spec fn Fee.owed_on(self, day: Day, tenancy: Days) -> Int {
 }
 
 pub data Deposit { amount: Amount, due: Day }
+
+// Returns the day that it starts, or that of an earlier fee or deposit.
+pub fn Offer.first_due(self) -> Day {
+  var first = @starts
+  for fee in @fees {
+    if fee.due is :on(day) { first = min(first, day) }
+  }
+
+  for deposit in @deposits { first = min(first, deposit.due) }
+  first
+}
 
 // Returns the days that she has to pay for, whether or not she lives there.
 pub fn Offer.tenancy(self, stay: Days) -> Days {

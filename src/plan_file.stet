@@ -3,12 +3,12 @@ import unicode
 import ./calendar { Cycle, Day, Days }
 import ./fee_names
 import ./money { Amount }
-import ./plan { Deposit, Fee, FeeDue, Flow, HeldDeposit, Offer, Plan, PresentHome }
+import ./plan { Budget, Deposit, Fee, FeeDue, Flow, HeldDeposit, Offer, Plan, PresentHome }
 import ./rent { FinalPeriod, PriceChange, Rent }
 import ./sections { BadValue, Mistake, Section }
 import ./values
 
-type Kind = move | present_home | paydays | offer(name: Text)
+type Kind = move | present_home | paydays | budget | offer(name: Text)
 
 pub fn parse(text: Str) -> Plan {
   all = sections.split(text)
@@ -19,7 +19,7 @@ pub fn parse(text: Str) -> Plan {
   incomes = only_section(all, :paydays).map(section => read_paydays(section)) else []
 
   var offers = List<Offer>(), names = Set<Text>()
-  for section in take all {
+  for section in all {
     :offer(name) = kind_of(section) else continue
     if not names.add(unicode.name_key(name)) {
       fail Mistake { line: section.line, message: "there's already an offer named {name}" }
@@ -32,7 +32,8 @@ pub fn parse(text: Str) -> Plan {
     fail Mistake { line: none, message: "the plan needs at least one [offer NAME] section" }
   }
 
-  Plan { stay, present, incomes, offers }
+  budget = only_section(all, :budget).map(section => read_budget(section, incomes, offers))
+  Plan { stay, present, incomes, offers, budget }
 }
 
 fn kind_of(section: Section) -> Kind {
@@ -40,10 +41,12 @@ fn kind_of(section: Section) -> Kind {
   if title == "move" { return :move }
   if title == "present home" { return :present_home }
   if title == "paydays" { return :paydays }
+  if title == "budget" { return :budget }
   if title.starts_with("offer ") { return :offer(section.title["offer ".size..]) }
   fail Mistake {
     line: section.line,
-    message: "expected [move], [present home], [paydays] or [offer NAME], but found [{section.title}]",
+    message: "expected [move], [present home], [paydays], [budget] or [offer NAME], but found "
+      + "[{section.title}]",
   }
 }
 
@@ -136,6 +139,62 @@ fn read_flow(amount: Amount, timing: Str) -> Flow {
   }
 
   Flow { amount, first: values.day(date), repeats: none }
+}
+
+fn read_budget(take section: Section, incomes: [Flow], offers: [Offer]) -> Budget {
+  claim if succeeds { Section.finish returned _ }
+
+  spending = section.repeated("spending", read_spending)
+  cushion = section.optional("cushion", values.amount) else 0
+
+  // A plan that can't have a balance is refused at this line.
+  (savings, from) = section.required("savings", text => {
+    (amount, day) = read_savings(text)
+    check_offers_are_unpaid(offers, day)
+    if not incomes.is_empty() and incomes.all(income => income.amount == 0) {
+      fail BadValue { message: "a budget needs your pay, so give the amounts in [paydays]" }
+    }
+
+    check_total("spending", spending)
+    check_total("payday", incomes)
+    (amount, day)
+  })
+
+  section.finish()
+
+  Budget { savings, from, spending, cushion }
+}
+
+fn read_savings(text: Str) -> (Amount, Day) {
+  (amount, some(date)) = text.cut_text(" on ")
+    else fail values.expected("an amount and its date, such as 1,500 on 2027-02-05", text)
+  (values.amount(amount), values.day(date))
+}
+
+fn read_spending(text: Str) -> Flow {
+  (amount, some(timing)) = text.cut(' ')
+    else fail values.expected("an amount and its dates, such as 400 weekly from 2027-02-05", text)
+  read_flow(values.amount(amount), timing)
+}
+
+// She can't have paid for a home that she hasn't chosen.
+fn check_offers_are_unpaid(offers: [Offer], savings_date: Day) {
+  offer = offers.first_where(offer => offer.first_due() < savings_date) else return
+  first = offer.first_due()
+  event = if first == offer.starts { "starts" } else { "has a fee or a deposit due" }
+  fail BadValue {
+    message: "[offer {offer.name}] {event} on {calendar.date(first)}, so give your savings on or "
+      + "before that day",
+  }
+}
+
+// Flows can repeat, so they share one Amount's limit, which keeps her balance in range.
+fn check_total(key: Str, flows: [Flow]) {
+  var total: Amount = 0
+  for flow in flows {
+    total = Amount.of(total + flow.amount)
+      else fail BadValue { message: "the {key} lines add up to more than 10,000,000,000" }
+  }
 }
 
 fn read_offer(take section: Section, name: Str, stay: Days) -> Offer {

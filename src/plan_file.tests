@@ -290,3 +290,89 @@ test "a payday needs a date, and amounts are all or none" {
   ) fails Mistake { line: 7, .. }
   expect incomes_of("payday: 2027-01-08\npayday: 5 on 2027-01-09") fails Mistake { line: 8, .. }
 }
+
+// The budget's lines begin at line 7. Any other sections follow them.
+fn budget_with(lines: Str) -> Budget? {
+  parse("{move}[offer A]\nrent: 300 weekly\n[budget]\n{lines}").budget
+}
+
+const savings_line = "savings: 1,500 on 2027-02-05\n"
+
+test "a budget needs only savings, and a plan needs no budget" {
+  expect budget_with(savings_line)
+    == Budget { savings: 1500, from: day("2027-02-05"), spending: [], cushion: 0 }
+  expect budget_with("cushion: 5") fails Mistake { line: 6, .. }
+  expect parse("{move}[offer A]\nrent: 300 weekly").budget is none
+}
+
+test "spending is dated like a payday" {
+  lines = "spending: 400 weekly from 2027-01-08\nspending: 2.50 on 2027-03-01\ncushion: 200"
+  expect budget_with(savings_line + lines) == Budget {
+    savings: 1500,
+    from: day("2027-02-05"),
+    spending: [
+      Flow { amount: 400, first: day("2027-01-08"), repeats: :weekly },
+      Flow { amount: 2.50, first: day("2027-03-01"), repeats: none },
+    ],
+    cushion: 200,
+  }
+}
+
+test "savings need an amount and one date" {
+  value = each("", "1500", "on 2027-02-05", "-5 on 2027-02-05", "5 weekly from 2027-02-05")
+  expect budget_with("savings: {value}") fails Mistake { line: 7, .. }
+}
+
+test "a budget's line that's incomplete, negative, repeated or unknown is refused" {
+  line = each(
+    "spending:",
+    "spending: 400",
+    "spending: 400 weekly",
+    "spending: 2027-03-01",
+    "spending: on 2027-03-01",
+    "spending: weekly from 2027-03-01",
+    "spending: -4 on 2027-03-01",
+    "spending: 10,000,000,000.01 on 2027-03-01",
+    "cushion: -1",
+    "savings: 1 on 2027-02-05",
+    "food: 50",
+    "[budget]",
+  )
+  expect budget_with(savings_line + line) fails Mistake { line: 8, .. }
+}
+
+test "an offer can start, or have a fee or a deposit due, on the savings date but not before" {
+  (line, event) = each(
+    ("starts:", "starts"),
+    ("fee: 150 on", "has a fee or a deposit due"),
+    ("fee: 0 on", "has a fee or a deposit due"),
+    ("deposit: 900 on", "has a fee or a deposit due"),
+  )
+  lines = "{savings_line}[offer Oak]\nrent: 230 weekly\n{line}"
+  expect budget_with("{lines} 2027-02-05") is not none
+  message = "savings: [offer Oak] {event} on 2027-02-04, so give your savings on or before that day"
+  expect budget_with("{lines} 2027-02-04") fails Mistake { line: 7, message }
+}
+
+test "savings can't be dated after the move" {
+  expect budget_with("savings: 0 on 2027-03-02") fails Mistake { line: 7, .. }
+}
+
+test "a budget needs some pay, if any paydays are listed" {
+  paydays = "{savings_line}[paydays]\n"
+  unpaid = each("payday: monthly from 2027-02-25", "payday: 0 monthly from 2027-02-25")
+  expect budget_with(paydays + unpaid) fails Mistake { line: 7, .. }
+  expect budget_with(paydays) is not none
+  expect budget_with("{paydays}payday: 0 on 2027-02-25\npayday: 0.01 on 2027-01-01") is not none
+}
+
+test "with a budget, spending lines share one limit, and payday lines another" {
+  spending = "spending: 5,000,000,000 weekly from 2027-02-05\n".repeat(2)
+  paydays = "[paydays]\n" + "payday: 5,000,000,000 weekly from 2027-02-05\n".repeat(2)
+  more_spending = "spending: 0.01 on 2027-02-05\n"
+  more_pay = "payday: 0.01 on 2027-02-05\n"
+  expect budget_with(savings_line + spending + paydays) is not none
+  expect budget_with(savings_line + spending + more_spending) fails Mistake { line: 7, .. }
+  expect budget_with(savings_line + paydays + more_pay) fails Mistake { line: 7, .. }
+  expect offer_with(paydays + more_pay).name == "A"
+}
