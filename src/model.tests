@@ -5,6 +5,7 @@ import ./calendar
 import ./plan_file
 import ./ranking
 import ./report
+import ./sections { Mistake }
 import ./stretches
 
 // Days are counted from here, so that they often fall on month ends and around a leap day.
@@ -63,12 +64,20 @@ data Move {
 
 fn on(offset: Int) -> Date { origin.plus_days(offset) else panic("it's in the calendar") }
 
-fn money(cents: Int) -> Text { "{cents / 100}.{(cents % 100).zero_pad(2)}" }
+fn money(cents: Int) -> Text {
+  if cents < 0 { return "-{money(-cents)}" }
+  "{cents / 100}.{(cents % 100).zero_pad(2)}"
+}
 
 fn Wait.words(self) -> Text { "{@count} {@unit.name}" }
 
 fn Terms.lines(self) -> Text {
   "rent: {money(@price)} {@often.words}\nfinal period: {if @is_full { "full" } else { "prorated" }}\n"
+}
+
+fn Pay.words(self) -> Text {
+  timing = if @often is some(often) { "{often.words} from" } else { "on" }
+  "{money(@cents)} {timing} {on(@first - 70)}"
 }
 
 fn Move.pays(self) -> List<Pay> {
@@ -77,11 +86,7 @@ fn Move.pays(self) -> List<Pay> {
 
 fn Move.file(self) -> Text {
   var text = "[move]\nmove in: {on(@moves_in)}\nmove out: {on(@moves_in + @nights)}\n[paydays]\n"
-  for pay in @pays() {
-    timing = if pay.often is some(often) { "{often.words} from" } else { "on" }
-    text += "payday: {money(pay.cents)} {timing} {on(pay.first - 70)}\n"
-  }
-
+  for pay in @pays() { text += "payday: {pay.words()}\n" }
   if @present is some(home) {
     text += "[present home]\n{home.terms.lines()}rent due: {on(@moves_in - home.due_before)}\n"
     text += "notice: {home.notice.words()}\nnotice given: {on(home.given - 30)}\n"
@@ -188,10 +193,15 @@ fn Home.price(self, day: Int) -> Int {
   @terms.price + @dated_increases().sum(((from, cents)) => if from <= day { cents } else { 0 })
 }
 
+fn Move.last_day(self, home: Home) -> Int {
+  term_ends = home.term.from(@moves_in - home.early) - 1
+  home.terms.last_day(home.rent_due, max(@moves_in + @nights, term_ends))
+}
+
 fn Move.books(self, home: Home) -> Books {
   var books = @present.map(present => present.books(@moves_in)) else Books()
   first = @moves_in - home.early
-  last = home.terms.last_day(home.rent_due, max(@moves_in + @nights, home.term.from(first) - 1))
+  last = @last_day(home)
   enter_rent(
     edit books,
     home.terms.often,
@@ -354,5 +364,91 @@ test "the printed report matches the model" (generated: Move, is_tie: Bool) {
     expect row[..2] == ["{ranks[place]}", "{index}"]
     expect row[row.size - 3..row.size - 1] == [money(costs[index]), "+{money(extra)}"]
     expect_printed(if place == 0 { first } else { second }, move, books[index])
+  }
+}
+
+// The savings are dated `early` days before the first that either offer needs.
+data Purse { savings: Cents, early: Few, spending: [Pay?; 3], cushion: Cents }
+
+// Offers that are paid for only from their start let the savings date come later, among her present
+// home's rows.
+fn Move.with_late_offers(self) -> Move {
+  var move = copy self
+  for edit home in move.homes {
+    home = Home { ..home, early: 0, deposit_due: 0, dated_fee: (home.dated_fee.0, 70 + @moves_in) }
+  }
+
+  move
+}
+
+fn Purse.first_day(self, move: Move) -> Int {
+  var first: Int = move.moves_in
+  for home in move.homes {
+    first = min(first, move.moves_in - max(home.early, home.deposit_due))
+    first = min(first, home.dated_fee.1 - 70)
+  }
+
+  first - @early
+}
+
+fn Purse.file(self, move: Move) -> Text {
+  var text = "[budget]\nsavings: {money(@savings)} on {on(@first_day(move))}\n"
+  text += "cushion: {money(@cushion)}\n"
+  for spending in @spending {
+    if spending is some(line) { text += "spending: {line.words()}\n" }
+  }
+
+  text + move.file()
+}
+
+data Row { day: Int, pay: Int, spending: Int, housing: Int, balance: Int, refunds: Int }
+
+// Returns a row for every day of her balance.
+fn Purse.rows(self, move: Move, home: Home, savings: Int) -> List<Row> {
+  books = move.books(home)
+  var rows = List<Row>(), balance = savings
+  for day in @first_day(move)..=max(move.last_day(home), books.keys().max() else 0) {
+    pay = move.pays().sum(line => if line.arrives(day) { Int(line.cents) } else { 0 })
+    spending = @spending.sum(line => {
+      if line is some(given) and given.arrives(day) { Int(given.cents) } else { 0 }
+    })
+
+    ledger = books.get(day) else Ledger {}
+    balance += (rows.last()?.refunds else 0) + pay - spending - ledger.paid
+    rows.push(Row { day, pay, spending, housing: ledger.paid, balance, refunds: ledger.refunded })
+  }
+
+  rows
+}
+
+// Returns the lines that describe one home, with single spaces and no commas.
+fn lines_about(text: Str, index: Int) -> List<Text> {
+  (_, some(rest)) = text.cut_text(". {index}\n") else panic("each home has a heading")
+  lines = words_by_line(rest).map(words => words.join(" "))
+  copy lines[..lines.find_where(line => line.ends_with(". {1 - index}")) else lines.size]
+}
+
+fn expect_balance_table(lines: [Text], rows: [Row]) {
+  heading = lines.find("Date Pay Spending Housing Balance Refunds") else panic("there's a table")
+  expected = rows
+    .filter(row => row == rows[0] or row.pay + row.spending + row.housing + row.refunds > 0)
+    .map(row => {
+      amounts = [row.pay, row.spending, row.housing, row.balance, row.refunds]
+      "{on(row.day)} {amounts.map(money).join(" ")}"
+    })
+
+  expect lines[heading + 1..].filter(line => not line.is_empty()) == expected
+}
+
+test "the printed balances match the model" (generated: Move, purse: Purse, is_late: Bool) {
+  move = if is_late { generated.with_late_offers() } else { generated }
+  if move.pays().all(pay => pay.cents == 0) {
+    expect plan_file.parse(purse.file(move)) fails Mistake { line: 2, .. }
+    return
+  }
+
+  text = report.write(plan_file.parse(purse.file(move)), true)
+  for index, home in move.homes {
+    expect_balance_table(lines_about(text, index), purse.rows(move, home, purse.savings))
   }
 }

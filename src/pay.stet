@@ -1,5 +1,5 @@
-// Works out her paydays, and what she's paid on each.
-import ./calendar { Cycle, Day }
+// Works out her paydays, and what she's paid or spends on each day.
+import ./calendar { Cycle, Day, Days }
 import ./money { Money }
 import ./plan { Flow }
 
@@ -75,6 +75,18 @@ fn add_pay(edit pay_by_day: Map<Day, Money>, days: [Day], amount: Money) {
   }
 
   for day in days { pay_by_day.get_or_insert(day, 0) += amount }
+}
+
+// Returns all that these flows move on each of these days.
+pub fn daily_totals(flows: [Flow], days: Days) -> List<Money> {
+  var totals = List<Money>.filled(days.size(), 0)
+  for flow in flows {
+    for day in days_paid(flow, days.last()) {
+      if days.has(day) { totals[day - days.from] += flow.amount }
+    }
+  }
+
+  totals
 }
 
 fn days_paid(flow: Flow, last: Day) -> List<Day> {

@@ -1,6 +1,7 @@
 // Writes the comparison for a person to read.
 import printf
 import unicode
+import ./balance { Entry }
 import ./calendar { Days, date }
 import ./money { show }
 import ./plan { Flow, Plan }
@@ -16,6 +17,9 @@ pub fn write(plan: Plan, shows_payments: Bool) -> Text {
     text += indented(summary(home, plan))
     if not plan.incomes.is_empty() { text += indented(tightest_stretch(home, plan.incomes)) }
     if shows_payments { text += "\n{indented(payment_table(home.payments))}" }
+    if shows_payments and plan.budget is some(budget) {
+      text += "\n{indented(balance_table(balance.daily(budget, plan.incomes, home)))}"
+    }
   }
 
   if plan.incomes.is_empty() {
@@ -120,6 +124,18 @@ fn payment_table(payments: [Payment]) -> Text {
   }
 
   unicode.format_table(rows, [:left, :left, :right, :right, :right])
+}
+
+// The savings date has a row even if no money moves on it.
+fn balance_table(entries: [Entry]) -> Text {
+  var rows: List<List<Text>> = [["Date", "Pay", "Spending", "Housing", "Balance", "Refunds"]]
+  for at, entry in entries {
+    if at > 0 and not entry.moves_money() { continue }
+    amounts = [entry.pay, entry.spending, entry.housing, entry.balance, entry.refunds]
+    rows.push(["{date(entry.day)}"] + amounts.map(show))
+  }
+
+  unicode.format_table(rows, [:left, :right, :right, :right, :right, :right])
 }
 
 fn describe(purpose: Purpose) -> Text {
