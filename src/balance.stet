@@ -60,3 +60,28 @@ fn daily_housing(payments: [Payment], days: Days) -> (List<Money>, List<Money>) 
 
   (paid, refunded)
 }
+
+// Whether her money lasts. `days_below` and `first_below` are about her cushion.
+pub data Outlook {
+  lowest: Entry,  // The earliest wins a tie.
+  savings_needed: Money,
+  still_to_save: Money,
+  days_below: Int,
+  first_below: Day?,
+}
+
+pub fn outlook(budget: Budget, incomes: [Flow], home: Schedule) -> Outlook {
+  entries = daily(budget, incomes, home)
+  lowest =
+    entries.min_by(entry => entry.balance) else panic("no tenancy starts before the savings date")
+
+  // Each cent more of savings adds a cent to every day's balance.
+  shortfall = budget.cushion - lowest.balance
+  Outlook {
+    lowest,
+    savings_needed: max(budget.savings + shortfall, 0),
+    still_to_save: max(shortfall, 0),
+    days_below: entries.count(entry => entry.balance < budget.cushion),
+    first_below: entries.first_where(entry => entry.balance < budget.cushion)?.day,
+  }
+}

@@ -440,6 +440,34 @@ fn expect_balance_table(lines: [Text], rows: [Row]) {
   expect lines[heading + 1..].filter(line => not line.is_empty()) == expected
 }
 
+fn Purse.lasts(self, move: Move, home: Home, savings: Int) -> Bool {
+  @rows(move, home, savings).all(row => row.balance >= @cushion)
+}
+
+// The savings that she's told to have are tried, and not worked out again. Returns them.
+fn expect_outlook(lines: [Text], move: Move, purse: Purse, home: Home) -> Int {
+  at = lines.find_where(line => line.starts_with("Lowest")) else panic("there's a budget")
+  needed = lines[at + 1].words().list()[4].replace(".", "").to_int() else panic("it's an amount")
+  expect needed >= 0 and purse.lasts(move, home, needed)
+  expect needed == 0 or not purse.lasts(move, home, needed - 1)
+
+  rows = purse.rows(move, home, purse.savings)
+  lowest = rows.sorted_by(row => (row.balance, row.day))[0]
+  var expected: List<Text> = [
+    "Lowest balance: {money(lowest.balance)} on {on(lowest.day)}",
+    "You need savings of {money(needed)} and have {money(purse.savings)}.",
+  ]
+
+  below = rows.filter(row => row.balance < purse.cushion)
+  if below.first() is some(first) {
+    days = if below.size == 1 { "1 day" } else { "{below.size} days" }
+    expected.push("You're below {money(purse.cushion)} on {days} first on {on(first.day)}.")
+  }
+
+  expect lines[at..lines.find("") else lines.size] == expected
+  needed
+}
+
 test "the printed balances match the model" (generated: Move, purse: Purse, is_late: Bool) {
   move = if is_late { generated.with_late_offers() } else { generated }
   if move.pays().all(pay => pay.cents == 0) {
@@ -449,6 +477,28 @@ test "the printed balances match the model" (generated: Move, purse: Purse, is_l
 
   text = report.write(plan_file.parse(purse.file(move)), true)
   for index, home in move.homes {
-    expect_balance_table(lines_about(text, index), purse.rows(move, home, purse.savings))
+    lines = lines_about(text, index)
+    expect_balance_table(lines, purse.rows(move, home, purse.savings))
+    needed = expect_outlook(lines, move, purse, home)
+    ranked = words_by_line(text)[3..5].filter(row => row[1] == "{index}")
+    expect ranked.map(row => row[row.size - 1]) == [money(max(needed - purse.savings, 0))]
+  }
+}
+
+test "a budget only adds to the report" (move: Move, purse: Purse) {
+  if move.pays().all(pay => pay.cents == 0) { return }
+  plain = report.write(plan_file.parse(move.file()), true)
+  budgeted = report.write(plan_file.parse(purse.file(move)), true)
+  for at in 2..5 {
+    expect budgeted.lines()[at].starts_with("{plain.lines()[at]}  ")
+  }
+
+  for index in 0..2 {
+    var lines = lines_about(budgeted, index)
+    table = lines.find_where(line => line.starts_with("Date Pay ")) else panic("there's a table")
+    lines.truncate(table)
+    added = ["Lowest balance:", "You need savings", "You're below"]
+    lines.retain(line => not line.is_empty() and not added.any(start => line.starts_with(start)))
+    expect lines == lines_about(plain, index).filter(line => not line.is_empty())
   }
 }

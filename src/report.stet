@@ -1,21 +1,26 @@
 // Writes the comparison for a person to read.
 import printf
 import unicode
-import ./balance { Entry }
+import ./balance { Entry, Outlook }
 import ./calendar { Days, date }
 import ./money { show }
-import ./plan { Flow, Plan }
+import ./plan { Budget, Flow, Plan }
 import ./ranking
 import ./schedule { Payment, Purpose, Schedule }
 import ./stretches { Stretch }
 
 pub fn write(plan: Plan, shows_payments: Bool) -> Text {
   homes = ranking.cheapest_first(plan)
-  var text = "Your stay: {span_with_size(plan.stay)}\n\n{ranking_table(homes, plan.stay)}"
-  for home in homes {
+  outlooks = plan.budget.map(budget => {
+    homes.map(home => balance.outlook(budget, plan.incomes, home))
+  }) else []
+
+  var text = "Your stay: {span_with_size(plan.stay)}\n\n{ranking_table(homes, outlooks, plan.stay)}"
+  for place, home in homes {
     text += "\n{ranking.rank(home, homes)}. {printf.replace_control_chars(home.offer.name)}\n"
     text += indented(summary(home, plan))
     if not plan.incomes.is_empty() { text += indented(tightest_stretch(home, plan.incomes)) }
+    if plan.budget is some(budget) { text += indented(lowest_balance(outlooks[place], budget)) }
     if shows_payments { text += "\n{indented(payment_table(home.payments))}" }
     if shows_payments and plan.budget is some(budget) {
       text += "\n{indented(balance_table(balance.daily(budget, plan.incomes, home)))}"
@@ -29,7 +34,8 @@ pub fn write(plan: Plan, shows_payments: Bool) -> Text {
   text
 }
 
-fn ranking_table(homes: [Schedule], stay: Days) -> Text {
+// There's an outlook for each home, or none if she has no budget.
+fn ranking_table(homes: [Schedule], outlooks: [Outlook], stay: Days) -> Text {
   var rows: List<List<Text>> = [["Rank", "Home", "Advertised", "Total cost", "Extra", "Per day"]]
   for home in homes {
     rent = home.offer.rent
@@ -43,7 +49,10 @@ fn ranking_table(homes: [Schedule], stay: Days) -> Text {
     ])
   }
 
-  unicode.format_table(rows, [:right, :left, :left, :right, :right, :right])
+  if not outlooks.is_empty() { rows[0].push("Still to save") }
+  for place, outlook in outlooks { rows[place + 1].push(show(outlook.still_to_save)) }
+
+  unicode.format_table(rows, [:right, :left, :left, :right, :right, :right, :right])
 }
 
 fn summary(home: Schedule, plan: Plan) -> Text {
@@ -109,6 +118,17 @@ fn stretch_dates(stretch: Stretch) -> Text {
     (some(last), none) => "from your last payday, {date(last.day)}"
     (none, none) => panic("an income has at least one payday")
   }
+}
+
+fn lowest_balance(outlook: Outlook, budget: Budget) -> Text {
+  var text =
+    "You need savings of {show(outlook.savings_needed)}, and have {show(budget.savings)}.\n"
+  if outlook.first_below is some(first) {
+    days = outlook.days_below.with_noun("day", "days")
+    text += "You're below {show(budget.cushion)} on {days}, first on {date(first)}.\n"
+  }
+
+  "Lowest balance: {show(outlook.lowest.balance)} on {date(outlook.lowest.day)}\n{indented(text)}"
 }
 
 fn payment_cells(payment: Payment) -> List<Text> {
