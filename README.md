@@ -2,22 +2,23 @@
 
 `true-rent` compares homes that are priced weekly, every four weeks or monthly, over the dates that
 you'll really live there. It builds each home's payment schedule, ranks the total costs, and shows
-the tightest stretch between your paydays.
+the tightest stretch between your paydays. With a budget, it also tells you whether your money lasts,
+and how much to have saved.
 
     stet build -o tmp/true-rent
 
     tmp/true-rent --example > tmp/plan.txt    # a plan to edit
     tmp/true-rent tmp/plan.txt                # the ranking, and each home's tightest stretch
-    tmp/true-rent --schedule tmp/plan.txt     # also every payment, and the cash for each date
+    tmp/true-rent --schedule tmp/plan.txt     # also every payment, and each date's cash and balance
 
 For [the example plan](example-plan.txt), the report begins:
 
     Your stay: 2027-03-01 to 2027-11-20 (265 days)
 
-    Rank  Home        Advertised                 Total cost      Extra  Per day
-       1  Elm Street  1,250.00 monthly            11,713.83      +0.00    44.20
-       2  Canal View  1,200.00 every four weeks   11,900.00    +186.17    44.91
-       3  Mill Lofts  275.00 weekly               14,247.86  +2,534.03    53.77
+    Rank  Home        Advertised                 Total cost      Extra  Per day  Still to save
+       1  Elm Street  1,250.00 monthly            11,713.83      +0.00    44.20       1,417.86
+       2  Canal View  1,200.00 every four weeks   11,900.00    +186.17    44.91         842.86
+       3  Mill Lofts  275.00 weekly               14,247.86  +2,534.03    53.77           0.00
 
     1. Elm Street
        Tenancy: 2027-02-22 to 2027-11-20 (272 days)
@@ -28,6 +29,9 @@ For [the example plan](example-plan.txt), the report begins:
           You need 3,125.00, which is 1,525.00 more than your pay of 1,600.00.
           2027-02-19  Deposit             1,875.00
           2027-02-22  Rent to 2027-03-21  1,250.00
+       Lowest balance: -1,217.86 on 2027-03-01
+          You need savings of 2,917.86, and have 1,500.00.
+          You're below 200.00 on 28 days, first on 2027-02-22.
 
 It exits with 1 for a mistake in the plan, 2 for a wrong command line or a file that can't be read,
 and 3 if the report couldn't be written.
@@ -65,12 +69,26 @@ or `6 months`. Amounts have no currency sign. Anything that repeats is `weekly`,
 | `final period: full` | if notice has to run to the end of a rent period |
 | `deposit: 1100` | what you'll get back. It needs a `deposit back: LENGTH` too |
 
-| `[paydays]`, for the tightest stretch | |
+| `[paydays]`, for the tightest stretch and your balance | |
 |-|-|
 | `payday: 1600 monthly from DATE` + | or `500 on DATE`. Start on or before your first payment. Leave the amounts off every line to give just the dates |
 
 For pay twice a month, write two monthly lines. For pay or rent on the last day of each month, give
 a date that's a 31st.
+
+| `[budget]`, for your balance | |
+|-|-|
+| **`savings: 1500 on DATE`** | what you have as that day begins |
+| `spending: 400 weekly from DATE` + | or `250 on DATE`. Your living costs, apart from the homes' payments |
+| `cushion: 200` | the least that you want to keep. Otherwise it's 0 |
+
+A budget is refused, at its `savings` line, if:
+- an offer starts, or has a fee or a deposit due, before the savings date
+- paydays are listed, but none has any pay
+- the spending lines' amounts add up to more than 10,000,000,000, or the payday lines' do.
+
+Your present home's rent is counted from its `rent due`. So make that no later than your first rent
+day on or after the savings date, or your balance will be too high.
 
 ## How it counts
 - **Total cost** is the rent for the whole tenancy, its fees, and your present home's rent from the
@@ -87,6 +105,17 @@ a date that's a 31st.
 - **A stretch** runs from a payday to the day before the next. The tightest is the one where the cash
   that you need, including deposits, is highest compared with that payday's pay. Each stands alone,
   with nothing carried over. A refund helps only with payments on later days.
+- **Your balance** is followed for each home, on every day from the savings date through that
+  tenancy's last day, or its schedule's last row if that's later. It's taken after the day's pay,
+  spending and payments for both homes, and before its refunds, which count from the next day. It
+  carries over, and can be negative. Pay, spending and your present home's rows before the savings
+  date are already in your savings, but later refunds still come. With no paydays, you have no pay.
+- **The savings that you need** are the least, from 0.00 up, that keep every day's balance at or
+  above your cushion. `Still to save` is that less what you have, or 0.00 if you have enough. A
+  budget never changes a cost, a rank, a payment or a tightest stretch.
+- **The balance table** follows each home's payments with `--schedule`. It has a row for the savings
+  date, and for each later day on which money moves. `Housing` is that day's payments together, and
+  `Refunds` aren't in that row's balance yet.
 
 ## What's proved, and what's tested
 The proofs start from the plan as it was read, and stop before the report is printed.

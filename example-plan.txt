@@ -8,6 +8,12 @@ move out: 2027-11-20
 [paydays]
 payday: 1,600 every two weeks from 2027-02-05
 
+[budget]
+savings: 1,500 on 2027-02-05
+spending: 400 weekly from 2027-02-05
+spending: 250 on 2027-03-01
+cushion: 200
+
 [present home]
 rent: 1,100 monthly
 rent due: 2027-02-15
