@@ -39,9 +39,33 @@ sed -e 's/^notice: .*/notice: 0 days/' -e '/^final period/d' widest > overpaid
 grep -q "2999-12-30  Present home's rent overpaid  *7,142,857,142.86 " out
 grep -q "3833-03-31  Present home's overpaid rent back  *-7,142,857,142.86 " out
 
+# The longest balance runs from 1900 to 4666. It's lowest with the most spending and no pay.
+cat widest - > earning <<'END'
+[offer Dearest]
+rent: 10,000,000,000 weekly
+starts: 1900-01-01
+fee: 10,000,000,000 weekly
+minimum term: 9999 months
+[budget]
+savings: 10,000,000,000 on 1900-01-01
+cushion: 10,000,000,000
+END
+"$PROGRAM" --schedule earning > out
+grep -q '^   4666-06-25  10,000,000,000.00 ' out
+sed '/^payday/d' earning > spending
+echo 'spending: 10,000,000,000 weekly from 1900-01-01' >> spending
+"$PROGRAM" --schedule spending > out
+[ "$(grep -cF 'below 10,000,000,000.00 on 1,010,442 days, first on 1900-01-01.' out)" = 3 ]
+
 printf '[move]\nmove in: 2027-01-01\nmove out: 2027-12-31\n' > many
 printf '[paydays]\npayday: monthly from 2026-12-25\n' >> many
 awk 'BEGIN { for (n = 5000; n > 0; n--) printf "[offer %d]\nrent: %d weekly\n", n, n }' >> many
 "$PROGRAM" many > out
 grep -qx '1\. 1' out
 grep -qx '5000\. 5000' out
+
+# A year at 5,000 a week is 260,714.29. She also spends 53.00, and is paid 0.12.
+sed 's/^payday: /payday: 0.01 /' many > budgeted
+printf '[budget]\nsavings: 0 on 2027-01-01\nspending: 1 weekly from 2027-01-01\n' >> budgeted
+"$PROGRAM" --schedule budgeted > out
+grep -qF 'You need savings of 260,767.17, and have 0.00.' out
