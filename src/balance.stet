@@ -18,8 +18,71 @@ pub data Entry {
 
 pub fn Entry.moves_money(self) -> Bool { @pay > 0 or @spending > 0 or @housing > 0 or @refunds > 0 }
 
+// Whether she has a balance on this day.
+pub spec fn is_followed(day: Day, budget: Budget, home: Schedule) -> Bool {
+  day >= budget.from
+    and (day < home.tenancy.until or any payment in home.payments { day <= payment.day })
+}
+
+// Returns her balance on this day in cents, if she starts with `savings`. Everything from the
+// savings date through that day counts once, apart from the day's own refunds.
+pub spec fn balance_on(
+  day: Day,
+  savings: Int,
+  budget: Budget,
+  incomes: [Flow],
+  home: Schedule,
+) -> Int {
+  savings
+    + total_through(budget.from, day, incomes)
+    - total_through(budget.from, day, budget.spending)
+    - home.payments.sum(payment => counted(payment, budget.from, day))
+}
+
+spec fn total_through(first: Day, last: Day, flows: [Flow]) -> Int {
+  decreases max(last - first, 0)
+
+  pay.total_on(last, flows) + if last <= first { 0 } else { total_through(first, last - 1, flows) }
+}
+
+spec fn counted(payment: Payment, first: Day, last: Day) -> Int {
+  is_in_time = if payment.cash < 0 { payment.day < last } else { payment.day <= last }
+  if payment.day >= first and is_in_time { payment.cash.units } else { 0 }
+}
+
+spec fn paid_on(day: Day, payments: [Payment]) -> Int {
+  payments.sum(payment => if payment.day == day and payment.cash > 0 {
+    payment.cash.units
+  } else {
+    0
+  })
+}
+
+spec fn refunded_on(day: Day, payments: [Payment]) -> Int {
+  payments.sum(payment => if payment.day == day and payment.cash < 0 {
+    -payment.cash.units
+  } else {
+    0
+  })
+}
+
+pub spec fn Entry.is_right(self, budget: Budget, incomes: [Flow], home: Schedule) -> Bool {
+  @pay.units == pay.total_on(@day, incomes)
+    and @spending.units == pay.total_on(@day, budget.spending)
+    and @housing.units == paid_on(@day, home.payments)
+    and @refunds.units == refunded_on(@day, home.payments)
+    and @balance.units == balance_on(@day, budget.savings.units, budget, incomes, home)
+}
+
 // Returns an entry for every day from the savings date, until the tenancy and its payments end.
 pub fn daily(budget: Budget, incomes: [Flow], home: Schedule) -> List<Entry> {
+  claim every at, entry in result { entry.day == budget.from + at }
+  claim every day: Day {
+    is_followed(day, budget, home) == (0 <= day - budget.from < result.size)
+  }
+
+  claim every entry in result { entry.is_right(budget, incomes, home) }
+
   days = days_followed(budget, home)
   earned = pay.daily_totals(incomes, days)
   spent = pay.daily_totals(budget.spending, days)
@@ -27,6 +90,17 @@ pub fn daily(budget: Budget, incomes: [Flow], home: Schedule) -> List<Entry> {
 
   var entries = List<Entry>(), carried: Money = budget.savings
   for at in 0..days.size() {
+    invariant entries.size == at
+    invariant every index, entry in entries { entry.day == budget.from + index }
+    invariant every entry in entries { entry.is_right(budget, incomes, home) }
+    invariant carried.units
+      == if at == 0 {
+        budget.savings.units
+      } else {
+        entries[at - 1].balance.units + entries[at - 1].refunds.units
+      }
+
+    proof payments_carry_over(home.payments, days.from, days.from + at)
     balance = carried + earned[at] - spent[at] - housing[at]
     entries.push(Entry {
       day: days.from + at,
@@ -43,7 +117,23 @@ pub fn daily(budget: Budget, incomes: [Flow], home: Schedule) -> List<Entry> {
   entries
 }
 
+// Each day counts its own payments, and the refunds of the day before.
+proof fn payments_carry_over(payments: [Payment], first: Day, day: Day) {
+  require first <= day
+
+  claim payments.sum(payment => counted(payment, first, day))
+    == paid_on(day, payments)
+      + if day == first {
+        0
+      } else {
+        payments.sum(payment => counted(payment, first, day - 1)) - refunded_on(day - 1, payments)
+      }
+}
+
 fn days_followed(budget: Budget, home: Schedule) -> Days {
+  claim result.from == budget.from
+  claim every day: Day { result.has(day) == is_followed(day, budget, home) }
+
   var until = home.tenancy.until
   for payment in home.payments { until = max(until, payment.day + 1) }
   Days { from: budget.from, until }
@@ -51,8 +141,20 @@ fn days_followed(budget: Budget, home: Schedule) -> Days {
 
 // Returns what she pays on each of these days, and what she gets back.
 fn daily_housing(payments: [Payment], days: Days) -> (List<Money>, List<Money>) {
+  claim result.0.size == days.size() and result.1.size == days.size()
+  claim every day in days.from..days.until {
+    result.0[day - days.from].units == paid_on(day, payments)
+      and result.1[day - days.from].units == refunded_on(day, payments)
+  }
+
   var paid = List<Money>.filled(days.size(), 0), refunded = List<Money>.filled(days.size(), 0)
-  for payment in payments {
+  for done, payment in payments {
+    invariant paid.size == days.size() and refunded.size == days.size()
+    invariant every day in days.from..days.until {
+      paid[day - days.from].units == paid_on(day, payments[..done])
+        and refunded[day - days.from].units == refunded_on(day, payments[..done])
+    }
+
     if not days.has(payment.day) { continue }
     at = payment.day - days.from
     if payment.cash < 0 { refunded[at] -= payment.cash } else { paid[at] += payment.cash }

@@ -79,10 +79,25 @@ fn add_pay(edit pay_by_day: Map<Day, Money>, days: [Day], amount: Money) {
 
 // Returns all that these flows move on each of these days.
 pub fn daily_totals(flows: [Flow], days: Days) -> List<Money> {
+  claim result.size == days.size()
+  claim every day in days.from..days.until { result[day - days.from].units == total_on(day, flows) }
+
   var totals = List<Money>.filled(days.size(), 0)
-  for flow in flows {
-    for day in days_paid(flow, days.last()) {
-      if days.has(day) { totals[day - days.from] += flow.amount }
+  for at, flow in flows {
+    invariant totals.size == days.size()
+    invariant every day in days.from..days.until {
+      totals[day - days.from].units == total_on(day, flows[..at])
+    }
+
+    paid = days_paid(flow, days.last())
+    for done, paid_on in paid {
+      invariant totals.size == days.size()
+      invariant every day in days.from..days.until {
+        totals[day - days.from].units
+          == total_on(day, flows[..at]) + paid[..done].count_of(day) * flow.amount.units
+      }
+
+      if days.has(paid_on) { totals[paid_on - days.from] += flow.amount }
     }
   }
 
