@@ -172,8 +172,41 @@ pub data Outlook {
   first_below: Day?,
 }
 
+// Whether no day's balance is below her cushion, if she starts with this many cents.
+pub spec fn lasts(savings: Int, budget: Budget, incomes: [Flow], home: Schedule) -> Bool {
+  every day: Day {
+    if is_followed(day, budget, home) {
+      balance_on(day, savings, budget, incomes, home) >= budget.cushion.units
+    }
+  }
+}
+
 pub fn outlook(budget: Budget, incomes: [Flow], home: Schedule) -> Outlook {
+  claim is_followed(result.lowest.day, budget, home)
+    and result.lowest.is_right(budget, incomes, home)
+  claim every day: Day {
+    if is_followed(day, budget, home) {
+      balance = balance_on(day, budget.savings.units, budget, incomes, home)
+      balance > result.lowest.balance.units
+        or (balance == result.lowest.balance.units and day >= result.lowest.day)
+    }
+  }
+
+  // The savings that she's told to have are enough, and a cent less isn't.
+  claim result.savings_needed >= 0 and lasts(result.savings_needed.units, budget, incomes, home)
+  claim result.savings_needed == 0
+    or not lasts(result.savings_needed.units - 1, budget, incomes, home)
+  claim result.still_to_save.units == max(result.savings_needed.units - budget.savings.units, 0)
+
+  // She's warned, and told to save, exactly when her own savings don't last.
+  claim (result.first_below is none) == lasts(budget.savings.units, budget, incomes, home)
+  claim (result.still_to_save == 0) == lasts(budget.savings.units, budget, incomes, home)
+
   entries = daily(budget, incomes, home)
+  prove every day: Day {
+    if is_followed(day, budget, home) { entries[day - budget.from].day == day }
+  }
+
   lowest =
     entries.min_by(entry => entry.balance) else panic("no tenancy starts before the savings date")
 
