@@ -54,6 +54,13 @@ pub data Deposit { amount: Amount, due: Day }
 
 // Returns the day that it starts, or that of an earlier fee or deposit.
 pub fn Offer.first_due(self) -> Day {
+  claim result <= @starts
+  claim every fee in @fees { not (fee.due is :on(day) and day < result) }
+  claim every deposit in @deposits { result <= deposit.due }
+  claim result == @starts
+    or @fees.any(fee => fee.due == :on(result))
+    or @deposits.any(deposit => deposit.due == result)
+
   var first = @starts
   for fee in @fees {
     if fee.due is :on(day) { first = min(first, day) }

@@ -179,6 +179,8 @@ fn read_spending(text: Str) -> Flow {
 
 // She can't have paid for a home that she hasn't chosen.
 fn check_offers_are_unpaid(offers: [Offer], savings_date: Day) {
+  claim succeeds == every offer in offers { offer.first_due() >= savings_date }
+
   offer = offers.first_where(offer => offer.first_due() < savings_date) else return
   first = offer.first_due()
   event = if first == offer.starts { "starts" } else { "has a fee or a deposit due" }

@@ -44,7 +44,7 @@ pub proof fn cheaper_ranks_higher(one: Schedule, other: Schedule, all: [Schedule
   claim (rank(one, all) < rank(other, all)) == (one.cost < other.cost)
 }
 
-// No change to any of a plan's deposits changes the rank of any offer.
+// No change to any of a plan's deposits, or to its budget, changes the rank of any offer.
 pub proof fn deposits_do_not_change_ranks(plan: Plan, other: Plan, index: Int) {
   require schedule.is_same_move(plan, other), 0 <= index < plan.offers.size == other.offers.size
   require every at, offer in plan.offers {

@@ -124,6 +124,10 @@ fn rent_payments(rent: Rent, tenancy: Days) -> List<Payment> {
 
 fn fee_payments(fees: [Fee], tenancy: Days) -> List<Payment> {
   claim every payment in result { payment.purpose is :fee(_) and payment.cost == payment.cash }
+  claim every payment in result {
+    any fee in fees { fee.is_due(payment.day, tenancy) }
+  }
+
   claim every day: Day {
     result.sum(payment => payment.fee_on(day)) == fees.sum(fee => fee.owed_on(day, tenancy))
   }
@@ -146,6 +150,10 @@ fn fee_days(fee: Fee, tenancy: Days) -> List<Day> {
 
 fn deposit_payments(deposits: [Deposit], comes_back: Day) -> List<Payment> {
   claim every payment in result { payment.purpose is :deposit or payment.day == comes_back }
+  claim every payment in result {
+    if payment.purpose is :deposit { deposits.any(deposit => deposit.due == payment.day) }
+  }
+
   claim every payment in result { payment.cost == 0 }
   claim every day: Day {
     result.sum(payment => payment.cash_for(:deposit, day))

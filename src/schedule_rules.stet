@@ -414,6 +414,36 @@ pub proof fn deposits_are_not_costs(plan: Plan, offer: Offer, other_plan: Plan, 
   }
 }
 
+// A budget changes none of a home's payments, nor its cost. Its tightest stretch is found from just
+// those payments and her paydays.
+pub proof fn budget_is_ignored(plan: Plan, other: Plan, offer: Offer) {
+  require other == Plan { ..plan, budget: other.budget }
+
+  claim if build(plan, offer) returns one and build(other, offer) returns two { one == two }
+}
+
+// Only her present home has rows before the offer's `first_due`. So savings that are dated by then
+// leave none of the offer's payments out of her balance.
+pub proof fn nothing_is_paid_before_first_due(plan: Plan, offer: Offer) {
+  require offer.starts < plan.stay.until
+
+  claim if build(plan, offer) returns home {
+    every payment in home.payments {
+      if payment.purpose is :rent(_) | :fee(_) | :deposit | :deposit_back {
+        payment.day >= offer.first_due()
+      }
+    }
+  }
+
+  if build(plan, offer) returns home {
+    first = offer.first_due()
+    comes_back = offer.deposit_back.after(home.tenancy.last())
+    prove every payment in rent_payments(offer.rent, home.tenancy) { payment.day >= first }
+    prove every payment in fee_payments(offer.fees, home.tenancy) { payment.day >= first }
+    prove every payment in deposit_payments(offer.deposits, comes_back) { payment.day >= first }
+  }
+}
+
 // With these two, a rule about one kind of payment needs only that the other kinds add nothing.
 proof fn sums_by_kind(plan: Plan, offer: Offer, cents: fn(Payment) -> Int) {
   claim if build(plan, offer) returns home {
