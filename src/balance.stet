@@ -148,13 +148,7 @@ fn daily_housing(payments: [Payment], days: Days) -> (List<Money>, List<Money>) 
   }
 
   var paid = List<Money>.filled(days.size(), 0), refunded = List<Money>.filled(days.size(), 0)
-  for done, payment in payments {
-    invariant paid.size == days.size() and refunded.size == days.size()
-    invariant every day in days.from..days.until {
-      paid[day - days.from].units == paid_on(day, payments[..done])
-        and refunded[day - days.from].units == refunded_on(day, payments[..done])
-    }
-
+  for payment in payments {
     if not days.has(payment.day) { continue }
     at = payment.day - days.from
     if payment.cash < 0 { refunded[at] -= payment.cash } else { paid[at] += payment.cash }

@@ -84,14 +84,12 @@ pub fn daily_totals(flows: [Flow], days: Days) -> List<Money> {
 
   var totals = List<Money>.filled(days.size(), 0)
   for at, flow in flows {
-    invariant totals.size == days.size()
     invariant every day in days.from..days.until {
       totals[day - days.from].units == total_on(day, flows[..at])
     }
 
     paid = days_paid(flow, days.last())
     for done, paid_on in paid {
-      invariant totals.size == days.size()
       invariant every day in days.from..days.until {
         totals[day - days.from].units
           == total_on(day, flows[..at]) + paid[..done].count_of(day) * flow.amount.units

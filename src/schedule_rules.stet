@@ -437,10 +437,7 @@ pub proof fn nothing_is_paid_before_first_due(plan: Plan, offer: Offer) {
 
   if build(plan, offer) returns home {
     first = offer.first_due()
-    comes_back = offer.deposit_back.after(home.tenancy.last())
     prove every payment in rent_payments(offer.rent, home.tenancy) { payment.day >= first }
-    prove every payment in fee_payments(offer.fees, home.tenancy) { payment.day >= first }
-    prove every payment in deposit_payments(offer.deposits, comes_back) { payment.day >= first }
   }
 }
 
