@@ -63,9 +63,8 @@
 - An amount of 0.00 moves no money, so it gets no row in the balance table. It still makes the
   balance run to its day if it's the schedule's last row, and an offer's fee or deposit of 0.00 is
   still refused before the savings date.
-- With a budget, the spending lines' amounts together can't exceed 10,000,000,000, and nor can the
-  payday lines'. That's reported at the `savings` line, but one amount that's too large by itself
-  is reported at its own.
+- A spending or payday amount that's too large by itself is reported at its own line, and not at
+  `savings`.
 - Years run from 1900 to 2999, lengths to 9,999, and amounts to 10,000,000,000, as do one offer's
   fees together. These keep dates and totals in range.
 - `1,20`, `0,125`, `1.200` and a percentage with a comma are refused as ambiguous.

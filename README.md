@@ -145,6 +145,14 @@ These are proved, for every plan that gets a report:
   the last, and has just its own payday's pay. Each payment is in just the stretch of its date. The
   cash needed is exactly enough to make those payments in order, with a day's refunds last. Of all
   the stretches that need cash, none is tighter than the one that's chosen.
+- **Balances.** A home has one for each day from the savings date through its tenancy's last day or
+  its schedule's last row, and for no other. It's your savings with each pay, spending, payment and
+  refund from the savings date on counted once, and a refund only from the next day. The lowest is
+  the earliest day with the least.
+- **Savings.** With the savings that you're told you need, no day's balance is below your cushion.
+  If you need any, then with a cent less some day's is. `Still to save` is what you lack of them,
+  and is 0.00 exactly when no day is below your cushion.
+- **Budgets.** Adding or changing one changes no home's payments, cost or rank.
 - **Lines.** Reading a key gives one value for each of its lines, or reports a mistake. Each
   section's reader also runs a check that refuses any line that's left over. Giving every section to
   its reader, and using each value, are only tested.
@@ -155,11 +163,15 @@ These are only tested:
 - That a named fee has to say when it's paid, and that its name hides no other timing or amount.
   That goes by English words and numbers that stand alone, so it misses a name such as
   `parking until Easter` or `parking and 40gbp storage`. `--schedule` shows what's really charged.
+- That a budget is refused when it should be. An offer that passes the check of its dates is proved
+  to have no payment before the savings date, but making that check is only tested.
+- That a budget changes no tightest stretch, which is found from just the payments and your paydays.
+- How many days are below your cushion, which is the first, and which days the balance table lists.
 - Which of two tied homes or stretches comes first, and where the overpaid rent's rows come among
   that day's payments or refunds.
-- Printing each rank, cost and stretch beside the right home, and the report's other figures: the
-  extra cost, the cost per day, the cost's parts, the overlap, what free periods save and what's
-  owed after you leave.
+- Printing each rank, cost, stretch and balance beside the right home, and the report's other
+  figures: the extra cost, the cost per day, the cost's parts, the overlap, what free periods save
+  and what's owed after you leave.
 
-On generated plans, the printed ranks, costs, cash for each day and tightest stretch are compared
-with a separate day-by-day model. Overflow is checked at run time.
+On generated plans, the printed ranks, costs, cash for each day, tightest stretch, balances and
+savings needed are compared with a separate day-by-day model. Overflow is checked at run time.
