@@ -1,10 +1,10 @@
 # Notes
 
 ## Open questions
-- **Should her balance count her present home's rent days before `rent due`?** Today it doesn't,
-  since that home's schedule starts at `rent due` and a budget never changes its payments. So if a
-  rent day lies between the savings date and `rent due`, her balance is too high by that rent.
-  README.md tells her to give the first one. Refusing such a plan would be safer.
+- **If `paid ahead` runs past the tenancy's last day, does the landlord still take all of it?** Today
+  she pays only for the tenancy's days, as with any last rent, so six months ahead on a two-month
+  stay is two months' rent. If the landlord takes six and refunds four, she needs more than she's
+  shown. README.md warns her, and says to give a `minimum term` if she owes it all.
 
 ## Rules that must always hold
 1. A month is a calendar month, and is never treated as four weeks.
@@ -23,6 +23,9 @@
 11. From the savings date on, my balance counts each pay, spending, payment and refund exactly once,
     and no refund helps on the day that it arrives.
 12. A budget never changes a home's cost, rank, payments or tightest stretch.
+13. Rent that I pay ahead is all cash that I need on its date, and none of that home's other rent
+    falls due before the days that it covers have passed.
+14. No balance that I'm shown leaves out a rent day of my present home from the savings date on.
 
 ## Other rules
 - Part of a period is worth its days over that period's own days, so ten days of a 31-day month cost
@@ -43,6 +46,8 @@
 - Free periods don't lengthen a minimum term or reduce fees. Days that are free twice count once.
   Free months that are counted from a monthly rent day are whole rent periods. `1 month after
   11 months` is counted from the tenancy's start, so it's all of the twelfth month.
+- Rent ahead is the sum of the bills that it replaces, each rounded by itself, so it never changes a
+  cost. A free period doesn't lengthen it, and it has its row even if it's 0.00 or covers one period.
 - A repeating fee is charged in full from the tenancy's first day for as long as the tenancy lasts.
   A dated fee is always charged, even if its date is outside the tenancy.
 - A fee's name can't contain a date or words such as "monthly", "pcm", "per" or "at end", however
@@ -61,8 +66,9 @@
 - The earliest day wins a tie for the lowest balance. A balance that equals her cushion isn't below
   it.
 - An amount of 0.00 moves no money, so it gets no row in the balance table. It still makes the
-  balance run to its day if it's the schedule's last row, and an offer's fee or deposit of 0.00 is
-  still refused before the savings date.
+  balance run to its day if it's the schedule's last row, and an offer's fee, deposit or rent ahead
+  of 0.00 is still refused before the savings date. So is a present home's rent day of 0.00 between
+  the savings date and `rent due`.
 - A spending or payday amount that's too large by itself is reported at its own line, and not at
   `savings`.
 - Years run from 1900 to 2999, lengths to 9,999, and amounts to 10,000,000,000, as do one offer's
