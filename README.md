@@ -85,10 +85,10 @@ a date that's a 31st.
 A budget is refused, at its `savings` line, if:
 - an offer starts, or has a fee or a deposit due, before the savings date
 - paydays are listed, but none has any pay
-- the spending lines' amounts add up to more than 10,000,000,000, or the payday lines' do.
-
-Your present home's rent is counted from its `rent due`. So make that no later than your first rent
-day on or after the savings date, or your balance will be too high.
+- the spending lines' amounts add up to more than 10,000,000,000, or the payday lines' do
+- your present home has a rent day on or after the savings date and before its `rent due`, which
+  your balance would leave out. You're told the first such day, so make `rent due` that day or an
+  earlier rent day. If your rent is due on the 29th, 30th or 31st, choose a month that has that date.
 
 ## How it counts
 - **Total cost** is the rent for the whole tenancy, its fees, and your present home's rent from the

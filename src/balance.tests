@@ -344,6 +344,29 @@ test "paydays with no pay are refused" {
   expect plan_file.parse(plan_text) fails Mistake { line: 7, message }
 }
 
+test "a rent day between the savings date and rent due is refused" {
+  plan_text = """
+    [move]
+    move in: 2027-03-10
+    move out: 2027-05-04
+    [paydays]
+    payday: 1,400.00 every two weeks from 2027-02-19
+    [budget]
+    savings: 1,000.00 on 2027-02-01
+    [present home]
+    rent: 1,550.00 monthly
+    rent due: 2027-03-01
+    notice: 1 week
+    notice given: 2027-02-20
+    [offer Oak]
+    rent: 250.00 weekly
+    """
+  expect plan_file.parse(plan_text) fails Mistake { line: 7, .. }
+
+  mended = plan_file.parse(plan_text.replace("due: 2027-03-01", "due: 2027-02-01"))
+  expect report.write(mended, false).contains("Lowest balance: -550.00 on 2027-02-01")
+}
+
 // She moves on 1 March, for a week, and has 100.00 as that day begins.
 fn week_with(lines: Str) -> Text {
   start = "[move]\nmove in: 2027-03-01\nmove out: 2027-03-07\n[budget]\nsavings: 100 on 2027-03-01"

@@ -44,7 +44,7 @@ data Home {
 
 data Present {
   terms: Terms,
-  due_before: Soon,
+  due_before: Later,
   given: Soon,
   notice: Wait,
   term_ends: Later?,
@@ -258,7 +258,7 @@ fn Pay.arrives(self, day: Int) -> Bool {
 fn Move.tightest(self, books: Books) -> (Date?, Int, Int)? {
   var worst: (Date?, Int, Int)? = none
   var payday: Date? = none, pay = 0, spent = 0
-  for day in -70..=(books.keys().max() else 0) {
+  for day in -200..=(books.keys().max() else 0) {
     arriving = @pays().filter(each_pay => each_pay.arrives(day))
     if not arriving.is_empty() {
       payday = on(day)
@@ -401,6 +401,28 @@ fn Purse.file(self, move: Move) -> Text {
   text + move.file()
 }
 
+// Returns her present home's first rent day from the savings date on, if it's before `rent due`.
+fn Purse.missed_rent_day(self, move: Move) -> Int? {
+  home = try move.present
+  due = move.moves_in - home.due_before
+  for day in @first_day(move)..due {
+    if falls_on(day, due, home.terms.often) { return day }
+  }
+
+  none
+}
+
+// If the budget would miss a rent day, checks that it's refused, and gives that day as `rent due`.
+fn Purse.mended(self, move: Move) -> Move {
+  missed = @missed_rent_day(move) else return move
+  message = "savings: your balance would leave out your present home's rent on {on(missed)}, "
+    + "so give an earlier \"rent due\" in [present home]"
+  expect plan_file.parse(@file(move)) fails Mistake { line: 2, message }
+
+  present = move.present.map(home => Present { ..home, due_before: move.moves_in - missed })
+  Move { ..move, present }
+}
+
 data Row { day: Int, pay: Int, spending: Int, housing: Int, balance: Int, refunds: Int }
 
 // Returns a row for every day of her balance.
@@ -469,12 +491,13 @@ fn expect_outlook(lines: [Text], move: Move, purse: Purse, home: Home) -> Int {
 }
 
 test "the printed balances match the model" (generated: Move, purse: Purse, is_late: Bool) {
-  move = if is_late { generated.with_late_offers() } else { generated }
-  if move.pays().all(pay => pay.cents == 0) {
-    expect plan_file.parse(purse.file(move)) fails Mistake { line: 2, .. }
+  entered = if is_late { generated.with_late_offers() } else { generated }
+  if entered.pays().all(pay => pay.cents == 0) {
+    expect plan_file.parse(purse.file(entered)) fails Mistake { line: 2, .. }
     return
   }
 
+  move = purse.mended(entered)
   text = report.write(plan_file.parse(purse.file(move)), true)
   for index, home in move.homes {
     lines = lines_about(text, index)
@@ -485,8 +508,9 @@ test "the printed balances match the model" (generated: Move, purse: Purse, is_l
   }
 }
 
-test "a budget only adds to the report" (move: Move, purse: Purse) {
-  if move.pays().all(pay => pay.cents == 0) { return }
+test "a budget only adds to the report" (entered: Move, purse: Purse) {
+  if entered.pays().all(pay => pay.cents == 0) { return }
+  move = purse.mended(entered)
   plain = report.write(plan_file.parse(move.file()), true)
   budgeted = report.write(plan_file.parse(purse.file(move)), true)
   for at in 2..5 {

@@ -101,6 +101,12 @@ pub spec fn PresentHome.is_rent_day_before_notice(self, day: Day) -> Bool {
   @rent.cycle.anchor <= day < @notice_given and @rent.cycle.falls_on(day)
 }
 
+// Returns the first rent day from this day on, if the schedule begins too late to have it.
+pub fn PresentHome.first_unlisted_rent_day(self, from: Day) -> Day? {
+  first = @rent.cycle.period_of(from - 1).until
+  if first < @rent.cycle.anchor { first } else { none }
+}
+
 // `back` is counted from the tenancy's last day.
 pub data HeldDeposit { amount: Amount, back: Length }
 

@@ -32,7 +32,7 @@ pub fn parse(text: Str) -> Plan {
     fail Mistake { line: none, message: "the plan needs at least one [offer NAME] section" }
   }
 
-  budget = only_section(all, :budget).map(section => read_budget(section, incomes, offers))
+  budget = only_section(all, :budget).map(section => read_budget(section, present, incomes, offers))
   Plan { stay, present, incomes, offers, budget }
 }
 
@@ -141,7 +141,12 @@ fn read_flow(amount: Amount, timing: Str) -> Flow {
   Flow { amount, first: values.day(date), repeats: none }
 }
 
-fn read_budget(take section: Section, incomes: [Flow], offers: [Offer]) -> Budget {
+fn read_budget(
+  take section: Section,
+  present: PresentHome?,
+  incomes: [Flow],
+  offers: [Offer],
+) -> Budget {
   claim if succeeds { Section.finish returned _ }
 
   spending = section.repeated("spending", read_spending)
@@ -157,6 +162,7 @@ fn read_budget(take section: Section, incomes: [Flow], offers: [Offer]) -> Budge
 
     check_total("spending", spending)
     check_total("payday", incomes)
+    if present is some(home) { check_rent_days_are_listed(home, day) }
     (amount, day)
   })
 
@@ -187,6 +193,15 @@ fn check_offers_are_unpaid(offers: [Offer], savings_date: Day) {
   fail BadValue {
     message: "[offer {offer.name}] {event} on {calendar.date(first)}, so give your savings on or "
       + "before that day",
+  }
+}
+
+// Her balance counts only the rent that's in the schedule.
+fn check_rent_days_are_listed(home: PresentHome, savings_date: Day) {
+  first = home.first_unlisted_rent_day(savings_date) else return
+  fail BadValue {
+    message: "your balance would leave out your present home's rent on {calendar.date(first)}, so "
+      + "give an earlier \"rent due\" in [present home]",
   }
 }
 

@@ -358,6 +358,36 @@ test "savings can't be dated after the move" {
   expect budget_with("savings: 0 on 2027-03-02") fails Mistake { line: 7, .. }
 }
 
+fn budget_leaving(rent: Str, rent_due: Str, savings_date: Str) -> Budget? {
+  budget_with("""
+    savings: 0 on {savings_date}
+    [present home]
+    rent: {rent}
+    rent due: {rent_due}
+    notice: 1 week
+    notice given: 2027-02-20
+    """)
+}
+
+test "a budget that would miss a rent day is refused, with the first one" {
+  (rent, rent_due, savings_date, missed) = each(
+    ("900 monthly", "2027-03-01", "2027-02-01", "2027-02-01"),
+    ("900 monthly", "2027-03-01", "2026-11-02", "2026-12-01"),
+    ("900 monthly", "2027-01-31", "2026-11-01", "2026-11-30"),
+    ("900 every four weeks", "2027-03-01", "2027-01-31", "2027-02-01"),
+    ("0 weekly", "2027-03-01", "2027-02-16", "2027-02-22"),
+    ("900 monthly", "2027-03-01", "1900-01-01", "1900-01-01"),
+  )
+  message = "savings: your balance would leave out your present home's rent on {missed}, "
+    + "so give an earlier \"rent due\" in [present home]"
+  expect budget_leaving(rent, rent_due, savings_date) fails Mistake { line: 7, message }
+}
+
+test "savings can be dated on any day after the rent day before rent due" {
+  savings_date = each("2027-01-16", "2027-02-15", "2027-03-01")
+  expect budget_leaving("900 monthly", "2027-02-15", savings_date) is not none
+}
+
 test "a budget needs some pay, if any paydays are listed" {
   paydays = "{savings_line}[paydays]\n"
   unpaid = each("payday: monthly from 2027-02-25", "payday: 0 monthly from 2027-02-25")
