@@ -55,6 +55,7 @@ or `6 months`. Amounts have no currency sign. Anything that repeats is `weekly`,
 | `final period: full` | if the last period is charged whole. Otherwise it's `prorated`, by the day |
 | `free: LENGTH` + | from the start. Or `2 weeks from DATE`, `1 month after 6 months`, `DATE to DATE` |
 | `increase: by 3% from DATE` + | or `by 20`, or `to 1350`, and `after LENGTH` in place of the date. List them in order |
+| `paid ahead: LENGTH` | rent that you pay in one sum at the start. Or `3 months on DATE`, which can't be after the start. The length can't be 0 |
 | `fee: 150` + | paid at the start. Or `150 at start`, `150 at end`, `150 on DATE`, `25 monthly`. To name it, say when it's paid first, as in `25 monthly for parking` |
 | `deposit: 1200` + | refundable, and paid at the start. Or `1200 on DATE` |
 | `deposit back: LENGTH` | counted from the tenancy's last day. Otherwise it's back the next day |
@@ -95,6 +96,13 @@ A budget is refused, at its `savings` line, if:
   day that you move. A tenancy runs until you move out or its minimum term ends, whichever is later.
 - **Part of a period** costs its share of that period's days. Free days and increases work the same
   way, so four free weeks of a 31-day month leave three days to pay.
+- **Rent paid ahead** is one payment for every rent period that begins within that length of the
+  tenancy's start. So three months of 900 monthly is 2,700.00, and 30 days of 250 weekly is five
+  weeks, 1,250.00. A first part period counts as one, at its part price, and free days and increases
+  apply as usual. Its row, such as `Rent ahead to 2027-05-31`, gives the last day covered, and the
+  usual payments resume with the next period. It changes when you need the cash, and not the cost.
+  It never runs past the tenancy's last day, so give a `minimum term` if you'd owe all of it. If your
+  landlord takes it all and refunds the rest, you'll need more cash on that day than is shown.
 - **Your present home's last rent** is paid whole if it's due before the day that you give notice.
   The part that you don't owe is shown as `Present home's rent overpaid`. It comes back with that
   home's deposit, or on the day after the tenancy's last day if you have no deposit there. It counts

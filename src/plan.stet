@@ -95,7 +95,7 @@ pub data PresentHome {
   notice: Length,
   term_ends: Day?,  // This is the last day of a minimum term.
   deposit: HeldDeposit?,
-} where rent.free.is_empty() and rent.changes.is_empty()
+} where rent.free.is_empty() and rent.changes.is_empty() and rent.paid_ahead is none
 
 pub spec fn PresentHome.is_rent_day_before_notice(self, day: Day) -> Bool {
   @rent.cycle.anchor <= day < @notice_given and @rent.cycle.falls_on(day)

@@ -4,7 +4,7 @@ import ./calendar { Cycle, Day, Days }
 import ./fee_names
 import ./money { Amount }
 import ./plan { Budget, Deposit, Fee, FeeDue, Flow, HeldDeposit, Offer, Plan, PresentHome }
-import ./rent { FinalPeriod, PriceChange, Rent }
+import ./rent { FinalPeriod, PaidAhead, PriceChange, Rent }
 import ./sections { BadValue, Mistake, Section }
 import ./values
 
@@ -227,12 +227,13 @@ fn read_offer(take section: Section, name: Str, stay: Days) -> Offer {
   final_period = read_final_period(edit section)
   free = section.repeated("free", text => values.free_days(text, starts, cycle))
   changes = read_increases(edit section, price, starts)
+  paid_ahead = section.optional("paid ahead", text => read_paid_ahead(text, starts))
   fees = read_fees(edit section, starts)
   deposits = section.repeated("deposit", text => read_deposit(text, starts, stay))
   deposit_back = section.optional("deposit back", values.length) else :days(1)
   section.finish()
 
-  rent = Rent { price, cycle, final_period, free, changes }
+  rent = Rent { price, cycle, final_period, free, changes, paid_ahead }
   Offer { name, rent, starts, minimum_term, fees, deposits, deposit_back }
 }
 
@@ -250,6 +251,22 @@ fn read_increases(edit section: Section, price: Amount, starts: Day) -> List<Pri
     latest = change
     change
   })
+}
+
+// Reads "3 months" or "3 months on DATE".
+fn read_paid_ahead(text: Str, starts: Day) -> PaidAhead {
+  (how_long, date) = text.cut_text(" on ")
+  length = values.length(how_long)
+  if length is :days(0) | :weeks(0) | :months(0) {
+    fail BadValue { message: "give a length above 0, or leave this line out" }
+  }
+
+  due = if date is some(given) { values.day(given) } else { starts }
+  if due > starts {
+    fail BadValue { message: "this is after the offer starts, on {calendar.date(starts)}" }
+  }
+
+  PaidAhead { length, due }
 }
 
 // Fees can repeat, so they share one Amount's limit, which keeps the total cost in range.

@@ -1,5 +1,5 @@
 // Turns an advertised rent into the bills for a run of days.
-import ./calendar { Cycle, Day, Days }
+import ./calendar { Cycle, Day, Days, Length }
 import ./money { Amount, Money }
 
 // Whether a tenancy can end partway through a period, or has to run to the end of it.
@@ -11,11 +11,15 @@ pub data Rent {
   final_period: FinalPeriod = :prorated,
   free: List<Days> = [],            // These may overlap.
   changes: List<PriceChange> = [],  // These are in order of date.
+  paid_ahead: PaidAhead? = none,
 }
 
 pub data PriceChange { from: Day, price: Amount }
 
-// Rent is paid in advance, so a bill is due on the first of its days.
+// One payment settles every bill that begins within this length of the tenancy's start.
+pub data PaidAhead { length: Length, due: Day }
+
+// Rent is paid in advance, so a bill is due on the first of its days, unless it's paid ahead.
 pub data Bill { days: Days, amount: Money }
 
 // Whether this can be the first day with no rent.

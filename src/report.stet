@@ -81,7 +81,7 @@ fn summary(home: Schedule, plan: Plan) -> Text {
 }
 
 fn cost_parts(home: Schedule) -> Text {
-  var text = "{show(home.cost_of(purpose => purpose is :rent(_)))} rent"
+  var text = "{show(home.cost_of(purpose => purpose is :rent(_) | :rent_ahead(_)))} rent"
   fees = home.cost_of(purpose => purpose is :fee(_))
   if fees > 0 { text += " + {show(fees)} fees" }
   present = home.cost_of(purpose => purpose is :present_rent(_))
@@ -161,6 +161,7 @@ fn balance_table(entries: [Entry]) -> Text {
 fn describe(purpose: Purpose) -> Text {
   match purpose {
     :rent(days) => "Rent to {date(days.last())}"
+    :rent_ahead(days) => "Rent ahead to {date(days.last())}"
     :fee(none) => "Fee"
     :fee(some(label)) => "Fee for {label}"
     :deposit => "Deposit"

@@ -4,10 +4,11 @@ part schedule_rules
 import ./calendar { Cycle, Day, Days }
 import ./money { Money }
 import ./plan { Deposit, Fee, Offer, Plan, PresentHome }
-import ./rent { Rent }
+import ./rent { Bill, Rent }
 
 pub type Purpose =
   | rent(Days)
+  | rent_ahead(Days)
   | fee(label: Text?)
   | deposit
   | deposit_back
@@ -119,7 +120,18 @@ fn rent_payments(rent: Rent, tenancy: Days) -> List<Payment> {
       and rent.is_bill(payment.cash, days, rent.cycle.period_of(days.from), tenancy)
   }
 
-  rent.bills(tenancy).map(bill => spent(bill.days.from, :rent(bill.days), bill.amount))
+  bills = rent.bills(tenancy)
+  ahead = rent.paid_ahead else return usual_payments(bills)
+  cutoff = ahead.length.after(tenancy.from)
+  count = bills.partition_point(bill => bill.days.from < cutoff)
+  last = bills[..count].last() else panic("rent is paid ahead for at least the first day")
+  covered = Days { from: tenancy.from, until: last.days.until }
+  [spent(ahead.due, :rent_ahead(covered), bills[..count].sum(bill => bill.amount))]
+    + usual_payments(bills[count..])
+}
+
+fn usual_payments(bills: [Bill]) -> List<Payment> {
+  bills.map(bill => spent(bill.days.from, :rent(bill.days), bill.amount))
 }
 
 fn fee_payments(fees: [Fee], tenancy: Days) -> List<Payment> {
