@@ -84,7 +84,7 @@ a date that's a 31st.
 | `cushion: 200` | the least that you want to keep. Otherwise it's 0 |
 
 A budget is refused, at its `savings` line, if:
-- an offer starts, or has a fee or a deposit due, before the savings date
+- an offer starts, or has a fee, a deposit or rent ahead due, before the savings date
 - paydays are listed, but none has any pay
 - the spending lines' amounts add up to more than 10,000,000,000, or the payday lines' do
 - your present home has a rent day on or after the savings date and before its `rent due`, which

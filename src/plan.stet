@@ -52,12 +52,14 @@ pub spec fn Fee.owed_on(self, day: Day, tenancy: Days) -> Int {
 
 pub data Deposit { amount: Amount, due: Day }
 
-// Returns the day that it starts, or that of an earlier fee or deposit.
+// Returns the day that it starts, or that of an earlier fee, deposit or rent ahead.
 pub fn Offer.first_due(self) -> Day {
   claim result <= @starts
   claim every fee in @fees { not (fee.due is :on(day) and day < result) }
   claim every deposit in @deposits { result <= deposit.due }
+  claim if @rent.paid_ahead is some(ahead) { result <= ahead.due }
   claim result == @starts
+    or @rent.paid_ahead?.due == result
     or @fees.any(fee => fee.due == :on(result))
     or @deposits.any(deposit => deposit.due == result)
 
@@ -67,6 +69,7 @@ pub fn Offer.first_due(self) -> Day {
   }
 
   for deposit in @deposits { first = min(first, deposit.due) }
+  if @rent.paid_ahead is some(ahead) { first = min(first, ahead.due) }
   first
 }
 

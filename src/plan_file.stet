@@ -189,7 +189,14 @@ fn check_offers_are_unpaid(offers: [Offer], savings_date: Day) {
 
   offer = offers.first_where(offer => offer.first_due() < savings_date) else return
   first = offer.first_due()
-  event = if first == offer.starts { "starts" } else { "has a fee or a deposit due" }
+  event = if first == offer.starts {
+    "starts"
+  } else if first == offer.rent.paid_ahead?.due {
+    "has rent to pay ahead"
+  } else {
+    "has a fee or a deposit due"
+  }
+
   fail BadValue {
     message: "[offer {offer.name}] {event} on {calendar.date(first)}, so give your savings on or "
       + "before that day",

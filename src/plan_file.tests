@@ -365,12 +365,14 @@ test "a budget's line that's incomplete, negative, repeated or unknown is refuse
   expect budget_with(savings_line + line) fails Mistake { line: 8, .. }
 }
 
-test "an offer can start, or have a fee or a deposit due, on the savings date but not before" {
+test "an offer can start, or have a payment due, on the savings date but not before" {
   (line, event) = each(
     ("starts:", "starts"),
     ("fee: 150 on", "has a fee or a deposit due"),
     ("fee: 0 on", "has a fee or a deposit due"),
     ("deposit: 900 on", "has a fee or a deposit due"),
+    ("paid ahead: 3 months on", "has rent to pay ahead"),
+    ("free: 1 week\npaid ahead: 1 week on", "has rent to pay ahead"),
   )
   lines = "{savings_line}[offer Oak]\nrent: 230 weekly\n{line}"
   expect budget_with("{lines} 2027-02-05") is not none

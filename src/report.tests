@@ -1,5 +1,6 @@
 // Whole reports for offers with rent paid ahead.
 import ./plan_file
+import ./sections { Mistake }
 
 test "rent ahead is one payment, listed before that day's fee and deposit" {
   plan_text = """
@@ -110,4 +111,91 @@ test "a first part period is paid ahead at its part price" {
 
     """
   expect write(plan_file.parse(plan_text), true) == expected
+}
+
+test "rent ahead comes out of her balance on its date" {
+  plan_text = """
+    [move]
+    move in: 2027-03-10
+    move out: 2027-05-04
+    [paydays]
+    payday: 1,400.00 every two weeks from 2027-02-19
+    [budget]
+    savings: 1,000.00 on 2027-02-02
+    spending: 600.00 every four weeks from 2027-02-20
+    [present home]
+    rent: 1,550.00 monthly
+    rent due: 2027-03-01
+    notice: 1 week
+    notice given: 2027-02-20
+    [offer Oak]
+    rent: 250.00 weekly
+    paid ahead: 30 days on 2027-03-01
+    """
+  expected = """
+    Your stay: 2027-03-10 to 2027-05-04 (56 days)
+
+    Rank  Home  Advertised     Total cost  Extra  Per day  Still to save
+       1  Oak   250.00 weekly    2,000.00  +0.00    35.71           0.00
+
+    1. Oak
+       Tenancy: 2027-03-10 to 2027-05-04 (56 days)
+       Cost: 2,000.00 rent
+       Tightest stretch: 2027-02-19 to 2027-03-04 (14 days)
+          You need 1,700.00, which is 300.00 more than your pay of 1,400.00.
+          2027-03-01  Present home's rent to 2027-03-09    450.00
+          2027-03-01  Rent ahead to 2027-04-13           1,250.00
+       Lowest balance: 100.00 on 2027-03-01
+          You need savings of 900.00, and have 1,000.00.
+
+       Date        Payment                              Amount      Cost  Cash needed
+       2027-03-01  Present home's rent to 2027-03-09    450.00      0.00
+       2027-03-01  Rent ahead to 2027-04-13           1,250.00  1,250.00     1,700.00
+       2027-04-14  Rent to 2027-04-20                   250.00    250.00       250.00
+       2027-04-21  Rent to 2027-04-27                   250.00    250.00       250.00
+       2027-04-28  Rent to 2027-05-04                   250.00    250.00       250.00
+
+       Date             Pay  Spending   Housing   Balance  Refunds
+       2027-02-02      0.00      0.00      0.00  1,000.00     0.00
+       2027-02-19  1,400.00      0.00      0.00  2,400.00     0.00
+       2027-02-20      0.00    600.00      0.00  1,800.00     0.00
+       2027-03-01      0.00      0.00  1,700.00    100.00     0.00
+       2027-03-05  1,400.00      0.00      0.00  1,500.00     0.00
+       2027-03-19  1,400.00      0.00      0.00  2,900.00     0.00
+       2027-03-20      0.00    600.00      0.00  2,300.00     0.00
+       2027-04-02  1,400.00      0.00      0.00  3,700.00     0.00
+       2027-04-14      0.00      0.00    250.00  3,450.00     0.00
+       2027-04-16  1,400.00      0.00      0.00  4,850.00     0.00
+       2027-04-17      0.00    600.00      0.00  4,250.00     0.00
+       2027-04-21      0.00      0.00    250.00  4,000.00     0.00
+       2027-04-28      0.00      0.00    250.00  3,750.00     0.00
+       2027-04-30  1,400.00      0.00      0.00  5,150.00     0.00
+
+    """
+  expect write(plan_file.parse(plan_text), true) == expected
+}
+
+test "rent ahead is refused if it's late, for no time, or before the savings date" {
+  start = """
+    [move]
+    move in: 2027-03-01
+    move out: 2027-07-15
+    [paydays]
+    payday: 1,400.00 every two weeks from 2027-02-19
+    """
+  elm = "[offer Elm]\nrent: 900.00 monthly"
+  ahead = "paid ahead: 3 months on 2027-02-20"
+  expect plan_file.parse("{start}\n{elm}\nstarts: 2027-02-19\n{ahead}") fails Mistake {
+    line: 9,
+    message: "paid ahead: this is after the offer starts, on 2027-02-19",
+  }
+
+  expect plan_file.parse("{start}\n{elm}\npaid ahead: 0 weeks") fails Mistake {
+    line: 8,
+    message: "paid ahead: give a length above 0, or leave this line out",
+  }
+
+  expect plan_file.parse(
+    "{start}\n[budget]\nsavings: 5,000.00 on 2027-02-21\n{elm}\n{ahead}"
+  ) fails Mistake { line: 7, .. }
 }
