@@ -25,6 +25,7 @@ table Often   | words: Str         | days: Int {
 
 type Unit = days | weeks | months
 data Wait { count: Few, unit: Unit }
+data Ahead { length: Wait, before_start: Soon? } where length.count > 0
 data Terms { price: Cents, often: Often, is_full: Bool }
 
 data Home {
@@ -34,6 +35,7 @@ data Home {
   term: Wait,
   free: [(Later, Soon)?; 2],
   increases: [(Soon, Cents)?; 2],
+  ahead: Ahead?,
   fee: (Cents, Often)?,
   exit_fee: Cents,
   dated_fee: (Cents, Later),
@@ -108,6 +110,11 @@ fn Home.lines(self, moves_in: Int) -> Text {
   text += "deposit back: {@deposit_back.words()}\n"
   text += "fee: {money(@dated_fee.0)} on {on(@dated_fee.1 - 70)} for keys\n"
   if @fee is some((cents, often)) { text += "fee: {money(cents)} {often.words}\n" }
+  if @ahead is some(ahead) {
+    date = ahead.before_start.map(days => " on {on(moves_in - @early - days)}") else ""
+    text += "paid ahead: {ahead.length.words()}{date}\n"
+  }
+
   for free in @free {
     if free is some((first, more)) { text += "free: {on(first)} to {on(first + more)}\n" }
   }
@@ -198,19 +205,27 @@ fn Move.last_day(self, home: Home) -> Int {
   home.terms.last_day(home.rent_due, max(@moves_in + @nights, term_ends))
 }
 
+// Returns the day that rent is paid ahead, and the last day that it covers.
+fn Move.paid_ahead(self, home: Home) -> (Int, Int)? {
+  ahead = try home.ahead
+  first = @moves_in - home.early
+  var last = ahead.length.from(first) - 1
+  while not falls_on(last + 1, home.rent_due, home.terms.often) { last += 1 }
+  (first - (ahead.before_start else 0), min(last, @last_day(home)))
+}
+
 fn Move.books(self, home: Home) -> Books {
   var books = @present.map(present => present.books(@moves_in)) else Books()
   first = @moves_in - home.early
   last = @last_day(home)
-  enter_rent(
-    edit books,
-    home.terms.often,
-    home.rent_due,
-    first,
-    last,
-    first,
-    day => home.price(day),
-  )
+  var rent = Books()
+  enter_rent(edit rent, home.terms.often, home.rent_due, first, last, first, day => home.price(day))
+  ahead = @paid_ahead(home)
+  for due, bill in rent {
+    day = if ahead is some((paid, covered)) and due <= covered { paid } else { due }
+    enter(edit books, day, bill.paid, bill.cost)
+  }
+
   for day in first..=last {
     if home.fee is some((cents, often)) and falls_on(day, first, often) {
       enter(edit books, day, cents, cents)
@@ -296,6 +311,13 @@ test "costs, ranks, each day's cash and the tightest stretch match the model" (m
 
     expect actual == books[index]
 
+    ahead = home.payments.filter_map(payment => {
+      :rent_ahead(days) = payment.purpose else return none
+      (payment.day - origin.day_number(), days.last() - origin.day_number())
+    })
+
+    expect ahead.size <= 1 and ahead.first() == move.paid_ahead(move.homes[index])
+
     found = stretches.tightest(home.payments, entered.incomes).map(stretch => {
       payday = stretch.opens.map(opens => calendar.date(opens.day))
       (payday, stretch.cash_needed.units, stretch.shortfall().units)
@@ -376,6 +398,7 @@ fn Move.with_late_offers(self) -> Move {
   var move = copy self
   for edit home in move.homes {
     home = Home { ..home, early: 0, deposit_due: 0, dated_fee: (home.dated_fee.0, 70 + @moves_in) }
+    home.ahead = home.ahead.map(ahead => Ahead { ..ahead, before_start: none })
   }
 
   move
@@ -386,6 +409,7 @@ fn Purse.first_day(self, move: Move) -> Int {
   for home in move.homes {
     first = min(first, move.moves_in - max(home.early, home.deposit_due))
     first = min(first, home.dated_fee.1 - 70)
+    if move.paid_ahead(home) is some((paid, _)) { first = min(first, paid) }
   }
 
   first - @early
