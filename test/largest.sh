@@ -57,6 +57,11 @@ echo 'spending: 10,000,000,000 weekly from 1900-01-01' >> spending
 "$PROGRAM" --schedule spending > out
 [ "$(grep -cF 'below 10,000,000,000.00 on 1,010,442 days, first on 1900-01-01.' out)" = 3 ]
 
+# The most that can be paid ahead is 9,999 months of weekly rent, which is 43,477 weeks.
+sed 's/^starts: .*/&\npaid ahead: 9999 months on 1900-01-01/' spending > ahead
+"$PROGRAM" --schedule ahead > out
+grep -q '1900-01-01  Rent ahead to 2733-04-02  *434,770,000,000,000.00 ' out
+
 printf '[move]\nmove in: 2027-01-01\nmove out: 2027-12-31\n' > many
 printf '[paydays]\npayday: monthly from 2026-12-25\n' >> many
 awk 'BEGIN { for (n = 5000; n > 0; n--) printf "[offer %d]\nrent: %d weekly\n", n, n }' >> many
