@@ -54,6 +54,7 @@ pub fn Rent.bills(self, tenancy: Days) -> List<Bill> {
     @is_bill(bill.amount, bill.days, @cycle.period_of(bill.days.from), tenancy)
   }
 
+  claim every bill in result { @ends_at_next_rent_day(bill.days, tenancy) }
   claim every later in 0..result.size {
     every earlier in 0..later { result[earlier].days.until <= result[later].days.from }
   }
@@ -71,6 +72,61 @@ pub fn Rent.bills(self, tenancy: Days) -> List<Bill> {
   bills
 }
 
+// Returns one bill for all the periods that begin before `cutoff`, and then the other bills.
+pub fn Rent.bills_joined_before(self, cutoff: Day, tenancy: Days) -> (Bill, List<Bill>) {
+  claim @is_periods_before(cutoff, result.0.days, tenancy)
+  claim result.0.amount
+    == @bills(tenancy).filter(bill => result.0.days.has(bill.days.from)).sum(bill => bill.amount)
+  claim result.0.amount + result.1.sum(bill => bill.amount)
+    == @bills(tenancy).sum(bill => bill.amount)
+  claim every bill in result.1 { bill.days.from >= result.0.days.until }
+  claim every bill in result.1 {
+    @is_bill(bill.amount, bill.days, @cycle.period_of(bill.days.from), tenancy)
+  }
+
+  claim every day: Day {
+    result.1.count(bill => bill.days.has(day))
+      == if tenancy.has(day) and not result.0.days.has(day) { 1 } else { 0 }
+  }
+
+  bills = @bills(tenancy)
+  count = bills.partition_point(bill => bill.days.from < cutoff)
+  early = bills[..count]
+  later = bills[count..]
+  last = early.last() else panic("rent is paid ahead for at least the tenancy's first day")
+  days = Days { from: tenancy.from, until: last.days.until }
+
+  // These days are just those of the early bills.
+  prove every bill in early { days.from <= bill.days.from < bill.days.until <= days.until }
+  prove every bill in later { bill.days.from >= days.until and bill.days.from >= cutoff }
+  prove every day: Day {
+    later.count(bill => bill.days.has(day))
+      == if tenancy.has(day) and not days.has(day) { 1 } else { 0 }
+  } by {
+    prove bills.count(bill => bill.days.has(day))
+      == early.count(bill => bill.days.has(day)) + later.count(bill => bill.days.has(day))
+    prove if days.has(day) { later.count(bill => bill.days.has(day)) == 0 }
+    prove if not days.has(day) { early.count(bill => bill.days.has(day)) == 0 }
+  }
+
+  prove early.filter(bill => days.has(bill.days.from)) == early
+  prove later.filter(bill => days.has(bill.days.from)).size == 0
+  prove bills.filter(bill => days.has(bill.days.from)) == early
+  prove if days.until < tenancy.until {
+    any bill in later { bill.days.has(days.until) }
+  }
+
+  (Bill { days, amount: early.sum(bill => bill.amount) }, later)
+}
+
+spec fn Rent.ends_at_next_rent_day(self, days: Days, tenancy: Days) -> Bool {
+  tenancy.from <= days.from < days.until <= tenancy.until
+    and (days.until == tenancy.until or @cycle.falls_on(days.until))
+    and every day: Day {
+      if days.from < day < days.until { not @cycle.falls_on(day) }
+    }
+}
+
 // Whether these days are all of the period that's inside the tenancy, and the amount is right for
 // them. So rent falls due on the tenancy's first day and on rent days, and at no other time.
 pub spec fn Rent.is_bill(self, amount: Money, days: Days, period: Days, tenancy: Days) -> Bool {
@@ -78,6 +134,16 @@ pub spec fn Rent.is_bill(self, amount: Money, days: Days, period: Days, tenancy:
     and days.from == max(period.from, tenancy.from)
     and days.until == min(period.until, tenancy.until)
     and @is_due(amount, days, period)
+}
+
+// Whether these days are just the tenancy's periods that begin before `cutoff`.
+pub spec fn Rent.is_periods_before(self, cutoff: Day, days: Days, tenancy: Days) -> Bool {
+  days.from == tenancy.from
+    and min(cutoff, tenancy.until) <= days.until <= tenancy.until
+    and (days.until == tenancy.until or @cycle.falls_on(days.until))
+    and every day: Day {
+      if cutoff <= day < days.until { not @cycle.falls_on(day) }
+    }
 }
 
 // Whether the amount is within half a cent of these days' shares of the period's price.

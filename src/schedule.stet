@@ -22,7 +22,7 @@ pub type Purpose =
 pub data Payment { day: Day, purpose: Purpose, cash: Money, cost: Money }
 
 spec fn Payment.pays_rent_for(self, day: Day) -> Bool {
-  @purpose is :rent(days) and days.from <= day < days.until
+  @purpose is :rent(days) | :rent_ahead(days) and days.from <= day < days.until
 }
 
 spec fn Payment.pays_present_rent_for(self, day: Day) -> Bool {
@@ -114,23 +114,44 @@ fn rent_payments(rent: Rent, tenancy: Days) -> List<Payment> {
   }
 
   claim every payment in result {
-    payment.purpose is :rent(days)
-      and payment.day == days.from
-      and payment.cost == payment.cash
-      and rent.is_bill(payment.cash, days, rent.cycle.period_of(days.from), tenancy)
+    payment.purpose is :rent(_) | :rent_ahead(_) and payment.cost == payment.cash
   }
 
-  bills = rent.bills(tenancy)
-  ahead = rent.paid_ahead else return usual_payments(bills)
-  cutoff = ahead.length.after(tenancy.from)
-  count = bills.partition_point(bill => bill.days.from < cutoff)
-  last = bills[..count].last() else panic("rent is paid ahead for at least the first day")
-  covered = Days { from: tenancy.from, until: last.days.until }
-  [spent(ahead.due, :rent_ahead(covered), bills[..count].sum(bill => bill.amount))]
-    + usual_payments(bills[count..])
+  claim every payment in result {
+    if payment.purpose is :rent(days) {
+      payment.day == days.from
+        and rent.is_bill(payment.cash, days, rent.cycle.period_of(days.from), tenancy)
+    }
+  }
+
+  claim result.count(payment => payment.purpose is :rent_ahead(_))
+    == if rent.paid_ahead is none { 0 } else { 1 }
+  claim every payment in result {
+    if payment.purpose is :rent_ahead(days) {
+      rent.paid_ahead is some(ahead)
+        and payment.day == ahead.due
+        and rent.is_periods_before(ahead.length.after(tenancy.from), days, tenancy)
+        and payment.cash
+          == rent.bills(tenancy).filter(bill => days.has(bill.days.from)).sum(bill => bill.amount)
+    }
+  }
+
+  claim every paid in result {
+    every other in result {
+      if paid.purpose is :rent_ahead(days) and other.purpose is :rent(_) { other.day >= days.until }
+    }
+  }
+
+  ahead = rent.paid_ahead else return usual_payments(rent.bills(tenancy))
+  (first, later) = rent.bills_joined_before(ahead.length.after(tenancy.from), tenancy)
+  [spent(ahead.due, :rent_ahead(first.days), first.amount)] + usual_payments(later)
 }
 
 fn usual_payments(bills: [Bill]) -> List<Payment> {
+  claim every day: Day {
+    result.count(payment => payment.pays_rent_for(day)) == bills.count(bill => bill.days.has(day))
+  }
+
   bills.map(bill => spent(bill.days.from, :rent(bill.days), bill.amount))
 }
 

@@ -24,7 +24,7 @@ pub proof fn each_day_is_paid_once(plan: Plan, offer: Offer, day: Day) {
   }
 }
 
-// Rent is paid in advance, and all of it is a cost.
+// The usual rent is paid in advance, and all of it is a cost.
 pub proof fn rent_is_paid_as_billed(plan: Plan, offer: Offer) {
   claim if build(plan, offer) returns home {
     every payment in home.payments {
@@ -35,6 +35,71 @@ pub proof fn rent_is_paid_as_billed(plan: Plan, offer: Offer) {
           and offer.rent.is_bill(payment.cash, days, period, home.tenancy)
       }
     }
+  }
+}
+
+// Rent ahead is one payment, on its date, of the bills for the periods that begin within its
+// length.
+pub proof fn rent_ahead_is_paid_as_asked(plan: Plan, offer: Offer) {
+  claim if build(plan, offer) returns home {
+    home.payments.count(payment => payment.purpose is :rent_ahead(_))
+      == if offer.rent.paid_ahead is none { 0 } else { 1 }
+  }
+
+  claim if build(plan, offer) returns home {
+    every payment in home.payments {
+      if payment.purpose is :rent_ahead(days) {
+        bills = offer.rent.bills(home.tenancy).filter(bill => days.has(bill.days.from))
+        offer.rent.paid_ahead is some(ahead)
+          and payment.day == ahead.due
+          and offer.rent.is_periods_before(ahead.length.after(offer.starts), days, home.tenancy)
+          and payment.cash == bills.sum(bill => bill.amount)
+          and payment.cost == payment.cash
+      }
+    }
+  }
+
+  counts_by_kind(plan, offer, payment => payment.purpose is :rent_ahead(_))
+  if build(plan, offer) returns home {
+    comes_back = offer.deposit_back.after(home.tenancy.last())
+    prove present_home_payments(plan).count(payment => payment.purpose is :rent_ahead(_)) == 0
+    prove fee_payments(offer.fees, home.tenancy).count(payment => payment.purpose is :rent_ahead(_))
+      == 0
+    prove deposit_payments(offer.deposits, comes_back)
+        .count(payment => payment.purpose is :rent_ahead(_))
+      == 0
+  }
+}
+
+// She's never asked for more of that home's rent during the days that she has paid for ahead.
+pub proof fn no_rent_is_due_while_paid_ahead(plan: Plan, offer: Offer) {
+  claim if build(plan, offer) returns home {
+    every paid in home.payments {
+      every other in home.payments {
+        if paid.purpose is :rent_ahead(days) and other.purpose is :rent(_) {
+          other.day >= days.until
+        }
+      }
+    }
+  }
+}
+
+// The cash that she's told to have on its date covers all of it, whatever comes back that day.
+pub proof fn rent_ahead_is_needed_on_its_date(plan: Plan, offer: Offer, paid: Payment) {
+  require paid.purpose is :rent_ahead(_)
+
+  claim if build(plan, offer) returns home
+      and home.payments.has(paid)
+      and cash_needed(home.payments.filter(payment => payment.day == paid.day)) returns needed {
+    needed >= paid.cash
+  }
+
+  if build(plan, offer) returns home and home.payments.has(paid) {
+    rows = home.payments.filter(payment => payment.day == paid.day)
+    prove is_in_order(rows)
+    payments_come_first(rows, paid.day)
+    prove rows.has(paid)
+    prove rows.sum(payment => max(payment.cash.units, 0)) >= paid.cash.units
   }
 }
 
@@ -429,7 +494,7 @@ pub proof fn nothing_is_paid_before_first_due(plan: Plan, offer: Offer) {
 
   claim if build(plan, offer) returns home {
     every payment in home.payments {
-      if payment.purpose is :rent(_) | :fee(_) | :deposit | :deposit_back {
+      if payment.purpose is :rent(_) | :rent_ahead(_) | :fee(_) | :deposit | :deposit_back {
         payment.day >= offer.first_due()
       }
     }
