@@ -11,6 +11,11 @@ import ./values
 type Kind = move | present_home | paydays | budget | offer(name: Text)
 
 pub fn parse(text: Str) -> Plan {
+  // A budget that would miss one of her present home's rent days is never accepted.
+  claim if succeeds and result.budget is some(budget) and result.present is some(home) {
+    home.lists_rent_days_from(budget.from)
+  }
+
   all = sections.split(text)
   move = only_section(all, :move)
     else fail Mistake { line: none, message: "the plan needs a [move] section" }
@@ -148,6 +153,7 @@ fn read_budget(
   offers: [Offer],
 ) -> Budget {
   claim if succeeds { Section.finish returned _ }
+  claim if succeeds and present is some(home) { home.lists_rent_days_from(result.from) }
 
   spending = section.repeated("spending", read_spending)
   cushion = section.optional("cushion", values.amount) else 0
@@ -205,6 +211,8 @@ fn check_offers_are_unpaid(offers: [Offer], savings_date: Day) {
 
 // Her balance counts only the rent that's in the schedule.
 fn check_rent_days_are_listed(home: PresentHome, savings_date: Day) {
+  claim succeeds == home.lists_rent_days_from(savings_date)
+
   first = home.first_unlisted_rent_day(savings_date) else return
   fail BadValue {
     message: "your balance would leave out your present home's rent on {calendar.date(first)}, so "

@@ -147,6 +147,25 @@ pub proof fn present_rent_costs_from_moving_day(plan: Plan, offer: Offer) {
   }
 }
 
+// Each rent day of her present tenancy has a row of its own.
+pub proof fn present_rent_is_paid_on_each_rent_day(plan: Plan, offer: Offer, day: Day) {
+  claim if build(plan, offer) returns home
+      and plan.present is some(present)
+      and present.rent.cycle.falls_on(day)
+      and present.tenancy(plan.stay).has(day) {
+    any payment in home.payments { payment.day == day and payment.purpose is :present_rent(_) }
+  }
+
+  each_present_day_is_paid_once(plan, offer, day)
+  if build(plan, offer) returns _ and plan.present is some(present) {
+    prove every payment in present_home_payments(plan) {
+      if payment.pays_present_rent_for(day) and present.rent.cycle.falls_on(day) {
+        payment.day == day
+      }
+    }
+  }
+}
+
 // Her landlord doesn't know that she's leaving until she gives notice. So on each rent day before
 // that, the cash that she's told to have covers the whole rent.
 pub proof fn whole_rent_is_needed_before_notice(plan: Plan, offer: Offer, day: Day) {

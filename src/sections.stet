@@ -70,6 +70,13 @@ pub fn Section.repeated<T: Owned>(
       and result.size == (old @unread).count(entry => entry.key == key)
   }
 
+  // So whatever `parse` has checked holds of each value.
+  claim if succeeds {
+    every value in result {
+      any entry in old @unread { parse(entry.value) returns given and given == value }
+    }
+  }
+
   var values = List<T>()
   for entry in @unread {
     if entry.key != key { continue }
