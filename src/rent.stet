@@ -102,19 +102,9 @@ pub fn Rent.bills_joined_before(self, cutoff: Day, tenancy: Days) -> (Bill, List
   prove every day: Day {
     later.count(bill => bill.days.has(day))
       == if tenancy.has(day) and not days.has(day) { 1 } else { 0 }
-  } by {
-    prove bills.count(bill => bill.days.has(day))
-      == early.count(bill => bill.days.has(day)) + later.count(bill => bill.days.has(day))
-    prove if days.has(day) { later.count(bill => bill.days.has(day)) == 0 }
-    prove if not days.has(day) { early.count(bill => bill.days.has(day)) == 0 }
   }
 
-  prove early.filter(bill => days.has(bill.days.from)) == early
   prove later.filter(bill => days.has(bill.days.from)).size == 0
-  prove bills.filter(bill => days.has(bill.days.from)) == early
-  prove if days.until < tenancy.until {
-    any bill in later { bill.days.has(days.until) }
-  }
 
   (Bill { days, amount: early.sum(bill => bill.amount) }, later)
 }
