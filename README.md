@@ -63,7 +63,7 @@ or `6 months`. Amounts have no currency sign. Anything that repeats is `weekly`,
 | `[present home]`, if you have one | |
 |-|-|
 | **`rent: 1100 monthly`** | |
-| **`rent due: DATE`** | a rent day on or before the move, usually your next one. The schedule starts there |
+| **`rent due: DATE`** | a rent day on or before the move, usually your next one. The schedule starts there, so with a budget it can't be after your first rent day from the savings date on |
 | **`notice: LENGTH`** | the notice that you owe |
 | **`notice given: DATE`** | when you gave it, or will |
 | `term ends: DATE` | the last day of a minimum term |
@@ -133,9 +133,13 @@ These are proved, for every plan that gets a report:
 - **Tenancies.** A new one lasts until you move out and its minimum term has ended. Your present one
   lasts until you move, your notice has run and its term has ended. Neither lasts longer, except
   that a full final period runs to the end of that period.
-- **Rent.** Each day of either tenancy is on exactly one rent payment, which is made on the
-  tenancy's first day or on a rent day. Its cash is its days' share of the rent in force, to the
-  nearest cent, with nothing for free days.
+- **Rent.** Each day of either tenancy is on exactly one rent payment. Unless that's rent ahead,
+  it's made on the tenancy's first day or on a rent day, and its cash is its days' share of the rent
+  in force, to the nearest cent, with nothing for free days.
+- **Rent ahead.** An offer that asks for it has one such payment, on its date, and no other offer has
+  any. It covers just the tenancy's periods that begin within its length, and is the sum of their
+  usual payments. That day's cash needed is at least that much, and none of that home's other rent
+  is due until the days that it covers have passed.
 - **Overpaid rent.** On each of your present home's rent days from `rent due` until the day before
   you give notice, what you owe and what you overpay add up to exactly the whole rent, and that
   day's cash needed is at least that much. Nothing is overpaid on any other day. It all comes back
@@ -157,6 +161,9 @@ These are proved, for every plan that gets a report:
   its schedule's last row, and for no other. It's your savings with each pay, spending, payment and
   refund from the savings date on counted once, and a refund only from the next day. The lowest is
   the earliest day with the least.
+- **Your present home's rent days.** With a budget, each one from the savings date to that tenancy's
+  end has its payment in the schedule, and so in every home's balance. A plan that would leave one
+  out is refused.
 - **Savings.** With the savings that you're told you need, no day's balance is below your cushion.
   If you need any, then with a cent less some day's is. `Still to save` is what you lack of them,
   and is 0.00 exactly when no day is below your cushion.
@@ -171,12 +178,14 @@ These are only tested:
 - That a named fee has to say when it's paid, and that its name hides no other timing or amount.
   That goes by English words and numbers that stand alone, so it misses a name such as
   `parking until Easter` or `parking and 40gbp storage`. `--schedule` shows what's really charged.
-- That a budget is refused when it should be. An offer that passes the check of its dates is proved
-  to have no payment before the savings date, but making that check is only tested.
+- That rent ahead is refused if its length is 0 or its date is after the start.
+- That a budget is refused for its offers, paydays or totals when it should be, and the wording of
+  each refusal. An offer that passes the check of its dates is proved to have no payment before the
+  savings date, but making that check is only tested.
 - That a budget changes no tightest stretch, which is found from just the payments and your paydays.
 - How many days are below your cushion, which is the first, and which days the balance table lists.
-- Which of two tied homes or stretches comes first, and where the overpaid rent's rows come among
-  that day's payments or refunds.
+- Which of two tied homes or stretches comes first, and where the rows for rent ahead and overpaid
+  rent come among that day's payments or refunds.
 - Printing each rank, cost, stretch and balance beside the right home, and the report's other
   figures: the extra cost, the cost per day, the cost's parts, the overlap, what free periods save
   and what's owed after you leave.
