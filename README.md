@@ -126,31 +126,32 @@ A budget is refused, at its `savings` line, if:
   `Refunds` aren't in that row's balance yet.
 
 ## What's proved, and what's tested
-The proofs start from the plan as it was read, and stop before the report is printed.
+The proofs cover the calculations. Printing the report is only tested, and so is most of reading your
+plan. Your present home counts only from its `rent due`, so no stretch includes its earlier rent.
+
 These are proved, for every plan that gets a report:
 - **Dates.** Monthly rent days, fees and paydays follow the calendar, and four-weekly ones are 28
   days apart.
 - **Tenancies.** A new one lasts until you move out and its minimum term has ended. Your present one
   lasts until you move, your notice has run and its term has ended. Neither lasts longer, except
   that a full final period runs to the end of that period.
-- **Rent.** Each day of either tenancy is on exactly one rent payment. Unless that's rent ahead,
-  it's made on the tenancy's first day or on a rent day, and its cash is its days' share of the rent
-  in force, to the nearest cent, with nothing for free days.
-- **Rent ahead.** An offer that asks for it has one such payment, on its date, and no other offer has
-  any. It covers just the tenancy's periods that begin within its length, and is the sum of their
-  usual payments. That day's cash needed is at least that much, and none of that home's other rent
-  is due until the days that it covers have passed.
-- **Overpaid rent.** On each of your present home's rent days from `rent due` until the day before
-  you give notice, what you owe and what you overpay add up to exactly the whole rent, and that
-  day's cash needed is at least that much. Nothing is overpaid on any other day. It all comes back
-  in one refund, on a later day: the deposit's, or else the day after the tenancy. Neither row has
-  a cost.
+- **Rent.** You pay once for each day of either tenancy. A usual payment is due on the tenancy's
+  first day or on a rent day. It's those days' share of the rent at the time, to the nearest cent,
+  with nothing for free days.
+- **Rent ahead.** You pay it once, on its date, and only if the offer asks for it. It's the sum of
+  the usual payments for the tenancy's periods that begin within its length. All of it counts in
+  that day's cash needed. No other rent for that home is due until the days that it covers have
+  passed.
+- **Overpaid rent.** On each rent day before you give notice, you pay your present home's whole
+  rent, and all of it counts in that day's cash needed. Nothing is overpaid on any other day. What
+  you overpay is never a cost. It all comes back in one later refund, with your deposit, or on the
+  day after the tenancy if you have none.
 - **Fees.** Each is paid in full on the days that it's due, and on no others.
 - **Cost.** It's all of the new home's rent and fees, and your present home's rent from moving day
   on. The share of a payment that spans moving day is less than a cent out.
-- **Deposits.** An offer's are paid on their own days. Each home's come back in full, after its wait
-  from that tenancy's last day, and never before your last day there. Changing them, for either
-  home, changes no cost and no rank.
+- **Deposits.** You pay each of an offer's deposits on its date. Either home's deposit comes back in
+  full, on the day that `deposit back` gives, and never before your last day there. Changing a
+  deposit changes no cost and no rank.
 - **Ranks.** Every offer is ranked once, and none comes before a cheaper one. A home's rank is its
   place in the list, unless it costs the same as the one above, whose rank it then shares.
 - **Stretches.** Each runs from one of your paydays to the next, or lies before the first or after
@@ -161,16 +162,14 @@ These are proved, for every plan that gets a report:
   its schedule's last row, and for no other. It's your savings with each pay, spending, payment and
   refund from the savings date on counted once, and a refund only from the next day. The lowest is
   the earliest day with the least.
-- **Your present home's rent days.** With a budget, each one from the savings date to that tenancy's
-  end has its payment in the schedule, and so in every home's balance. A plan that would leave one
-  out is refused.
+- **Your present home's rent days.** Every home's balance counts each one, from the savings date to
+  that tenancy's end. A budget that would leave one out is refused.
 - **Savings.** With the savings that you're told you need, no day's balance is below your cushion.
-  If you need any, then with a cent less some day's is. `Still to save` is what you lack of them,
-  and is 0.00 exactly when no day is below your cushion.
+  If you need any, then with a cent less some day's is. `Still to save` is how much more you need
+  than you have, and is 0.00 exactly when no day is below your cushion.
 - **Budgets.** Adding or changing one changes no home's payments, cost or rank.
-- **Lines.** Reading a key gives one value for each of its lines, or reports a mistake. Each
-  section's reader also runs a check that refuses any line that's left over. Giving every section to
-  its reader, and using each value, are only tested.
+- **Lines.** When a section is read, each of its lines is either read or reported as a mistake. It's
+  only tested that every section is read, and that what each line says is then used.
 
 These are only tested:
 - Reading the plan: splitting it into lines and sections, its dates, amounts and defaults, which
@@ -179,16 +178,18 @@ These are only tested:
   That goes by English words and numbers that stand alone, so it misses a name such as
   `parking until Easter` or `parking and 40gbp storage`. `--schedule` shows what's really charged.
 - That rent ahead is refused if its length is 0 or its date is after the start.
-- That a budget is refused for its offers, paydays or totals when it should be, and the wording of
-  each refusal. An offer that passes the check of its dates is proved to have no payment before the
-  savings date, but making that check is only tested.
+- That a budget is refused if an offer has a payment before the savings date, which your balance
+  would miss.
+- A budget's refusals about paydays and totals, and the wording of every refusal.
 - That a budget changes no tightest stretch, which is found from just the payments and your paydays.
 - How many days are below your cushion, which is the first, and which days the balance table lists.
 - Which of two tied homes or stretches comes first, and where the rows for rent ahead and overpaid
   rent come among that day's payments or refunds.
-- Printing each rank, cost, stretch and balance beside the right home, and the report's other
-  figures: the extra cost, the cost per day, the cost's parts, the overlap, what free periods save
-  and what's owed after you leave.
+- Printing each rank, cost, stretch and balance beside the right home, and the cash needed beside
+  the right day.
+- The report's other figures: the extra cost, the cost per day, the cost's parts, the overlap, what
+  free periods save and what's owed after you leave.
 
 On generated plans, the printed ranks, costs, cash for each day, tightest stretch, balances and
-savings needed are compared with a separate day-by-day model. Overflow is checked at run time.
+savings needed are compared with a separate day-by-day model. Every sum is also checked as the
+program runs, so one that's too large would stop it, and wouldn't give a wrong figure.
