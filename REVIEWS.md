@@ -41,3 +41,58 @@ a user. The report warns of none of them. Dates are in 2027.
 
 One message is misleading, though the refusal is right. A present home with `deposit back` and no
 `deposit` is told `[present home] has no "deposit back"`, when it's the `deposit` that's missing.
+
+## 2027-01-07, at 3e72cfe: no bug found
+
+### What I tried
+The review above compared reports with a model, so this one looked elsewhere. No script is committed.
+- 4,000 random plans, each compared with changed copies of itself, around month ends, leap days,
+  1970 and 2100. I moved each by 400 years, shuffled its lines and sections, ran one offer alone,
+  added a day to the stay, and took out its budget or its rent ahead. I fed back the savings that it
+  asked for, and then a cent less. In 3,764 I also carried the savings to the balance's next row.
+  Every answer agreed.
+- 36,806 typos and cut lines in the example plan, and that plan cut short at each character. None
+  crashed. The typos that changed a figure all left a valid line, or a comment or a blank one.
+- Wrong and repeated arguments, closed input and output, a slow pipe at each end, a named pipe, a
+  file name that isn't UTF-8, another time zone and locale, and wide and right-to-left names.
+- 100,000 deposits, 20,000 weekly fees, 10,000 payday lines and a 5 MB fee name each took under 1 s.
+  30,000 offers took 6.7 s.
+- By hand, rules that meet: fees with `rent due` or a full final period, a balance after she leaves,
+  a second income, and a rent day on the 31st.
+
+### More gaps for the owner to decide
+These follow the documented rules too, so they aren't bugs, but each could hurt a user. The six above
+are still open. Dates are in 2027 unless a year is given.
+
+7. **A balance goes on after she leaves, with no rent for her next home.** Stay 1 March to
+   31 August, `rent: 900 monthly`, `minimum term: 12 months`, pay of 1,000 monthly from 1 March and
+   savings of 0. She's told that she needs no savings. If her next home is 900 too, she's 4,200.00
+   short by February. She can add that as `spending`, but nothing tells her to.
+8. **A wrong year drops spending without a word.** Stay in March, `rent: 900 monthly`, savings of
+   1,000 on 5 February and `spending: 800 on 2027-03-01` leave 700.00 still to save. With
+   `2026-03-01`, an easy slip in January, or `2072-03-01`, it's 0.00. The line has no effect on any
+   home, and nothing says so.
+9. **A monthly fee ignores `rent due`.** Stay 20 March to 30 June, `rent: 900 monthly`,
+   `rent due: 2027-04-01`, `fee: 150 monthly for parking`, pay of 1,100 monthly from 15 March and
+   savings of 300 on that day. The fee falls on each 20th, and she has nothing still to save. If the
+   landlord takes it at the start and then with each rent, she's 148.39 short on 1 April. She can
+   only say so with a line for each month.
+10. **A small second income can hide half of a shortfall.** Stay in March, pay of 1,000 monthly from
+    25 February, `rent: 1400 monthly` and `deposit: 400 on 2027-03-15`. She's shown 800.00 short.
+    Add `payday: 5 on 2027-03-10`, and she's shown 400.00 short, though she still has to find 795.00
+    before her next wage. The owner has settled that each stretch stands alone.
+11. **`Still to save` compares homes over different days.** Stay 1 March to 31 August, no pay, and
+    savings of 9,000 and spending of 100 weekly from 1 March. Two offers of 900 monthly with a
+    deposit of 900 differ only in that one has `deposit back: 6 months`. They show 0.00 and
+    2,600.00. All of that is six more months of living costs, which she has in either home.
+12. **A full final period also extends repeating fees, which can change the ranking.** Stay 1 March
+    to 2 April, with `final period: full` on both offers. One is 900 monthly with
+    `fee: 30 weekly for cleaning`, and costs 2,070.00. It ranks below one of 1,000 monthly, at
+    2,000.00. Without the four cleanings after she has left, it would cost 1,950.00 and come first.
+13. **A minimum term can be short of whole rent periods.** Stay 28 February to 30 April,
+    `rent: 3100 monthly`, `rent due: 2027-03-31` and `minimum term: 6 months`. The term ends on
+    27 August and costs 18,300.00, where six rents are 18,600.00. Free months from such a day are
+    whole periods, but a term and an increase's `after` count from the 28th.
+14. **`payday: 4 weekly from DATE` is pay of 4.00 a week.** "4 weekly" is a common way to say every
+    four weeks, and a payday needs no amount. Her stretches become 7 days long, though the report
+    does say "your pay of 4.00".
