@@ -5,6 +5,7 @@ import ./fee_names
 import ./money { Amount }
 import ./plan { Budget, Deposit, Fee, FeeDue, Flow, HeldDeposit, Offer, Plan, PresentHome }
 import ./rent { FinalPeriod, PaidAhead, PriceChange, Rent }
+import ./rent_days
 import ./sections { BadValue, Mistake, Section }
 import ./values
 
@@ -14,6 +15,11 @@ pub fn parse(text: Str) -> Plan {
   // A budget that would miss one of her present home's rent days is never accepted.
   claim if succeeds and result.budget is some(budget) and result.present is some(home) {
     home.lists_rent_days_from(budget.from)
+  }
+
+  // Nor is a plan whose stretches would.
+  claim if succeeds and result.present is some(home) {
+    rent_days.stretches_miss_none(home, result.incomes, result.offers)
   }
 
   all = sections.split(text)

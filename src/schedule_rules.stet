@@ -525,6 +525,23 @@ pub proof fn nothing_is_paid_before_first_due(plan: Plan, offer: Offer) {
   }
 }
 
+// Nor does any cash go out for either home before both that day and her `rent due`.
+pub proof fn nothing_is_paid_before_rent_due(plan: Plan, offer: Offer) {
+  require offer.starts < plan.stay.until
+
+  claim if build(plan, offer) returns home and plan.present is some(present) {
+    every payment in home.payments {
+      if payment.cash > 0 {
+        payment.day >= min(offer.first_due(), present.rent.cycle.anchor)
+      }
+    }
+  }
+
+  nothing_is_paid_before_first_due(plan, offer)
+  overpaid_rent_costs_nothing(plan, offer)
+  present_rent_costs_from_moving_day(plan, offer)
+}
+
 // With these two, a rule about one kind of payment needs only that the other kinds add nothing.
 proof fn sums_by_kind(plan: Plan, offer: Offer, cents: fn(Payment) -> Int) {
   claim if build(plan, offer) returns home {

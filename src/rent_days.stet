@@ -1,0 +1,62 @@
+// Her present home's rent is listed only from its `rent due`. This is about the rent days before
+// that, which she pays whether or not they're listed.
+import ./calendar { Day }
+import ./pay
+import ./plan { Flow, Offer, Plan, PresentHome }
+import ./schedule
+import ./stretches
+
+// Whether this day is on or after `paid`, or else comes out of the same payday's pay.
+pub spec fn is_reached_from(paid: Day, day: Day, incomes: [Flow]) -> Bool {
+  if day >= paid { return true }
+  (any income in incomes { income.first <= day }) and every between: Day {
+    if day < between <= paid { not pay.is_payday(between, incomes) }
+  }
+}
+
+// Whether this is a rent day that her stretches reach, and the schedule doesn't.
+pub spec fn stretches_miss(day: Day, home: PresentHome, incomes: [Flow], offers: [Offer]) -> Bool {
+  rent_due = home.rent.cycle.anchor
+  is_reached = is_reached_from(rent_due, day, incomes)
+    or any offer in offers { is_reached_from(offer.first_due(), day, incomes) }
+  incomes.size > 0 and day < rent_due and home.rent.cycle.falls_on(day) and is_reached
+}
+
+pub spec fn stretches_miss_none(home: PresentHome, incomes: [Flow], offers: [Offer]) -> Bool {
+  every day: Day { not stretches_miss(day, home, incomes, offers) }
+}
+
+// A tightest stretch that begins on a payday has each of her present home's rent days that fall in
+// it, up to that tenancy's end.
+pub proof fn tightest_stretch_has_every_rent_day(plan: Plan, offer: Offer, day: Day) {
+  require plan.offers.has(offer), offer.starts < plan.stay.until
+
+  claim if schedule.build(plan, offer) returns home
+      and stretches.tightest(home.payments, plan.incomes) returns some(stretch)
+      and stretch.opens is not none
+      and stretch.covers(day)
+      and plan.present is some(present)
+      and stretches_miss_none(present, plan.incomes, plan.offers)
+      and present.rent.cycle.falls_on(day)
+      and day < present.tenancy(plan.stay).until {
+    any payment in stretch.payments { payment.day == day and payment.purpose is :present_rent(_) }
+  }
+
+  schedule.present_rent_is_paid_on_each_rent_day(plan, offer, day)
+  schedule.nothing_is_paid_before_rent_due(plan, offer)
+  if schedule.build(plan, offer) returns home
+      and stretches.tightest(home.payments, plan.incomes) returns some(stretch)
+      and stretch.opens is some(payday)
+      and stretch.covers(day)
+      and plan.present is some(present) {
+    // It needs cash, so it reaches the first payment for one of the homes.
+    first = min(offer.first_due(), present.rent.cycle.anchor)
+    prove any payment in stretch.payments { payment.cash > 0 }
+    prove any payment in home.payments { stretch.covers(payment.day) and payment.day >= first }
+    prove any income in plan.incomes { income.first <= day }
+    prove is_reached_from(first, day, plan.incomes)
+    prove if present.rent.cycle.falls_on(day) and day < present.rent.cycle.anchor {
+      stretches_miss(day, present, plan.incomes, plan.offers)
+    }
+  }
+}
