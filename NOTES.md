@@ -26,6 +26,7 @@
 13. Rent that I pay ahead is all cash that I need on its date, and none of that home's other rent
     falls due before the days that it covers have passed.
 14. No balance that I'm shown leaves out a rent day of my present home from the savings date on.
+15. A tightest stretch that begins on a payday has every rent day of my present home that falls in it.
 
 ## Other rules
 - Part of a period is worth its days over that period's own days, so ten days of a 31-day month cost
@@ -68,7 +69,7 @@
 - An amount of 0.00 moves no money, so it gets no row in the balance table. It still makes the
   balance run to its day if it's the schedule's last row, and an offer's fee, deposit or rent ahead
   of 0.00 is still refused before the savings date. So is a present home's rent day of 0.00 between
-  the savings date and `rent due`.
+  the savings date and `rent due`, or one that a stretch would leave out.
 - A spending or payday amount that's too large by itself is reported at its own line, and not at
   `savings`.
 - Years run from 1900 to 2999, lengths to 9,999, and amounts to 10,000,000,000, as do one offer's

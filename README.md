@@ -63,7 +63,7 @@ or `6 months`. Amounts have no currency sign. Anything that repeats is `weekly`,
 | `[present home]`, if you have one | |
 |-|-|
 | **`rent: 1100 monthly`** | |
-| **`rent due: DATE`** | a rent day on or before the move, usually your next one. The schedule starts there, so with a budget it can't be after your first rent day from the savings date on |
+| **`rent due: DATE`** | a rent day on or before the move, usually your next one. The schedule starts there, so it's refused if your balance or a stretch would [leave out earlier rent](#rent-that-would-be-left-out) |
 | **`notice: LENGTH`** | the notice that you owe |
 | **`notice given: DATE`** | when you gave it, or will |
 | `term ends: DATE` | the last day of a minimum term |
@@ -87,9 +87,19 @@ A budget is refused, at its `savings` line, if:
 - an offer starts, or has a fee, a deposit or rent ahead due, before the savings date
 - paydays are listed, but none has any pay
 - the spending lines' amounts add up to more than 10,000,000,000, or the payday lines' do
-- your present home has a rent day on or after the savings date and before its `rent due`, which
-  your balance would leave out. You're told the first such day, so make `rent due` that day or an
-  earlier rent day. If your rent is due on the 29th, 30th or 31st, choose a month that has that date.
+
+### Rent that would be left out
+Your present home's rent is counted only from its `rent due`, so there are two checks for rent days
+before that. Each names the first that would be left out.
+- **Your balance.** A budget is refused, at its `savings` line, if there's one on or after the
+  savings date.
+- **Your stretches.** Take the earliest of `rent due` and all the offers' payments, and go back to
+  your last payday on or before it, if there is one. The plan is refused, at `rent due`, if there's
+  such a rent day on or after the day found. A plan with no paydays is never refused for this, and
+  any refusal of the budget comes first.
+
+Make `rent due` that day or an earlier rent day. If your rent is due on the 29th, 30th or 31st,
+choose a month that has that date.
 
 ## How it counts
 - **Total cost** is the rent for the whole tenancy, its fees, and your present home's rent from the

@@ -293,7 +293,59 @@ fn Move.tightest(self, books: Books) -> (Date?, Int, Int)? {
   worst
 }
 
-test "costs, ranks, each day's cash and the tightest stretch match the model" (move: Move) {
+// Returns the day of the first payment for either offer.
+fn Move.first_payment(self) -> Int {
+  var first: Int = @moves_in
+  for home in @homes {
+    first = min(first, @moves_in - max(home.early, home.deposit_due))
+    first = min(first, home.dated_fee.1 - 70)
+    if @paid_ahead(home) is some((paid, _)) { first = min(first, paid) }
+  }
+
+  first
+}
+
+// Returns her present home's first rent day from this day on, if it's before `rent due`.
+fn Move.unlisted_from(self, first: Int) -> Int? {
+  home = try @present
+  due = @moves_in - home.due_before
+  for day in first..due {
+    if falls_on(day, due, home.terms.often) { return day }
+  }
+
+  none
+}
+
+fn Move.missed_by_stretches(self) -> Int? {
+  earliest = min(@moves_in - (try @present).due_before, @first_payment())
+  for day in reverse -70..=earliest {
+    if @pays().any(pay => pay.arrives(day)) { return @unlisted_from(day) }
+  }
+
+  @unlisted_from(earliest)
+}
+
+fn Move.with_rent_due(self, day: Int) -> Move {
+  Move { ..self, present: @present.map(home => Present { ..home, due_before: @moves_in - day }) }
+}
+
+fn refusal(start: Str, missed: Int) -> Text {
+  "{start} would leave out your present home's rent on {on(missed)}, "
+    + "so give an earlier \"rent due\" in [present home]"
+}
+
+// If a stretch would miss a rent day, checks that it's refused, and gives that day as `rent due`.
+fn Move.mended(self) -> Move {
+  missed = @missed_by_stretches() else return self
+  line = @file().lines().find_where(line => line.starts_with("rent due")).map(at => at + 1)
+  message = refusal("rent due: a stretch", missed)
+  expect plan_file.parse(@file()) fails Mistake { line, message }
+
+  @with_rent_due(missed).mended()
+}
+
+test "costs, ranks, each day's cash and the tightest stretch match the model" (generated: Move) {
+  move = generated.mended()
   entered = plan_file.parse(move.file())
   homes = ranking.cheapest_first(entered)
   books = move.homes.map(home => move.books(home))
@@ -368,11 +420,12 @@ fn expect_printed(details: Str, move: Move, books: Books) {
 
 // With `is_tie`, the homes differ only in their deposits.
 test "the printed report matches the model" (generated: Move, is_tie: Bool) {
-  var move = copy generated
+  var entered = copy generated
   if is_tie {
-    move.homes[1] = Home { ..move.homes[0], deposit: generated.homes[1].deposit }
+    entered.homes[1] = Home { ..entered.homes[0], deposit: generated.homes[1].deposit }
   }
 
+  move = entered.mended()
   text = report.write(plan_file.parse(move.file()), true)
   books = move.homes.map(home => move.books(home))
   costs = books.map(each_home => each_home.values().sum(ledger => ledger.cost))
@@ -404,16 +457,7 @@ fn Move.with_late_offers(self) -> Move {
   move
 }
 
-fn Purse.first_day(self, move: Move) -> Int {
-  var first: Int = move.moves_in
-  for home in move.homes {
-    first = min(first, move.moves_in - max(home.early, home.deposit_due))
-    first = min(first, home.dated_fee.1 - 70)
-    if move.paid_ahead(home) is some((paid, _)) { first = min(first, paid) }
-  }
-
-  first - @early
-}
+fn Purse.first_day(self, move: Move) -> Int { move.first_payment() - @early }
 
 fn Purse.file(self, move: Move) -> Text {
   var text = "[budget]\nsavings: {money(@savings)} on {on(@first_day(move))}\n"
@@ -425,26 +469,13 @@ fn Purse.file(self, move: Move) -> Text {
   text + move.file()
 }
 
-// Returns her present home's first rent day from the savings date on, if it's before `rent due`.
-fn Purse.missed_rent_day(self, move: Move) -> Int? {
-  home = try move.present
-  due = move.moves_in - home.due_before
-  for day in @first_day(move)..due {
-    if falls_on(day, due, home.terms.often) { return day }
-  }
-
-  none
-}
-
-// If the budget would miss a rent day, checks that it's refused, and gives that day as `rent due`.
+// Does the same if the budget would miss a rent day, which is checked first.
 fn Purse.mended(self, move: Move) -> Move {
-  missed = @missed_rent_day(move) else return move
-  message = "savings: your balance would leave out your present home's rent on {on(missed)}, "
-    + "so give an earlier \"rent due\" in [present home]"
+  missed = move.unlisted_from(@first_day(move)) else return move.mended()
+  message = refusal("savings: your balance", missed)
   expect plan_file.parse(@file(move)) fails Mistake { line: 2, message }
 
-  present = move.present.map(home => Present { ..home, due_before: move.moves_in - missed })
-  Move { ..move, present }
+  @mended(move.with_rent_due(missed))
 }
 
 data Row { day: Int, pay: Int, spending: Int, housing: Int, balance: Int, refunds: Int }

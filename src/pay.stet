@@ -19,6 +19,30 @@ pub spec fn total_on(day: Day, flows: [Flow]) -> Int {
   flows.sum(flow => if arrives_on(flow, day) { flow.amount.units } else { 0 })
 }
 
+// Returns her last payday on or before this day, if there is one.
+pub fn last_payday_by(day: Day, incomes: [Flow]) -> Day? {
+  claim (result is not none) == any income in incomes { income.first <= day }
+  claim if result is some(last) {
+    last <= day and is_payday(last, incomes) and every later: Day {
+      if last < later <= day { not is_payday(later, incomes) }
+    }
+  }
+
+  incomes.filter(income => income.first <= day).map(income => last_paid_by(day, income)).max()
+}
+
+fn last_paid_by(day: Day, flow: Flow) -> Day {
+  require flow.first <= day
+
+  claim result <= day and arrives_on(flow, result)
+  claim every later: Day {
+    if result < later <= day { not arrives_on(flow, later) }
+  }
+
+  cycle = Cycle { frequency: flow.repeats else return flow.first, anchor: flow.first }
+  cycle.period_of(day).from
+}
+
 // Lists the paydays in order, far enough to include the next one after `last`. Incomes that arrive
 // together make one payday.
 pub fn paydays_past(last: Day, incomes: [Flow]) -> List<Payday> {

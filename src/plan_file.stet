@@ -26,7 +26,8 @@ pub fn parse(text: Str) -> Plan {
   move = only_section(all, :move)
     else fail Mistake { line: none, message: "the plan needs a [move] section" }
   stay = read_stay(move)
-  present = only_section(all, :present_home).map(section => read_present_home(section, stay))
+  present_section = only_section(all, :present_home)
+  present = present_section.map(section => read_present_home(section, stay))
   incomes = only_section(all, :paydays).map(section => read_paydays(section)) else []
 
   var offers = List<Offer>(), names = Set<Text>()
@@ -44,6 +45,10 @@ pub fn parse(text: Str) -> Plan {
   }
 
   budget = only_section(all, :budget).map(section => read_budget(section, present, incomes, offers))
+  if present is some(home) {
+    check_stretches_have_rent_days(home, present_section?.line_of("rent due"), incomes, offers)
+  }
+
   Plan { stay, present, incomes, offers, budget }
 }
 
@@ -220,10 +225,20 @@ fn check_rent_days_are_listed(home: PresentHome, savings_date: Day) {
   claim succeeds == home.lists_rent_days_from(savings_date)
 
   first = home.first_unlisted_rent_day(savings_date) else return
-  fail BadValue {
-    message: "your balance would leave out your present home's rent on {calendar.date(first)}, so "
-      + "give an earlier \"rent due\" in [present home]",
-  }
+  fail BadValue { message: "your balance would {leave_out(first)}" }
+}
+
+// So do her stretches.
+fn check_stretches_have_rent_days(home: PresentHome, line: Int?, incomes: [Flow], offers: [Offer]) {
+  claim succeeds == rent_days.stretches_miss_none(home, incomes, offers)
+
+  first = rent_days.first_missed_by_stretches(home, incomes, offers) else return
+  fail Mistake { line, message: "rent due: a stretch would {leave_out(first)}" }
+}
+
+fn leave_out(rent_day: Day) -> Text {
+  "leave out your present home's rent on {calendar.date(rent_day)}, so give an earlier "
+    + "\"rent due\" in [present home]"
 }
 
 // Flows can repeat, so they share one Amount's limit, which keeps her balance in range.

@@ -26,6 +26,28 @@ pub spec fn stretches_miss_none(home: PresentHome, incomes: [Flow], offers: [Off
   every day: Day { not stretches_miss(day, home, incomes, offers) }
 }
 
+pub fn first_missed_by_stretches(home: PresentHome, incomes: [Flow], offers: [Offer]) -> Day? {
+  claim (result is none) == stretches_miss_none(home, incomes, offers)
+  claim if result is some(first) {
+    stretches_miss(first, home, incomes, offers) and every day: Day {
+      if day < first { not stretches_miss(day, home, incomes, offers) }
+    }
+  }
+
+  if incomes.is_empty() { return none }
+  earliest = earliest_payment(home, offers)
+  home.first_unlisted_rent_day(pay.last_payday_by(earliest, incomes) else earliest)
+}
+
+fn earliest_payment(home: PresentHome, offers: [Offer]) -> Day {
+  claim result <= home.rent.cycle.anchor and every offer in offers { result <= offer.first_due() }
+  claim result == home.rent.cycle.anchor or any offer in offers { result == offer.first_due() }
+
+  var earliest = home.rent.cycle.anchor
+  for offer in offers { earliest = min(earliest, offer.first_due()) }
+  earliest
+}
+
 // A tightest stretch that begins on a payday has each of her present home's rent days that fall in
 // it, up to that tenancy's end.
 pub proof fn tightest_stretch_has_every_rent_day(plan: Plan, offer: Offer, day: Day) {

@@ -28,3 +28,45 @@ test "a stretch that would leave out earlier rent is refused" {
   mended = plan_file.parse(february.replace("due: 2027-02-22", "due: 2027-02-01"))
   expect report.write(mended, false).contains("600.00 more than your pay of 1,500.00.")
 }
+
+fn refusal(plan_text: Str) -> Text {
+  _ = plan_file.parse(plan_text) catch mistake { return mistake.message }
+  panic("the plan is refused")
+}
+
+fn february_with(old_text: Str, new_text: Str) -> Text {
+  expect february.contains(old_text)
+  february.replace(old_text, new_text)
+}
+
+test "the stretch is found from the earliest of rent due and every offer's payments" {
+  paid_late = february_with("from 2027-02-01", "from 2027-01-16")
+  expect plan_file.parse(paid_late).offers.size == 1
+
+  // Each of these is before her payday on 16 February.
+  line = each("starts:", "fee: 0 on", "deposit: 9 on", "paid ahead: 1 week on")
+  early = "{paid_late}\n[offer Oak]\nrent: 200 weekly\n{line} 2027-02-15"
+  expect refusal(early).contains("rent on 2027-01-18,")
+}
+
+test "with no payday before it, rent days count from the earliest payment" {
+  paid_late = february_with("from 2027-02-01", "from 2027-02-26")
+  expect refusal(paid_late.replace("on 2027-02-25", "on 2027-02-15")).contains("on 2027-02-15,")
+  expect plan_file.parse(paid_late.replace("on 2027-02-25", "on 2027-02-16")).offers.size == 1
+}
+
+test "a payday needs no amount to count, and a plan with no paydays isn't refused" {
+  expect refusal(february_with("1,500.00 ", "")).contains("rent on 2027-02-01,")
+  unpaid = february_with("payday: 1,500.00 monthly from 2027-02-01", "")
+  expect plan_file.parse(unpaid.replace("on 2027-02-25", "on 2027-01-01")).incomes.is_empty()
+}
+
+test "any refusal of the budget comes first" {
+  (lines, line) = each(
+    ("savings: 0 on 2027-02-10", 15),
+    ("savings: 0 on 2027-02-26", 15),
+    ("savings: 0 on 2027-02-20\nfood: 5", 16),
+    ("savings: 0 on 2027-02-20", 8),
+  )
+  expect plan_file.parse("{february}\n[budget]\n{lines}") fails Mistake { line, .. }
+}

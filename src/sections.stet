@@ -117,6 +117,11 @@ pub fn Section.required<T: Owned>(edit self, key: Str, parse: fn(Str) -> T fails
     else fail Mistake { line: @line, message: "[{@title}] needs a \"{key}\" line" }
 }
 
+// Returns the line that has this key, unless it has been read.
+pub fn Section.line_of(self, key: Str) -> Int? {
+  @unread.first_where(entry => entry.key == key)?.line
+}
+
 // Call this after reading a section, so that a misspelled key can't drop a cost unnoticed.
 pub fn Section.finish(self) {
   claim succeeds == @unread.is_empty()
