@@ -70,3 +70,31 @@ test "any refusal of the budget comes first" {
   )
   expect plan_file.parse("{february}\n[budget]\n{lines}") fails Mistake { line, .. }
 }
+
+const month_end = """
+  [move]
+  move in: 2027-03-31
+  move out: 2027-05-30
+  [paydays]
+  payday: 1,800.00 monthly from 2027-02-19
+  [budget]
+  savings: 1,000.00 on 2027-02-19
+  [present home]
+  rent: 1,550.00 monthly
+  rent due: 2027-03-31
+  notice: 1 month
+  notice given: 2027-02-28
+  final period: full
+  [offer Elm]
+  rent: 900.00 monthly
+  """
+
+test "rent on the 31st is given a month that has that date" {
+  message = "savings: your balance would leave out your present home's rent on 2027-02-28, "
+    + "so give an earlier \"rent due\" in [present home]. "
+    + "Write \"rent due: 2027-01-31\", and start your paydays by then"
+  expect plan_file.parse(month_end) fails Mistake { line: 7, message }
+
+  mended = plan_file.parse(month_end.replace("due: 2027-03-31", "due: 2027-01-31"))
+  expect report.write(mended, false).contains("Cost: 1,800.00 rent\n")
+}
