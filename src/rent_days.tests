@@ -1,6 +1,10 @@
 // Plans whose `rent due` would leave out some of her present home's rent.
+import time { Date }
+import ./calendar { Frequency, date }
 import ./plan_file
+import ./ranking
 import ./report
+import ./samples
 import ./sections { Mistake }
 
 // Her `rent due` is on line 8.
@@ -97,4 +101,81 @@ test "rent on the 31st is given a month that has that date" {
 
   mended = plan_file.parse(month_end.replace("due: 2027-03-31", "due: 2027-01-31"))
   expect report.write(mended, false).contains("Cost: 1,800.00 rent\n")
+}
+
+type Month = Int where 1 <= it <= 24
+type FromEnd = Int where 0 <= it <= 4
+type Gap = Int where 0 <= it <= 100
+
+// Her `rent due` is near the end of a month in 2027 or 2028. Other dates are counted back from it.
+data Leaving {
+  month: Month,
+  from_end: FromEnd,
+  frequency: Frequency,
+  is_full: Bool,
+  notice: Gap,
+  deposit: Gap,
+  savings: Gap?,  // This is counted back from the deposit.
+  paydays: [(Gap, Frequency?)?; 2],
+}
+
+fn Leaving.rent_due(self) -> Day {
+  calendar.Length.months(@month).after(samples.day("2026-12-31")) - @from_end
+}
+
+// This has no paydays and no budget, so it's never refused.
+fn Leaving.homes(self, rent_due: Day) -> Text {
+  """
+    [move]
+    move in: {date(@rent_due() + 2)}
+    move out: {date(@rent_due() + 60)}
+    [present home]
+    rent: 1,550 {@frequency.words}
+    rent due: {date(rent_due)}
+    notice: 1 month
+    notice given: {date(@rent_due() + 30 - @notice)}
+    final period: {if @is_full { "full" } else { "prorated" }}
+    [offer Elm]
+    rent: 900 monthly
+    deposit: 900 on {date(@rent_due() - @deposit)}
+
+    """
+}
+
+fn Leaving.file(self, rent_due: Day) -> Text {
+  var text = "{@homes(rent_due)}[paydays]\n"
+  for payday in @paydays {
+    some((gap, repeats)) = payday else continue
+    timing = repeats.map(frequency => "{frequency.words} from") else "on"
+    text += "payday: 1,800 {timing} {date(@rent_due() - 2 * gap)}\n"
+  }
+
+  if @savings is some(gap) {
+    text += "[budget]\nsavings: 0 on {date(@rent_due() - @deposit - gap)}\n"
+  }
+
+  text
+}
+
+// Returns her rent days in the 100 days from `first`, and what the offer costs.
+fn rent_days_and_cost(plan_text: Str, first: Day) -> (List<Day>, Text) {
+  entered = plan_file.parse(plan_text)
+  cycle = entered.present?.rent.cycle else panic("she has a present home")
+  days = cycle.occurrences_until(first + 100).filter(day => day >= first)
+  (days, "{ranking.cheapest_first(entered)[0].cost}")
+}
+
+test "following a refusal keeps her rent days and costs, and isn't refused again" (
+  generated: Leaving,
+) {
+  leaving = Leaving { ..generated, frequency: each(generated.frequency, :monthly) }
+  given = leaving.rent_due()
+  _ = plan_file.parse(leaving.file(given)) catch mistake {
+    // She gives the last date that she's told.
+    dates = mistake.message.split_in(ascii_set(" \",")).filter_map(word => Date.read(word))
+    told = (dates.last() else panic("the refusal has a date")).day_number()
+    expect rent_days_and_cost(leaving.file(told), given)
+      == rent_days_and_cost(leaving.homes(given), given)
+    return
+  }
 }
