@@ -1,6 +1,10 @@
 # Notes
 
 ## Open questions
+- **May the `rent due` that she's told to write be later than the one that she gave?** It's "the
+  latest rent day that passes both checks", and a later one sometimes passes. With pay on the 1st,
+  weekly rent due on 22 February and nothing else to pay before a move on 1 March, 1 March does. That
+  would drop February's rent instead of counting it, so today she's always told an earlier day.
 - **If `paid ahead` runs past the tenancy's last day, does the landlord still take all of it?** Today
   she pays only for the tenancy's days, as with any last rent, so six months ahead on a two-month
   stay is two months' rent. If the landlord takes six and refunds four, she needs more than she's
@@ -27,6 +31,8 @@
     falls due before the days that it covers have passed.
 14. No balance that I'm shown leaves out a rent day of my present home from the savings date on.
 15. A tightest stretch that begins on a payday has every rent day of my present home that falls in it.
+16. The `rent due` that I'm told to write keeps my rent days and costs as they were, and neither check
+    refuses it.
 
 ## Other rules
 - Part of a period is worth its days over that period's own days, so ten days of a 31-day month cost

@@ -98,8 +98,10 @@ before that. Each names the first that would be left out.
   such a rent day on or after the day found. A plan with no paydays is never refused for this, and
   any refusal of the budget comes first.
 
-Make `rent due` that day or an earlier rent day. If your rent is due on the 29th, 30th or 31st,
-choose a month that has that date.
+Both spell out the line to write, such as `rent due: 2027-01-31`. It's the latest earlier rent day
+that passes both checks and, for monthly rent, has the same day of the month as the date that you
+gave. If it's before both your first payday and the day left out, you're also told to start your
+paydays by then, since that rent would otherwise be in a stretch with no pay.
 
 ## How it counts
 - **Total cost** is the rent for the whole tenancy, its fees, and your present home's rent from the

@@ -116,6 +116,25 @@ pub fn Cycle.period_of(self, day: Day) -> Days {
   Days { from: @occurrence(index), until: @occurrence(index + 1) }
 }
 
+// Whether it falls on this day, and not just because that's the last of a shorter month.
+pub spec fn Cycle.can_anchor_on(self, day: Day) -> Bool {
+  if @frequency is :monthly { date(day).day == date(@anchor).day } else { @falls_on(day) }
+}
+
+// Returns the latest anchor, on or before this day, that gives the same cycle.
+pub fn Cycle.anchor_by(self, day: Day) -> Day {
+  claim result <= day and @can_anchor_on(result)
+  claim every later: Day {
+    if result < later <= day { not @can_anchor_on(later) }
+  }
+
+  latest = @period_of(day).from
+  is_cut_short = @frequency is :monthly and date(latest).day != date(@anchor).day
+
+  // Every shorter month follows one of 31 days.
+  if is_cut_short { @period_of(latest - 1).from } else { latest }
+}
+
 // Returns the occurrences from the anchor up to the day before `until`.
 pub fn Cycle.occurrences_until(self, until: Day) -> List<Day> {
   claim every day: Day {

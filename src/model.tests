@@ -329,19 +329,38 @@ fn Move.with_rent_due(self, day: Int) -> Move {
   Move { ..self, present: @present.map(home => Present { ..home, due_before: @moves_in - day }) }
 }
 
-fn refusal(start: Str, missed: Int) -> Text {
-  "{start} would leave out your present home's rent on {on(missed)}, "
-    + "so give an earlier \"rent due\" in [present home]"
+// Returns the latest day that she can give as `rent due`, and keep her rent days.
+fn Move.rent_due_to_write(self, savings_date: Int?) -> Int {
+  home = @present else panic("she has a present home")
+  given = @moves_in - home.due_before
+  for day in reverse -200..given {
+    if not falls_on(day, given, home.terms.often) { continue }
+    if home.terms.often is :monthly and on(day).day != on(given).day { continue }
+    tried = @with_rent_due(day)
+    if savings_date is some(first) and tried.unlisted_from(first) is not none { continue }
+    if tried.missed_by_stretches() is none { return day }
+  }
+
+  panic("nothing is dated that early")
 }
 
-// If a stretch would miss a rent day, checks that it's refused, and gives that day as `rent due`.
+fn Move.refusal(self, start: Str, missed: Int, rent_due: Int) -> Text {
+  is_early = rent_due < missed and @pays().all(pay => rent_due < pay.first - 70)
+  "{start} would leave out your present home's rent on {on(missed)}, "
+    + "so give an earlier \"rent due\" in [present home]. Write \"rent due: {on(rent_due)}\""
+    + if is_early { ", and start your paydays by then" } else { "" }
+}
+
+// If a stretch would miss a rent day, checks that it's refused, and writes the line that she's
+// told.
 fn Move.mended(self) -> Move {
   missed = @missed_by_stretches() else return self
+  rent_due = @rent_due_to_write(none)
   line = @file().lines().find_where(line => line.starts_with("rent due")).map(at => at + 1)
-  message = refusal("rent due: a stretch", missed)
+  message = @refusal("rent due: a stretch", missed, rent_due)
   expect plan_file.parse(@file()) fails Mistake { line, message }
 
-  @with_rent_due(missed).mended()
+  @with_rent_due(rent_due)
 }
 
 test "costs, ranks, each day's cash and the tightest stretch match the model" (generated: Move) {
@@ -472,10 +491,11 @@ fn Purse.file(self, move: Move) -> Text {
 // Does the same if the budget would miss a rent day, which is checked first.
 fn Purse.mended(self, move: Move) -> Move {
   missed = move.unlisted_from(@first_day(move)) else return move.mended()
-  message = refusal("savings: your balance", missed)
+  rent_due = move.rent_due_to_write(@first_day(move))
+  message = move.refusal("savings: your balance", missed, rent_due)
   expect plan_file.parse(@file(move)) fails Mistake { line: 2, message }
 
-  @mended(move.with_rent_due(missed))
+  move.with_rent_due(rent_due)
 }
 
 data Row { day: Int, pay: Int, spending: Int, housing: Int, balance: Int, refunds: Int }

@@ -124,6 +124,10 @@ pub fn PresentHome.first_unlisted_rent_day(self, from: Day) -> Day? {
   if first < @rent.cycle.anchor { first } else { none }
 }
 
+pub fn PresentHome.with_rent_due(self, anchor: Day) -> PresentHome {
+  PresentHome { ..self, rent: Rent { ..@rent, cycle: Cycle { ..@rent.cycle, anchor } } }
+}
+
 // `back` is counted from the tenancy's last day.
 pub data HeldDeposit { amount: Amount, back: Length }
 

@@ -45,11 +45,9 @@ pub fn parse(text: Str) -> Plan {
   }
 
   budget = only_section(all, :budget).map(section => read_budget(section, present, incomes, offers))
-  if present is some(home) {
-    check_stretches_have_rent_days(home, present_section?.line_of("rent due"), incomes, offers)
-  }
-
-  Plan { stay, present, incomes, offers, budget }
+  plan = Plan { stay, present, incomes, offers, budget }
+  check_stretches_have_rent_days(plan, present_section?.line_of("rent due"))
+  plan
 }
 
 fn kind_of(section: Section) -> Kind {
@@ -179,7 +177,7 @@ fn read_budget(
 
     check_total("spending", spending)
     check_total("payday", incomes)
-    if present is some(home) { check_rent_days_are_listed(home, day) }
+    if present is some(home) { check_rent_days_are_listed(home, day, incomes, offers) }
     (amount, day)
   })
 
@@ -221,24 +219,47 @@ fn check_offers_are_unpaid(offers: [Offer], savings_date: Day) {
 }
 
 // Her balance counts only the rent that's in the schedule.
-fn check_rent_days_are_listed(home: PresentHome, savings_date: Day) {
+fn check_rent_days_are_listed(
+  home: PresentHome,
+  savings_date: Day,
+  incomes: [Flow],
+  offers: [Offer],
+) {
   claim succeeds == home.lists_rent_days_from(savings_date)
 
   first = home.first_unlisted_rent_day(savings_date) else return
-  fail BadValue { message: "your balance would {leave_out(first)}" }
+  rent_due = rent_days.rent_due_to_write(home, savings_date, incomes, offers)
+  fail BadValue { message: left_out_message("your balance", first, rent_due, incomes) }
 }
 
-// So do her stretches.
-fn check_stretches_have_rent_days(home: PresentHome, line: Int?, incomes: [Flow], offers: [Offer]) {
-  claim succeeds == rent_days.stretches_miss_none(home, incomes, offers)
+// So do her stretches. `line` is that of her `rent due`.
+fn check_stretches_have_rent_days(plan: Plan, line: Int?) {
+  claim succeeds
+    == not (plan.present is some(home)
+      and not rent_days.stretches_miss_none(home, plan.incomes, plan.offers))
 
-  first = rent_days.first_missed_by_stretches(home, incomes, offers) else return
-  fail Mistake { line, message: "rent due: a stretch would {leave_out(first)}" }
+  home = plan.present else return
+  first = rent_days.first_missed_by_stretches(home, plan.incomes, plan.offers) else return
+  rent_due = rent_days.rent_due_to_write(home, plan.budget?.from, plan.incomes, plan.offers)
+  fail Mistake {
+    line,
+    message: "rent due: {left_out_message("a stretch", first, rent_due, plan.incomes)}",
+  }
 }
 
-fn leave_out(rent_day: Day) -> Text {
-  "leave out your present home's rent on {calendar.date(rent_day)}, so give an earlier "
-    + "\"rent due\" in [present home]"
+fn left_out_message(subject: Str, left_out: Day, rent_due: Day, incomes: [Flow]) -> Text {
+  var message = "{subject} would leave out your present home's rent on {calendar.date(left_out)}, "
+    + "so give an earlier \"rent due\" in [present home]. "
+    + "Write \"rent due: {calendar.date(rent_due)}\""
+
+  // Otherwise rent that she has already paid would be a stretch with no pay, and maybe her
+  // tightest.
+  first_payday = incomes.map(income => income.first).min()
+  if first_payday is some(payday) and rent_due < min(payday, left_out) {
+    message += ", and start your paydays by then"
+  }
+
+  message
 }
 
 // Flows can repeat, so they share one Amount's limit, which keeps her balance in range.

@@ -396,16 +396,16 @@ fn budget_leaving(rent: Str, rent_due: Str, savings_date: Str) -> Budget? {
 }
 
 test "a budget that would miss a rent day is refused, with the first one" {
-  (rent, rent_due, savings_date, missed) = each(
-    ("900 monthly", "2027-03-01", "2027-02-01", "2027-02-01"),
-    ("900 monthly", "2027-03-01", "2026-11-02", "2026-12-01"),
-    ("900 monthly", "2027-01-31", "2026-11-01", "2026-11-30"),
-    ("900 every four weeks", "2027-03-01", "2027-01-31", "2027-02-01"),
-    ("0 weekly", "2027-03-01", "2027-02-16", "2027-02-22"),
-    ("900 monthly", "2027-03-01", "1900-01-01", "1900-01-01"),
+  (rent, rent_due, savings_date, missed, to_write) = each(
+    ("900 monthly", "2027-03-01", "2027-02-01", "2027-02-01", "2027-02-01"),
+    ("900 monthly", "2027-03-01", "2026-11-02", "2026-12-01", "2026-12-01"),
+    ("900 monthly", "2027-01-31", "2026-11-01", "2026-11-30", "2026-10-31"),
+    ("900 every four weeks", "2027-03-01", "2027-01-31", "2027-02-01", "2027-02-01"),
+    ("0 weekly", "2027-03-01", "2027-02-16", "2027-02-22", "2027-02-22"),
+    ("900 monthly", "2027-03-01", "1900-01-01", "1900-01-01", "1900-01-01"),
   )
   message = "savings: your balance would leave out your present home's rent on {missed}, "
-    + "so give an earlier \"rent due\" in [present home]"
+    + "so give an earlier \"rent due\" in [present home]. Write \"rent due: {to_write}\""
   expect budget_leaving(rent, rent_due, savings_date) fails Mistake { line: 7, message }
 }
 

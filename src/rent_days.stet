@@ -48,6 +48,50 @@ fn earliest_payment(home: PresentHome, offers: [Offer]) -> Day {
   earliest
 }
 
+// Whether neither her balance, if she has a savings date, nor her stretches miss a rent day.
+pub spec fn passes_both_checks(
+  home: PresentHome,
+  savings_date: Day?,
+  incomes: [Flow],
+  offers: [Offer],
+) -> Bool {
+  not (savings_date is some(from) and not home.lists_rent_days_from(from))
+    and stretches_miss_none(home, incomes, offers)
+}
+
+// Returns the latest `rent due`, up to her own, that keeps her rent days and passes both checks.
+pub fn rent_due_to_write(
+  home: PresentHome,
+  savings_date: Day?,
+  incomes: [Flow],
+  offers: [Offer],
+) -> Day {
+  claim result <= home.rent.cycle.anchor and home.rent.cycle.can_anchor_on(result)
+  claim every day: Day {
+    home.with_rent_due(result).rent.cycle.falls_on(day) == home.rent.cycle.falls_on(day)
+  }
+
+  claim passes_both_checks(home.with_rent_due(result), savings_date, incomes, offers)
+  claim every later: Day {
+    if result < later <= home.rent.cycle.anchor and home.rent.cycle.can_anchor_on(later) {
+      not passes_both_checks(home.with_rent_due(later), savings_date, incomes, offers)
+    }
+  }
+
+  cycle = home.rent.cycle
+  var rent_due = cycle.anchor
+  if savings_date is some(from) and home.first_unlisted_rent_day(from) is some(missed) {
+    rent_due = cycle.anchor_by(missed)
+  }
+
+  // An earlier `rent due` can fall in an earlier stretch, which has rent days of its own.
+  loop {
+    missed =
+      first_missed_by_stretches(home.with_rent_due(rent_due), incomes, offers) else return rent_due
+    rent_due = cycle.anchor_by(missed)
+  }
+}
+
 // A tightest stretch that begins on a payday has each of her present home's rent days that fall in
 // it, up to that tenancy's end.
 pub proof fn tightest_stretch_has_every_rent_day(plan: Plan, offer: Offer, day: Day) {

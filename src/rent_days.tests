@@ -26,7 +26,7 @@ const february = """
 
 test "a stretch that would leave out earlier rent is refused" {
   message = "rent due: a stretch would leave out your present home's rent on 2027-02-01, "
-    + "so give an earlier \"rent due\" in [present home]"
+    + "so give an earlier \"rent due\" in [present home]. Write \"rent due: 2027-02-01\""
   expect plan_file.parse(february) fails Mistake { line: 8, message }
 
   mended = plan_file.parse(february.replace("due: 2027-02-22", "due: 2027-02-01"))
@@ -103,6 +103,28 @@ test "rent on the 31st is given a month that has that date" {
   expect report.write(mended, false).contains("Cost: 1,800.00 rent\n")
 }
 
+test "the line to write passes the other check too" {
+  plan_text = february_with("from 2027-02-01", "from 2027-02-03")
+  message = "savings: your balance would leave out your present home's rent on 2027-02-15, "
+    + "so give an earlier \"rent due\" in [present home]. Write \"rent due: 2027-02-08\""
+  expect refusal("{plan_text}\n[budget]\nsavings: 1,000.00 on 2027-02-10") == message
+}
+
+test "she's told to start her paydays only if the line is before them and the day left out" {
+  (first_payday, rent_due, ending) = each(
+    ("2027-02-01", "2027-03-31", "2027-01-31\", and start your paydays by then"),
+    ("2027-01-31", "2027-03-31", "2027-01-31\""),
+    ("2027-03-30", "2027-03-28", "2027-02-28\""),
+  )
+  plan_text = month_end.replace("from 2027-02-19", "from {first_payday}")
+  expect refusal(plan_text.replace("due: 2027-03-31", "due: {rent_due}")).ends_with(ending)
+}
+
+test "going back to a month that has her date can reach an earlier stretch" {
+  plan_text = month_end.replace("monthly from 2027-02-19", "on 2026-11-30")
+  expect refusal(plan_text).ends_with("2026-10-31\", and start your paydays by then")
+}
+
 type Month = Int where 1 <= it <= 24
 type FromEnd = Int where 0 <= it <= 4
 type Gap = Int where 0 <= it <= 100
@@ -176,6 +198,15 @@ test "following a refusal keeps her rent days and costs, and isn't refused again
     told = (dates.last() else panic("the refusal has a date")).day_number()
     expect rent_days_and_cost(leaving.file(told), given)
       == rent_days_and_cost(leaving.homes(given), given)
+
+    // It's the latest such day that isn't refused.
+    cycle = calendar.Cycle { frequency: leaving.frequency, anchor: given }
+    for later in told + 1..given {
+      if cycle.period_of(later).from != later { continue }
+      if leaving.frequency is :monthly and date(later).day != date(given).day { continue }
+      expect plan_file.parse(leaving.file(later)) fails Mistake { .. }
+    }
+
     return
   }
 }
