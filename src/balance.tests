@@ -410,3 +410,46 @@ test "a refund on the savings date still comes, and one on the day before is in 
   expect week_with_refund("1 day").contains("You're below 0.00 on 1 day, first on 2027-03-01.")
   expect week_with_refund("0 days").contains("You're below 0.00 on 7 days, first on 2027-03-01.")
 }
+
+test "a slow refund doesn't add to the savings that she needs" {
+  plan_text = """
+    [move]
+    move in: 2027-03-01
+    move out: 2027-08-31
+    [budget]
+    savings: 9,000.00 on 2027-03-01
+    spending: 100.00 weekly from 2027-03-01
+    [offer Ash]
+    rent: 900.00 monthly
+    deposit: 900.00
+    [offer Oak]
+    rent: 900.00 monthly
+    deposit: 900.00
+    deposit back: 6 months
+    """
+  expected = """
+    Your stay: 2027-03-01 to 2027-08-31 (184 days)
+
+    Rank  Home  Advertised      Total cost  Extra  Per day  Still to save
+       1  Ash   900.00 monthly    5,400.00  +0.00    29.35           0.00
+       1  Oak   900.00 monthly    5,400.00  +0.00    29.35           0.00
+
+    1. Ash
+       Tenancy: 2027-03-01 to 2027-08-31 (184 days)
+       Cost: 5,400.00 rent
+       Refundable deposit: 900.00, not counted in the cost
+       Lowest balance: 0.00 on 2027-08-30
+          You need savings of 9,000.00, and have 9,000.00.
+
+    1. Oak
+       Tenancy: 2027-03-01 to 2027-08-31 (184 days)
+       Cost: 5,400.00 rent
+       Refundable deposit: 900.00, not counted in the cost
+       Lowest balance: 0.00 on 2027-08-30
+          You need savings of 9,000.00, and have 9,000.00.
+
+    Add [paydays] to see each home's tightest stretch.
+
+    """
+  expect report.write(plan_file.parse(plan_text), false) == expected
+}
