@@ -231,3 +231,26 @@ pub fn outlook(budget: Budget, incomes: [Flow], home: Schedule) -> Outlook {
     first_below: entries.first_where(entry => entry.balance < budget.cushion)?.day,
   }
 }
+
+// Whether it's a refund that comes after both the tenancy and her last payment.
+pub spec fn is_late_refund(refund: Payment, home: Schedule) -> Bool {
+  refund.is_refund()
+    and refund.day >= home.tenancy.until
+    and every payment in home.payments { payment.is_refund() or payment.day < refund.day }
+}
+
+// She needs the same savings as if those refunds never came, so their dates and sizes don't matter.
+pub proof fn late_refunds_change_no_savings(
+  budget: Budget,
+  incomes: [Flow],
+  home: Schedule,
+  without: Schedule,
+) {
+  require without.tenancy == home.tenancy
+  require without.payments == home.payments.filter(payment => not is_late_refund(payment, home))
+
+  claim if outlook(budget, incomes, home) returns one
+      and outlook(budget, incomes, without) returns other {
+    one.savings_needed == other.savings_needed
+  }
+}

@@ -47,6 +47,11 @@ spec fn Payment.fee_on(self, day: Day) -> Int {
   if @purpose is :fee(_) and @day == day { @cash.units } else { 0 }
 }
 
+// A deposit of 0.00 still comes back as a refund.
+pub fn Payment.is_refund(self) -> Bool {
+  @purpose is :deposit_back | :present_overpaid_back | :present_deposit_back
+}
+
 fn Payment.is_empty_refund(self) -> Bool {
   @purpose is :deposit_back | :present_deposit_back and @cash == 0
 }
