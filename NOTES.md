@@ -24,8 +24,8 @@
    rank.
 10. If I start with the savings that I'm told I need, no day's balance is below my cushion. If I need
     any, then with a cent less some day's is.
-11. From the savings date on, my balance counts each pay, spending, payment and refund exactly once,
-    and no refund helps on the day that it arrives.
+11. From the savings date to its last day, my balance counts each pay, spending, payment and refund
+    exactly once, and no refund helps on the day that it arrives.
 12. A budget never changes a home's cost, rank, payments or tightest stretch.
 13. Rent that I pay ahead is all cash that I need on its date, and none of that home's other rent
     falls due before the days that it covers have passed.
@@ -33,6 +33,8 @@
 15. A tightest stretch that begins on a payday has every rent day of my present home that falls in it.
 16. The `rent due` that I'm told to write keeps my rent days and costs as they were, and neither check
     refuses it.
+17. A refund that comes after both my tenancy and my last payment never changes the savings that I
+    need.
 
 ## Other rules
 - Part of a period is worth its days over that period's own days, so ten days of a 31-day month cost
@@ -72,10 +74,10 @@
   before her first payday are one stretch with no pay, and all those from her last are one stretch.
 - The earliest day wins a tie for the lowest balance. A balance that equals her cushion isn't below
   it.
-- An amount of 0.00 moves no money, so it gets no row in the balance table. It still makes the
-  balance run to its day if it's the schedule's last row, and an offer's fee, deposit or rent ahead
-  of 0.00 is still refused before the savings date. So is a present home's rent day of 0.00 between
-  the savings date and `rent due`, or one that a stretch would leave out.
+- An amount of 0.00 moves no money, so it gets no row in the balance table. A payment of 0.00
+  still makes the balance run to its day, while a refund of 0.00 doesn't. An offer's fee, deposit or
+  rent ahead of 0.00 is still refused before the savings date. So is a present home's rent day of
+  0.00 that her balance or a stretch would leave out.
 - A spending or payday amount that's too large by itself is reported at its own line, and not at
   `savings`.
 - Years run from 1900 to 2999, lengths to 9,999, and amounts to 10,000,000,000, as do one offer's

@@ -126,10 +126,11 @@ paydays by then, since that rent would otherwise be in a stretch with no pay.
   that you need, including deposits, is highest compared with that payday's pay. Each stands alone,
   with nothing carried over. A refund helps only with payments on later days.
 - **Your balance** is followed for each home, on every day from the savings date through that
-  tenancy's last day, or its schedule's last row if that's later. It's taken after the day's pay,
-  spending and payments for both homes, and before its refunds, which count from the next day. It
-  carries over, and can be negative. Pay, spending and your present home's rows before the savings
-  date are already in your savings, but later refunds still come. With no paydays, you have no pay.
+  tenancy's last day, or the last payment for either home if that's later. A refund never makes it
+  run on, so a later one is only listed with the payments. It's taken after the day's pay, spending
+  and payments for both homes, and before its refunds, which count from the next day. It carries
+  over, and can be negative. Pay, spending and your present home's rows before the savings date are
+  already in your savings, but later refunds still come. With no paydays, you have no pay.
 - **The savings that you need** are the least, from 0.00 up, that keep every day's balance at or
   above your cushion. `Still to save` is that less what you have, or 0.00 if you have enough. A
   budget never changes a cost, a rank, a payment or a tightest stretch.
@@ -171,14 +172,15 @@ These are proved, for every plan that gets a report:
   cash needed is exactly enough to make those payments in order, with a day's refunds last. Of all
   the stretches that need cash, none is tighter than the one that's chosen.
 - **Balances.** A home has one for each day from the savings date through its tenancy's last day or
-  its schedule's last row, and for no other. It's your savings with each pay, spending, payment and
-  refund from the savings date on counted once, and a refund only from the next day. The lowest is
-  the earliest day with the least.
+  the last payment for either home, and for no other. It's your savings with each pay, spending,
+  payment and refund from the savings date on counted once, and a refund only from the next day. The
+  lowest is the earliest day with the least.
 - **Your present home's rent days.** Every home's balance counts each one, from the savings date to
   that tenancy's end. A budget that would leave one out is refused.
 - **Savings.** With the savings that you're told you need, no day's balance is below your cushion.
   If you need any, then with a cent less some day's is. `Still to save` is how much more you need
-  than you have, and is 0.00 exactly when no day is below your cushion.
+  than you have, and is 0.00 exactly when no day is below your cushion. A refund that comes after
+  both your tenancy and your last payment never changes the savings that you need.
 - **Budgets.** Adding or changing one changes no home's payments, cost or rank.
 - **Lines.** When a section is read, each of its lines is either read or reported as a mistake. It's
   only tested that every section is read, and that what each line says is then used.

@@ -18,10 +18,10 @@ pub data Entry {
 
 pub fn Entry.moves_money(self) -> Bool { @pay > 0 or @spending > 0 or @housing > 0 or @refunds > 0 }
 
-// Whether she has a balance on this day.
+// Whether she has a balance on this day. Waiting for a refund doesn't make it run on.
 pub spec fn is_followed(day: Day, budget: Budget, home: Schedule) -> Bool {
-  day >= budget.from
-    and (day < home.tenancy.until or any payment in home.payments { day <= payment.day })
+  has_more_to_pay = any payment in home.payments { day <= payment.day and not payment.is_refund() }
+  day >= budget.from and (day < home.tenancy.until or has_more_to_pay)
 }
 
 // Returns her balance on this day in cents, if she starts with `savings`. Everything from the
@@ -152,7 +152,10 @@ fn days_followed(budget: Budget, home: Schedule) -> Days {
   claim every day: Day { result.has(day) == is_followed(day, budget, home) }
 
   var until = home.tenancy.until
-  for payment in home.payments { until = max(until, payment.day + 1) }
+  for payment in home.payments {
+    if not payment.is_refund() { until = max(until, payment.day + 1) }
+  }
+
   Days { from: budget.from, until }
 }
 

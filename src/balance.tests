@@ -67,8 +67,6 @@ test "both homes' payments count, and a refund helps from the next day" {
        2027-03-26      0.00    200.00      0.00  2,450.00      0.00
        2027-04-02  1,400.00    200.00      0.00  3,650.00      0.00
        2027-04-09      0.00    200.00      0.00  3,450.00      0.00
-       2027-04-16  1,400.00    200.00      0.00  4,650.00      0.00
-       2027-04-19      0.00      0.00      0.00  4,650.00    900.00
 
     """
   expect report.write(plan_file.parse(plan_text), true) == expected
@@ -373,10 +371,35 @@ fn week_with(lines: Str) -> Text {
   report.write(plan_file.parse("{start}\n{lines}"), true)
 }
 
-test "the balance runs to the schedule's last row, even one of 0.00" {
-  text = week_with("[offer A]\nrent: 150 weekly\ndeposit: 0\ndeposit back: 10 days")
+test "the balance runs to the last payment, even one of 0.00" {
+  text = week_with("[offer A]\nrent: 150 weekly\nfee: 0 on 2027-03-17")
   expect text.contains("You're below 0.00 on 17 days, first on 2027-03-01.")
   expect text.contains("Refunds\n   2027-03-01  0.00      0.00   150.00   -50.00     0.00\n\n")
+}
+
+test "no refund makes the balance run on, even one of 0.00" {
+  present = "[present home]\nrent: 70 weekly\nrent due: 2027-03-01\nnotice: 0 days\n"
+  lines = each(
+    "deposit: 0\ndeposit back: 10 days",
+    "deposit: 5\ndeposit back: 10 days",
+    "{present}notice given: 2027-02-01\ndeposit: 0\ndeposit back: 1 month",
+    "{present}notice given: 2027-03-02\ndeposit: 5\ndeposit back: 1 month",
+  )
+  text = week_with("[offer A]\nrent: 150 weekly\n{lines}")
+  expect text.contains("You're below 0.00 on 7 days, first on 2027-03-01.")
+}
+
+test "the balance runs to her present home's last rent day, and not to the end of that tenancy" {
+  text = week_with("""
+    [offer A]
+    rent: 150 weekly
+    [present home]
+    rent: 70 weekly
+    rent due: 2027-03-01
+    notice: 20 days
+    notice given: 2027-03-01
+    """)
+  expect text.contains("You're below 0.00 on 15 days, first on 2027-03-01.")
 }
 
 test "a deposit that comes back on the day that it's paid has to be saved for" {
@@ -452,4 +475,56 @@ test "a slow refund doesn't add to the savings that she needs" {
 
     """
   expect report.write(plan_file.parse(plan_text), false) == expected
+}
+
+test "a late fee makes the balance run on, and a later refund is still listed" {
+  plan_text = """
+    [move]
+    move in: 2027-03-01
+    move out: 2027-03-14
+    [paydays]
+    payday: 4.00 weekly from 2027-03-01
+    [budget]
+    savings: 1,000.00 on 2027-03-01
+    spending: 100.00 weekly from 2027-03-01
+    [offer Oak]
+    rent: 200.00 weekly
+    fee: 80.00 on 2027-03-24
+    deposit: 300.00
+    deposit back: 30 days
+    """
+  expected = """
+    Your stay: 2027-03-01 to 2027-03-14 (14 days)
+
+    Rank  Home  Advertised     Total cost  Extra  Per day  Still to save
+       1  Oak   200.00 weekly      480.00  +0.00    34.29         164.00
+
+    1. Oak
+       Tenancy: 2027-03-01 to 2027-03-14 (14 days)
+       Cost: 400.00 rent + 80.00 fees
+       Refundable deposit: 300.00, not counted in the cost
+       Tightest stretch: 2027-03-01 to 2027-03-07 (7 days)
+          You need 500.00, which is 496.00 more than your pay of 4.00.
+          2027-03-01  Rent to 2027-03-07  200.00
+          2027-03-01  Deposit             300.00
+       Lowest balance: -164.00 on 2027-03-24
+          You need savings of 1,164.00, and have 1,000.00.
+          You're below 0.00 on 3 days, first on 2027-03-22.
+
+       Date        Payment              Amount    Cost  Cash needed
+       2027-03-01  Rent to 2027-03-07   200.00  200.00
+       2027-03-01  Deposit              300.00    0.00       500.00
+       2027-03-08  Rent to 2027-03-14   200.00  200.00       200.00
+       2027-03-24  Fee                   80.00   80.00        80.00
+       2027-04-13  Deposit back        -300.00    0.00         0.00
+
+       Date         Pay  Spending  Housing  Balance  Refunds
+       2027-03-01  4.00    100.00   500.00   404.00     0.00
+       2027-03-08  4.00    100.00   200.00   108.00     0.00
+       2027-03-15  4.00    100.00     0.00    12.00     0.00
+       2027-03-22  4.00    100.00     0.00   -84.00     0.00
+       2027-03-24  0.00      0.00    80.00  -164.00     0.00
+
+    """
+  expect report.write(plan_file.parse(plan_text), true) == expected
 }

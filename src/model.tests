@@ -239,12 +239,16 @@ fn Move.books(self, home: Home) -> Books {
   books
 }
 
+fn Present.last_day(self, moves_in: Int) -> Int {
+  var owed = max(moves_in - 1, @notice.from(@given - 30))
+  if @term_ends is some(term) { owed = max(owed, term) }
+  @terms.last_day(moves_in - @due_before, owed)
+}
+
 fn Present.books(self, moves_in: Int) -> Books {
   var books = Books()
   due = moves_in - @due_before
-  var owed = max(moves_in - 1, @notice.from(@given - 30))
-  if @term_ends is some(term) { owed = max(owed, term) }
-  ends = @terms.last_day(due, owed)
+  ends = @last_day(moves_in)
   enter_rent(edit books, @terms.often, due, due, ends, moves_in, _ => @terms.price)
 
   // Until she gives notice, her landlord takes the whole rent, whatever she turns out to owe.
@@ -500,11 +504,24 @@ fn Purse.mended(self, move: Move) -> Move {
 
 data Row { day: Int, pay: Int, spending: Int, housing: Int, balance: Int, refunds: Int }
 
+// Returns the tenancy's last day, or that of a later payment. Only a dated fee and her present
+// home's rent can be due after it.
+fn Move.balance_ends(self, home: Home) -> Int {
+  ends = max(@last_day(home), home.dated_fee.1 - 70)
+  present = @present else return ends
+  due = @moves_in - present.due_before
+  for day in reverse ends..=present.last_day(@moves_in) {
+    if falls_on(day, due, present.terms.often) { return day }
+  }
+
+  ends
+}
+
 // Returns a row for every day of her balance.
 fn Purse.rows(self, move: Move, home: Home, savings: Int) -> List<Row> {
   books = move.books(home)
   var rows = List<Row>(), balance = savings
-  for day in @first_day(move)..=max(move.last_day(home), books.keys().max() else 0) {
+  for day in @first_day(move)..=move.balance_ends(home) {
     pay = move.pays().sum(line => if line.arrives(day) { Int(line.cents) } else { 0 })
     spending = @spending.sum(line => {
       if line is some(given) and given.arrives(day) { Int(given.cents) } else { 0 }

@@ -206,6 +206,8 @@ proof fn one_price_adds_up(rent: Rent, from: Day, until: Day) {
 spec fn Rent.sum_of_prices(self, from: Day, until: Day) -> Int {
   decreases max(until - from, 0)
 
+  claim result >= 0
+
   if until <= from { return 0 }
   day = until - 1
   is_free = any free in @free { free.from <= day < free.until }

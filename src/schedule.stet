@@ -206,6 +206,10 @@ fn deposit_payments(deposits: [Deposit], comes_back: Day) -> List<Payment> {
   claim every payment in result { payment.purpose is :deposit | :deposit_back }
   claim result.sum(payment => payment.cost) == 0
   claim result.sum(payment => payment.cash) == 0
+  claim every payment in result {
+    if payment.is_refund() { payment.cash <= 0 } else { payment.cash >= 0 }
+  }
+
   claim every deposit in deposits {
     result.any(payment => payment.day == deposit.due and payment.cash == deposit.amount)
   }

@@ -461,6 +461,30 @@ pub proof fn no_refund_comes_early(plan: Plan, offer: Offer) {
   }
 }
 
+// Money comes back to her only in a refund, and a refund never takes any.
+pub proof fn only_refunds_come_back(plan: Plan, offer: Offer) {
+  claim if build(plan, offer) returns home {
+    every payment in home.payments {
+      if payment.is_refund() { payment.cash <= 0 } else { payment.cash >= 0 }
+    }
+  }
+
+  overpayment_spans_notice(plan)
+  if build(plan, offer) returns home {
+    comes_back = offer.deposit_back.after(home.tenancy.last())
+    prove every bill in offer.rent.bills(home.tenancy) { bill.amount >= 0 }
+    prove every payment in rent_payments(offer.rent, home.tenancy) { payment.cash >= 0 }
+    prove every payment in fee_payments(offer.fees, home.tenancy) { payment.cash >= 0 }
+    prove every payment in deposit_payments(offer.deposits, comes_back) {
+      if payment.is_refund() { payment.cash <= 0 } else { payment.cash >= 0 }
+    }
+
+    prove every payment in present_home_payments(plan) {
+      if payment.is_refund() { payment.cash <= 0 } else { payment.cash >= 0 }
+    }
+  }
+}
+
 // No deposit is ever a cost, whether it's paid or comes back.
 pub proof fn deposits_cost_nothing(plan: Plan, offer: Offer) {
   claim if build(plan, offer) returns home {

@@ -39,7 +39,8 @@ sed -e 's/^notice: .*/notice: 0 days/' -e '/^final period/d' widest > overpaid
 grep -q "2999-12-30  Present home's rent overpaid  *7,142,857,142.86 " out
 grep -q "3833-03-31  Present home's overpaid rent back  *-7,142,857,142.86 " out
 
-# The longest balance runs from 1900 to 4666. It's lowest with the most spending and no pay.
+# The longest balance runs from 1900 to 3833, and its refunds come up to 833 years later.
+# It's lowest with the most spending and no pay.
 cat widest - > earning <<'END'
 [offer Dearest]
 rent: 10,000,000,000 weekly
@@ -51,11 +52,13 @@ savings: 10,000,000,000 on 1900-01-01
 cushion: 10,000,000,000
 END
 "$PROGRAM" --schedule earning > out
-grep -q '^   4666-06-25  10,000,000,000.00 ' out
+grep -q '^   3833-03-25  10,000,000,000.00 ' out
+grep -q "^   4666-06-30  Present home's deposit back " out
 sed '/^payday/d' earning > spending
 echo 'spending: 10,000,000,000 weekly from 1900-01-01' >> spending
 "$PROGRAM" --schedule spending > out
-[ "$(grep -cF 'below 10,000,000,000.00 on 1,010,442 days, first on 1900-01-01.' out)" = 3 ]
+[ "$(grep -cF 'below 10,000,000,000.00 on 706,098 days, first on 1900-01-01.' out)" = 2 ]
+[ "$(grep -cF 'below 10,000,000,000.00 on 706,103 days, first on 1900-01-01.' out)" = 1 ]
 
 # The most that can be paid ahead is 9,999 months of weekly rent, which is 43,477 weeks.
 sed 's/^starts: .*/&\npaid ahead: 9999 months on 1900-01-01/' spending > ahead
