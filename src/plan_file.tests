@@ -315,6 +315,16 @@ test "a payday needs a date, and amounts are all or none" {
   expect incomes_of("payday: 2027-01-08\npayday: 5 on 2027-01-09") fails Mistake { line: 8, .. }
 }
 
+test "a payday of 2 weekly or 4 weekly is refused" {
+  count = each(2, 4)
+  message = "payday: \"{count} weekly\" could be how often you're paid or how much, so write "
+    + "\"every two weeks\" or \"every four weeks\", or give the amount with its cents, as in "
+    + "{count}.00 weekly"
+  above = each("", "payday: 2027-01-08", "payday: 5 on 2027-01-08")
+  line = "payday: {count} weekly{each(" from 2027-02-26", "")}"
+  expect incomes_of("{above}\n{line}") fails Mistake { line: 8, message }
+}
+
 // The budget's lines begin at line 7. Any other sections follow them.
 fn budget_with(lines: Str) -> Budget? {
   parse("{move}[offer A]\nrent: 300 weekly\n[budget]\n{lines}").budget
