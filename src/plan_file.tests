@@ -325,6 +325,16 @@ test "a payday of 2 weekly or 4 weekly is refused" {
   expect incomes_of("{above}\n{line}") fails Mistake { line: 8, message }
 }
 
+test "however she words her pay's frequency, it's read as she meant it or refused" (pay: Amount?) {
+  (number, word, repeats) =
+    each((2, "two", calendar.Frequency.every_two_weeks), (4, "four", :every_four_weeks))
+  count = each("{number}", "{word}") + each("", " ", "  ", "\u{a0}", "-")
+  how_often = each("", "every ") + count + each("weekly", "Weekly", "weeks", "week", "wkly")
+  amount = pay.map(given => "{money.show(given)} ") else ""
+  incomes = incomes_of("payday: {amount}{how_often} from 2027-02-26") catch _ { return }
+  expect incomes == [Flow { amount: pay else 0, first: day("2027-02-26"), repeats }]
+}
+
 // The budget's lines begin at line 7. Any other sections follow them.
 fn budget_with(lines: Str) -> Budget? {
   parse("{move}[offer A]\nrent: 300 weekly\n[budget]\n{lines}").budget
