@@ -75,7 +75,8 @@ or `6 months`. Amounts have no currency sign. Anything that repeats is `weekly`,
 | `payday: 1600 monthly from DATE` + | or `500 on DATE`. Start on or before your first payment. Leave the amounts off every line to give just the dates |
 
 For pay twice a month, write two monthly lines. For pay or rent on the last day of each month, give
-a date that's a 31st.
+a date that's a 31st. A payday that begins `2 weekly` or `4 weekly` is refused, since that could be
+how often or how much. Write `every two weeks` or `every four weeks`, or for pay, `4.00 weekly`.
 
 | `[budget]`, for your balance | |
 |-|-|

@@ -123,6 +123,14 @@ fn read_paydays(take section: Section) -> List<Flow> {
   var expects_amount: Bool? = none
   incomes = section.repeated("payday", text => {
     (first_word, rest) = text.cut(' ')
+    if text.starts_with("2 weekly") or text.starts_with("4 weekly") {
+      fail BadValue {
+        message: "\"{first_word} weekly\" could be how often you're paid or how much, so write "
+          + "\"every two weeks\" or \"every four weeks\", or give the amount with its cents, as in "
+          + "{first_word}.00 weekly",
+      }
+    }
+
     has_amount = rest is not none and first_word[0].is_digit()
     if expects_amount is some(expected) and has_amount != expected {
       fail BadValue { message: "give an amount on every payday line, or on none" }

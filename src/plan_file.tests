@@ -325,6 +325,16 @@ test "a payday of 2 weekly or 4 weekly is refused" {
   expect incomes_of("{above}\n{line}") fails Mistake { line: 8, message }
 }
 
+test "other weekly pay is still an amount, and so is 4 weekly on other kinds of line" {
+  amount = each("2.00", "4.00", "1", "3", "24", "40")
+  expect incomes_of("payday: {amount} weekly from 2027-02-26")
+    == [Flow { amount: values.amount(amount), first: day("2027-02-26"), repeats: :weekly }]
+  expect incomes_of("payday: 4 monthly from 2027-02-26")[0].amount == 4
+  expect offer_with("fee: 4 weekly").fees[0].amount == 4
+  expect parse("{move}[offer A]\nrent: 4 weekly").offers[0].rent.price == 4
+  expect budget_with("{savings_line}spending: 4 weekly from 2027-02-26")?.spending[0].amount == 4
+}
+
 test "however she words her pay's frequency, it's read as she meant it or refused" (pay: Amount?) {
   (number, word, repeats) =
     each((2, "two", calendar.Frequency.every_two_weeks), (4, "four", :every_four_weeks))
