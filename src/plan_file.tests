@@ -294,6 +294,21 @@ test "a present home needs its rent day, its notice and the wait for its deposit
   expect offer_with("{present}rent due: 2027-02-01\nbond: 900") fails Mistake { line: 11, .. }
 }
 
+// The lines begin at line 11.
+fn leaving_with(lines: Str) -> Offer {
+  present = "[present home]\nrent: 300 weekly\nrent due: 2027-02-22\nnotice: 1 week"
+  offer_with("{present}\nnotice given: 2027-02-21\n{lines}")
+}
+
+test "a present home's deposit back needs a deposit" {
+  message = `[present home] needs a "deposit" line to go with "deposit back"`
+  rest = each("2 weeks", "soon", "2 weeks\ndeposit back: 1 day", "2 weeks\nbond: 900")
+  expect leaving_with("deposit back: {rest}") fails Mistake { line: 11, message }
+
+  // A misspelled line above it is still reported first.
+  expect leaving_with("depsit: 900\ndeposit back: 2 weeks") fails Mistake { line: 11, .. }
+}
+
 fn incomes_of(lines: Str) -> List<Flow> {
   parse("{move}[offer A]\nrent: 300 weekly\n[paydays]\n{lines}").incomes
 }
