@@ -309,6 +309,59 @@ test "a present home's deposit back needs a deposit" {
   expect leaving_with("depsit: 900\ndeposit back: 2 weeks") fails Mistake { line: 11, .. }
 }
 
+// This has each line that README.md lists, once.
+const every_line = """
+  [move]
+  move in: 2027-03-01
+  move out: 2027-08-31
+  [offer A]
+  rent: 300 weekly
+  starts: 2027-02-27
+  rent due: 2027-03-01
+  minimum term: 6 months
+  final period: full
+  free: 1 week
+  increase: by 3% after 3 months
+  paid ahead: 1 month
+  fee: 150
+  deposit: 1200
+  deposit back: 30 days
+  [present home]
+  rent: 1100 monthly
+  rent due: 2027-02-15
+  notice: 1 month
+  notice given: 2027-02-10
+  term ends: 2027-03-14
+  final period: full
+  deposit: 1100
+  deposit back: 14 days
+  [paydays]
+  payday: 1600 monthly from 2027-02-05
+  [budget]
+  savings: 1500 on 2027-02-05
+  spending: 400 weekly from 2027-02-05
+  cushion: 200
+  """
+
+test "a plan that's only missing some lines is told one that it's missing" {
+  lines = every_line.lines()
+  dropped = [each(0..lines.size), each(0..lines.size)]
+  var text = "", title = "", true_messages = List<Text>()
+  for at, line in lines {
+    if line.starts_with("[") { title = line }
+    if dropped.has(at) and line.cut(':') is (key, some(_)) {
+      true_messages.push("{title} needs a \"{key}\" line")
+    } else {
+      text += "{line}\n"
+    }
+  }
+
+  _ = parse(text) catch mistake {
+    expect true_messages.any(message => mistake.message.starts_with(message))
+    return
+  }
+}
+
 fn incomes_of(lines: Str) -> List<Flow> {
   parse("{move}[offer A]\nrent: 300 weekly\n[paydays]\n{lines}").incomes
 }
