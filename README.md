@@ -68,7 +68,7 @@ or `6 months`. Amounts have no currency sign. Anything that repeats is `weekly`,
 | **`notice given: DATE`** | when you gave it, or will |
 | `term ends: DATE` | the last day of a minimum term |
 | `final period: full` | if notice has to run to the end of a rent period |
-| `deposit: 1100` | what you'll get back. It needs a `deposit back: LENGTH` too |
+| `deposit: 1100` | what you'll get back. It needs a `deposit back: LENGTH` too, which is refused without it |
 
 | `[paydays]`, for the tightest stretch and your balance | |
 |-|-|

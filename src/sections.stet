@@ -122,6 +122,9 @@ pub fn Section.line_of(self, key: Str) -> Int? {
   @unread.first_where(entry => entry.key == key)?.line
 }
 
+// Returns the key of the line that `finish` would report.
+pub fn Section.first_unread_key(self) -> Str? { @unread.first()?.key }
+
 // Call this after reading a section, so that a misspelled key can't drop a cost unnoticed.
 pub fn Section.finish(self) {
   claim succeeds == @unread.is_empty()
