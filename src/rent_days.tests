@@ -43,9 +43,37 @@ fn february_with(old_text: Str, new_text: Str) -> Text {
   february.replace(old_text, new_text)
 }
 
+test "rent days before her last payday don't matter" {
+  expected = """
+    Your stay: 2027-03-01 to 2027-04-30 (61 days)
+
+    Rank  Home  Advertised      Total cost  Extra  Per day
+       1  Elm   900.00 monthly    1,800.00  +0.00    29.51
+
+    1. Elm
+       Tenancy: 2027-03-01 to 2027-04-30 (61 days)
+       Cost: 1,800.00 rent
+       Refundable deposit: 900.00, not counted in the cost
+       Tightest stretch: 2027-02-16 to 2027-03-15 (28 days)
+          You need 2,100.00, which is 600.00 more than your pay of 1,500.00.
+          2027-02-22  Present home's rent to 2027-02-28  300.00
+          2027-02-25  Deposit                            900.00
+          2027-03-01  Rent to 2027-03-31                 900.00
+
+       Date        Payment                             Amount    Cost  Cash needed
+       2027-02-22  Present home's rent to 2027-02-28   300.00    0.00       300.00
+       2027-02-25  Deposit                             900.00    0.00       900.00
+       2027-03-01  Rent to 2027-03-31                  900.00  900.00       900.00
+       2027-04-01  Rent to 2027-04-30                  900.00  900.00       900.00
+       2027-05-01  Deposit back                       -900.00    0.00         0.00
+
+    """
+  paid_late = february_with("from 2027-02-01", "from 2027-01-16")
+  expect report.write(plan_file.parse(paid_late), true) == expected
+}
+
 test "the stretch is found from the earliest of rent due and every offer's payments" {
   paid_late = february_with("from 2027-02-01", "from 2027-01-16")
-  expect plan_file.parse(paid_late).offers.size == 1
 
   // Each of these is before her payday on 16 February.
   line = each("starts:", "fee: 0 on", "deposit: 9 on", "paid ahead: 1 week on")

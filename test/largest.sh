@@ -65,6 +65,21 @@ sed 's/^starts: .*/&\npaid ahead: 9999 months on 1900-01-01/' spending > ahead
 "$PROGRAM" --schedule ahead > out
 grep -q '1900-01-01  Rent ahead to 2733-04-02  *434,770,000,000,000.00 ' out
 
+# The furthest that she can be sent back is 1,100 years. With a payday at the end of each short
+# month, each month that has a 31st is in a stretch that misses the rent day before it.
+sed -e '/^payday/d' -e '/^\[offer/,$d' -e 's/weekly$/monthly/' \
+  -e 's/^rent due: .*/rent due: 2999-12-31/' widest | sed '/^\[paydays/d' > refused
+printf '[offer A]\nrent: 1 weekly\n[paydays]\n' >> refused
+awk 'BEGIN {
+  split("02-28 04-30 06-30 09-30 11-30", ends)
+  for (year = 1900; year < 3000; year++) for (n = 1; n <= 5; n++) print "payday: " year "-" ends[n]
+}' >> refused
+code=0
+"$PROGRAM" refused 2> err || code=$?
+[ "$code" = 1 ]
+grep -qF 'on 2999-11-30,' err
+grep -qF 'Write "rent due: 1900-01-31", and start your paydays by then' err
+
 printf '[move]\nmove in: 2027-01-01\nmove out: 2027-12-31\n' > many
 printf '[paydays]\npayday: monthly from 2026-12-25\n' >> many
 awk 'BEGIN { for (n = 5000; n > 0; n--) printf "[offer %d]\nrent: %d weekly\n", n, n }' >> many
