@@ -5,10 +5,6 @@
   latest rent day that passes both checks", and a later one sometimes passes. With pay on the 1st,
   weekly rent due on 22 February and nothing else to pay before a move on 1 March, 1 March does. That
   would drop February's rent instead of counting it, so today she's always told an earlier day.
-- **If `paid ahead` runs past the tenancy's last day, does the landlord still take all of it?** Today
-  she pays only for the tenancy's days, as with any last rent, so six months ahead on a two-month
-  stay is two months' rent. If the landlord takes six and refunds four, she needs more than she's
-  shown. README.md warns her, and says to give a `minimum term` if she owes it all.
 
 ## Rules that must always hold
 1. A month is a calendar month, and is never treated as four weeks.

@@ -141,7 +141,8 @@ paydays by then, since that rent would otherwise be in a stretch with no pay.
 
 ## What's proved, and what's tested
 The proofs cover the calculations. Printing the report is only tested, and so is most of reading your
-plan. Your present home counts only from its `rent due`, so no stretch includes its earlier rent.
+plan. Your present home counts only from its `rent due`. So a stretch before your first payday has
+none of its earlier rent, and earlier stretches, with nothing else to pay, aren't compared.
 
 These are proved, for every plan that gets a report:
 - **Dates.** Monthly rent days, fees and paydays follow the calendar, and four-weekly ones are 28
@@ -177,7 +178,11 @@ These are proved, for every plan that gets a report:
   payment and refund from the savings date on counted once, and a refund only from the next day. The
   lowest is the earliest day with the least.
 - **Your present home's rent days.** Every home's balance counts each one, from the savings date to
-  that tenancy's end. A budget that would leave one out is refused.
+  that tenancy's end. A tightest stretch that begins on a payday has each one that falls in it. A
+  plan that would leave one out of either is refused.
+- **The `rent due` to write.** It keeps your rent days, and neither check refuses it. No later day
+  up to the one that you gave does so too, with the same day of the month if your rent is monthly.
+  It's only tested that it keeps your costs, and that the refusal prints it.
 - **Savings.** With the savings that you're told you need, no day's balance is below your cushion.
   If you need any, then with a cent less some day's is. `Still to save` is how much more you need
   than you have, and is 0.00 exactly when no day is below your cushion. A refund that comes after
@@ -195,7 +200,10 @@ These are only tested:
 - That rent ahead is refused if its length is 0 or its date is after the start.
 - That a budget is refused if an offer has a payment before the savings date, which your balance
   would miss.
-- A budget's refusals about paydays and totals, and the wording of every refusal.
+- A budget's refusals about paydays and totals, and the refusals of a `4 weekly` payday and of a
+  `deposit back` with no `deposit`.
+- The wording and line of every refusal, which comes first, and when you're told to start your
+  paydays earlier.
 - That a budget changes no tightest stretch, which is found from just the payments and your paydays.
 - How many days are below your cushion, which is the first, and which days the balance table lists.
 - Which of two tied homes or stretches comes first, and where the rows for rent ahead and overpaid
