@@ -180,9 +180,9 @@ These are proved, for every plan that gets a report:
 - **Your present home's rent days.** Every home's balance counts each one, from the savings date to
   that tenancy's end. A tightest stretch that begins on a payday has each one that falls in it. A
   plan that would leave one out of either is refused.
-- **The `rent due` to write.** It keeps your rent days, and neither check refuses it. No later day
-  up to the one that you gave does so too, with the same day of the month if your rent is monthly.
-  It's only tested that it keeps your costs, and that the refusal prints it.
+- **The `rent due` to write,** if you're refused for that. It keeps your rent days, and neither check
+  refuses it. Up to the date that you gave, it's the latest such day that, for monthly rent, has your
+  day of the month. It's only tested that it keeps your costs, and that the refusal prints it.
 - **Savings.** With the savings that you're told you need, no day's balance is below your cushion.
   If you need any, then with a cent less some day's is. `Still to save` is how much more you need
   than you have, and is 0.00 exactly when no day is below your cushion. A refund that comes after
