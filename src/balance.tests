@@ -1,6 +1,6 @@
 // Whole reports for plans with a budget.
 import ./plan_file
-import ./report
+import ./samples { full_report_of, report_of, small_plan }
 import ./sections { Mistake }
 
 test "both homes' payments count, and a refund helps from the next day" {
@@ -69,7 +69,7 @@ test "both homes' payments count, and a refund helps from the next day" {
        2027-04-09      0.00    200.00      0.00  3,450.00      0.00
 
     """
-  expect report.write(plan_file.parse(plan_text), true) == expected
+  expect full_report_of(plan_text) == expected
 }
 
 test "each home has its own savings to find, and keeps its rank" {
@@ -119,7 +119,7 @@ test "each home has its own savings to find, and keeps its rank" {
           You need savings of 0.00, and have 500.00.
 
     """
-  expect report.write(plan_file.parse(plan_text), false) == expected
+  expect report_of(plan_text) == expected
 }
 
 test "what came before the savings date is in the savings, but a later refund still comes" {
@@ -173,7 +173,7 @@ test "what came before the savings date is in the savings, but a later refund st
        2027-04-06    0.00     50.00     0.00   400.00      0.00
 
     """
-  expect report.write(plan_file.parse(plan_text), true) == expected
+  expect full_report_of(plan_text) == expected
 }
 
 test "with no paydays there's no pay, and the balance runs to the end of a minimum term" {
@@ -223,7 +223,7 @@ test "with no paydays there's no pay, and the balance runs to the end of a minim
     Add [paydays] to see each home's tightest stretch.
 
     """
-  expect report.write(plan_file.parse(plan_text), true) == expected
+  expect full_report_of(plan_text) == expected
 }
 
 test "a balance that equals the cushion is enough, and the earliest lowest day is shown" {
@@ -256,7 +256,7 @@ test "a balance that equals the cushion is enough, and the earliest lowest day i
           You need savings of 400.00, and have 400.00.
 
     """
-  expect report.write(plan_file.parse(plan_text), false) == expected
+  expect report_of(plan_text) == expected
 }
 
 test "the savings date has a row, and counts, even if no money moves on it" {
@@ -299,7 +299,7 @@ test "the savings date has a row, and counts, even if no money moves on it" {
        2027-03-12      0.00      0.00   250.00    900.00     0.00
 
     """
-  expect report.write(plan_file.parse(plan_text), true) == expected
+  expect full_report_of(plan_text) == expected
 }
 
 test "a fee that's due before the savings date is refused, with its offer's name" {
@@ -361,14 +361,14 @@ test "a rent day between the savings date and rent due is refused" {
     """
   expect plan_file.parse(plan_text) fails Mistake { line: 7, .. }
 
-  mended = plan_file.parse(plan_text.replace("due: 2027-03-01", "due: 2027-02-01"))
-  expect report.write(mended, false).contains("Lowest balance: -550.00 on 2027-02-01")
+  mended = plan_text.replace("due: 2027-03-01", "due: 2027-02-01")
+  expect report_of(mended).contains("Lowest balance: -550.00 on 2027-02-01")
 }
 
 // She moves on 1 March, for a week, and has 100.00 as that day begins.
 fn week_with(lines: Str) -> Text {
-  start = "[move]\nmove in: 2027-03-01\nmove out: 2027-03-07\n[budget]\nsavings: 100 on 2027-03-01"
-  report.write(plan_file.parse("{start}\n{lines}"), true)
+  budget = "[budget]\nsavings: 100 on 2027-03-01"
+  full_report_of(small_plan("{budget}\n{lines}", move_out: "2027-03-07"))
 }
 
 test "the balance runs to the last payment, even one of 0.00" {
@@ -474,7 +474,7 @@ test "a slow refund doesn't add to the savings that she needs" {
     Add [paydays] to see each home's tightest stretch.
 
     """
-  expect report.write(plan_file.parse(plan_text), false) == expected
+  expect report_of(plan_text) == expected
 }
 
 test "a late fee makes the balance run on, and a later refund is still listed" {
@@ -526,5 +526,5 @@ test "a late fee makes the balance run on, and a later refund is still listed" {
        2027-03-24  0.00      0.00    80.00  -164.00     0.00
 
     """
-  expect report.write(plan_file.parse(plan_text), true) == expected
+  expect full_report_of(plan_text) == expected
 }

@@ -1,8 +1,9 @@
 // These tests run the real main on a simulated machine.
 import server/scenarios { CommandResult, run_command, start_command, write_file }
+import ./samples { full_report_of }
 import ./sections { Mistake }
 
-const small_plan = """
+const two_offers = """
   [move]
   move in: 2027-03-01
   move out: 2027-04-15
@@ -13,7 +14,7 @@ const small_plan = """
   """
 
 fn with_tool(scene: fn()) {
-  scenarios.run(main, autostart: false, files: [("plan", small_plan)], scene)
+  scenarios.run(main, autostart: false, files: [("plan", two_offers)], scene)
 }
 
 test "the ranking and the schedules" with scenarios {
@@ -45,7 +46,7 @@ test "the ranking and the schedules" with scenarios {
     """
   with_tool(() => {
     expect run_command("--schedule plan") == CommandResult { stdout: expected }
-    expect run_command("-s -", input: small_plan) == CommandResult { stdout: expected }
+    expect run_command("-s -", input: two_offers) == CommandResult { stdout: expected }
     expect not run_command("plan").stdout.contains("Rent to 2027-04-15")
   })
 }
@@ -53,7 +54,7 @@ test "the ranking and the schedules" with scenarios {
 test "homes that cost the same are printed with one rank, whatever their deposits" with scenarios {
   twin = "\n[offer Twin]\nrent: 1200 monthly\ndeposit: 9000"
   with_tool(() => {
-    lines = run_command("-", input: small_plan + twin).stdout.lines().map(line => "{line}")
+    lines = run_command("-", input: two_offers + twin).stdout.lines().map(line => "{line}")
     expect lines[3..6].map(row => row.words().list()[..2].join(" "))
       == ["1 Monthly", "1 Twin", "3 Four-weekly"]
     expect lines.filter(line => line.get(1) == '.') == ["1. Monthly", "1. Twin", "3. Four-weekly"]
@@ -61,7 +62,7 @@ test "homes that cost the same are printed with one rank, whatever their deposit
 }
 
 fn expect_stretch(payday: Str, dates: Str, verdict: Str) {
-  result = run_command("-", input: "{small_plan}\n[paydays]\npayday: {payday}")
+  result = run_command("-", input: "{two_offers}\n[paydays]\npayday: {payday}")
   expect result.stdout.contains("1,800.00 rent\n   Tightest stretch: {dates}\n      {verdict}\n")
 }
 
@@ -92,7 +93,7 @@ test "each way to describe the tightest stretch" with scenarios {
 
 test "a home with nothing to pay has no tightest stretch" with scenarios {
   with_tool(() => {
-    plan = "{small_plan.replace("1200", "0")}\n[paydays]\npayday: 2027-03-01"
+    plan = "{two_offers.replace("1200", "0")}\n[paydays]\npayday: 2027-03-01"
     expect run_command("-", input: plan).stdout.count("stretch: none, since there's nothing") == 2
   })
 }
@@ -149,10 +150,8 @@ fn expect_lines(text: Str, lines: Str) {
   expect text.contains(lines.lines().map(line => "   {line}\n").join(""))
 }
 
-fn schedules(plan_text: Str) -> Text { report.write(plan_file.parse(plan_text), true) }
-
 test "overpaid rent comes back with the deposit, for every offer, and costs nothing" {
-  text = schedules(march_move("""
+  text = full_report_of(march_move("""
     notice: 1 week
     notice given: 2027-03-03
     deposit: 1,000
@@ -175,7 +174,7 @@ test "overpaid rent comes back with the deposit, for every offer, and costs noth
 }
 
 test "overpaid rent doesn't help with a payment on the day that it comes back" {
-  text = schedules("""
+  text = full_report_of("""
     [move]
     move in: 2027-03-13
     move out: 2027-04-12
@@ -198,7 +197,8 @@ test "overpaid rent doesn't help with a payment on the day that it comes back" {
 }
 
 test "rent is overpaid too if the end of her term sets the last day" {
-  text = schedules(march_move("notice: 1 week\nnotice given: 2027-03-02\nterm ends: 2027-03-20"))
+  text =
+    full_report_of(march_move("notice: 1 week\nnotice given: 2027-03-02\nterm ends: 2027-03-20"))
   expect_lines(text, """
     Cost: 1,800.00 rent + 550.00 for your present home after you move
     Overlap with your present home: 2027-03-10 to 2027-03-20 (11 days)
@@ -210,13 +210,13 @@ test "rent is overpaid too if the end of her term sets the last day" {
 }
 
 test "nothing is overpaid if she has given notice by the last rent day" {
-  expect_lines(schedules(march_move("notice: 9 days\nnotice given: 2027-03-01")), """
+  expect_lines(full_report_of(march_move("notice: 9 days\nnotice given: 2027-03-01")), """
     Date        Payment                            Amount    Cost  Cash needed
     2027-03-01  Present home's rent to 2027-03-10  500.00   50.00       500.00
     2027-03-10  Rent to 2027-04-09                 900.00  900.00       900.00
     2027-04-10  Rent to 2027-05-09                 900.00  900.00       900.00
     """)
-  expect_lines(schedules(march_move("notice: 1 month\nnotice given: 2027-03-03")), """
+  expect_lines(full_report_of(march_move("notice: 1 month\nnotice given: 2027-03-03")), """
     Date        Payment                              Amount      Cost  Cash needed
     2027-03-01  Present home's rent to 2027-03-31  1,550.00  1,100.00     1,550.00
     2027-03-10  Rent to 2027-04-09                   900.00    900.00       900.00
@@ -226,7 +226,7 @@ test "nothing is overpaid if she has given notice by the last rent day" {
 }
 
 test "nothing is overpaid if the final period is full" {
-  text = schedules(march_move("notice: 1 week\nnotice given: 2027-03-03\nfinal period: full"))
+  text = full_report_of(march_move("notice: 1 week\nnotice given: 2027-03-03\nfinal period: full"))
   expect_lines(text, """
     Date        Payment                              Amount      Cost  Cash needed
     2027-03-01  Present home's rent to 2027-03-31  1,550.00  1,100.00     1,550.00
@@ -246,7 +246,7 @@ test "the example plan" with scenarios {
 
 test "a mistake in the plan names its line, and nothing is ranked" with scenarios {
   with_tool(() => {
-    expect run_command("-", input: small_plan.replace("1200 monthly", "1200 often"))
+    expect run_command("-", input: two_offers.replace("1200 monthly", "1200 often"))
       == CommandResult {
         exit_code: 1,
         stderr: "true-rent: line 7: rent: expected weekly, every two weeks, every four weeks or "
@@ -275,7 +275,7 @@ test "a wrong command line exits with 2" with scenarios {
 
 test "a pasted name can't control the terminal" with scenarios {
   with_tool(() => {
-    result = run_command("-", input: small_plan.replace("Monthly", "\u{1b}[2J"))
+    result = run_command("-", input: two_offers.replace("Monthly", "\u{1b}[2J"))
     expect result.exit_code == 0 and not result.stdout.contains("\u{1b}")
   })
 }

@@ -4,7 +4,7 @@ import time { Date }
 import ./calendar
 import ./plan_file
 import ./ranking
-import ./report
+import ./samples { full_report_of }
 import ./sections { Mistake }
 import ./stretches
 
@@ -449,7 +449,7 @@ test "the printed report matches the model" (generated: Move, is_tie: Bool) {
   }
 
   move = entered.mended()
-  text = report.write(plan_file.parse(move.file()), true)
+  text = full_report_of(move.file())
   books = move.homes.map(home => move.books(home))
   costs = books.map(each_home => each_home.values().sum(ledger => ledger.cost))
   order = if costs[1] < costs[0] { [1, 0] } else { [0, 1] }
@@ -590,7 +590,7 @@ test "the printed balances match the model" (generated: Move, purse: Purse, is_l
   }
 
   move = purse.mended(entered)
-  text = report.write(plan_file.parse(purse.file(move)), true)
+  text = full_report_of(purse.file(move))
   for index, home in move.homes {
     lines = lines_about(text, index)
     expect_balance_table(lines, purse.rows(move, home, purse.savings))
@@ -603,8 +603,8 @@ test "the printed balances match the model" (generated: Move, purse: Purse, is_l
 test "a budget only adds to the report" (entered: Move, purse: Purse) {
   if entered.pays().all(pay => pay.cents == 0) { return }
   move = purse.mended(entered)
-  plain = report.write(plan_file.parse(move.file()), true)
-  budgeted = report.write(plan_file.parse(purse.file(move)), true)
+  plain = full_report_of(move.file())
+  budgeted = full_report_of(purse.file(move))
   for at in 2..5 {
     expect budgeted.lines()[at].starts_with("{plain.lines()[at]}  ")
   }

@@ -1,15 +1,8 @@
 import ./money
-import ./samples { day, days }
-
-const move = "[move]\nmove in: 2027-03-01\nmove out: 2027-08-31\n"
-
-// The lines begin at line 6.
-fn offer_with(lines: Str) -> Offer {
-  parse("{move}[offer A]\nrent: 300 weekly\n{lines}").offers[0]
-}
+import ./samples { budget_with, day, days, offer_with, plan_with, small_plan }
 
 test "an offer needs only a rent, and sections come in any order" {
-  read = parse("[Offer Elm Street]\nrent: 1,200 every four weeks\n{move}")
+  read = parse("[Offer Elm Street]\nrent: 1,200 every four weeks\n" + small_plan(""))
   expect read.stay == days("2027-03-01", "2027-08-31")
   [offer] = read.offers else panic("there's one offer")
   expect offer.name == "Elm Street"
@@ -37,7 +30,11 @@ test "dates that don't make a stay are refused" {
 }
 
 test "missing, repeated and unknown sections are refused" {
-  expect parse(each("", move, "[offer A]\nrent: 1 weekly")) fails Mistake { line: none, .. }
+  expect parse(each("", small_plan(""), "[offer A]\nrent: 1 weekly")) fails Mistake {
+    line: none,
+    ..,
+  }
+
   expect offer_with(each("[move]", "[offer a]", "[offer]", "[flat B]")) fails Mistake {
     line: 6,
     ..,
@@ -46,7 +43,7 @@ test "missing, repeated and unknown sections are refused" {
 
 test "an unknown key is refused in every section" {
   expect offer_with("bond: 500") fails Mistake { line: 6, .. }
-  expect parse("{move}bond: 500") fails Mistake { line: 4, .. }
+  expect parse(small_plan("bond: 500")) fails Mistake { line: 4, .. }
 }
 
 test "each way to write a free period" {
@@ -67,13 +64,14 @@ test "each way to write a free period" {
 }
 
 test "a free month is a whole rent period, even after a short month" {
-  entered =
-    parse("{move}[offer A]\nrent: 900 monthly\nstarts: 2027-01-31\nfree: 1 month after 1 month")
+  entered = parse(
+    small_plan("[offer A]\nrent: 900 monthly\nstarts: 2027-01-31\nfree: 1 month after 1 month")
+  )
   expect entered.offers[0].rent.free == [days("2027-02-28", "2027-03-30")]
 }
 
 test "a free month that begins between rent days is a calendar month" {
-  entered = parse("{move}[offer A]\nrent: 900 monthly\nfree: 1 month from 2027-04-10")
+  entered = parse(small_plan("[offer A]\nrent: 900 monthly\nfree: 1 month from 2027-04-10"))
   expect entered.offers[0].rent.free == [days("2027-04-10", "2027-05-09")]
 }
 
@@ -104,7 +102,8 @@ test "free periods that follow each other cover the same days as one long one" (
     free: {second} {unit} after {first} {unit}
     free: {first + second} {unit}
     """
-  [earlier, later, both] = parse(move + lines).offers[0].rent.free else panic("there are three")
+  [earlier, later, both] =
+    parse(small_plan(lines)).offers[0].rent.free else panic("there are three")
   expect earlier.until == later.from
   expect Days { from: earlier.from, until: later.until } == both
 }
@@ -362,9 +361,8 @@ test "a plan that's only missing some lines is told one that it's missing" {
   }
 }
 
-fn incomes_of(lines: Str) -> List<Flow> {
-  parse("{move}[offer A]\nrent: 300 weekly\n[paydays]\n{lines}").incomes
-}
+// The lines begin at line 7.
+fn incomes_of(lines: Str) -> List<Flow> { plan_with("[paydays]\n{lines}").incomes }
 
 test "paydays repeat or not, and have amounts or not" {
   first = day("2027-01-08")
@@ -399,7 +397,7 @@ test "other weekly pay is still an amount, and so is 4 weekly on other kinds of 
     == [Flow { amount: values.amount(amount), first: day("2027-02-26"), repeats: :weekly }]
   expect incomes_of("payday: 4 monthly from 2027-02-26")[0].amount == 4
   expect offer_with("fee: 4 weekly").fees[0].amount == 4
-  expect parse("{move}[offer A]\nrent: 4 weekly").offers[0].rent.price == 4
+  expect parse(small_plan("[offer A]\nrent: 4 weekly")).offers[0].rent.price == 4
   expect budget_with("{savings_line}spending: 4 weekly from 2027-02-26")?.spending[0].amount == 4
 }
 
@@ -413,18 +411,13 @@ test "however she words her pay's frequency, it's read as she meant it or refuse
   expect incomes == [Flow { amount: pay else 0, first: day("2027-02-26"), repeats }]
 }
 
-// The budget's lines begin at line 7. Any other sections follow them.
-fn budget_with(lines: Str) -> Budget? {
-  parse("{move}[offer A]\nrent: 300 weekly\n[budget]\n{lines}").budget
-}
-
 const savings_line = "savings: 1,500 on 2027-02-05\n"
 
 test "a budget needs only savings, and a plan needs no budget" {
   expect budget_with(savings_line)
     == Budget { savings: 1500, from: day("2027-02-05"), spending: [], cushion: 0 }
   expect budget_with("cushion: 5") fails Mistake { line: 6, .. }
-  expect parse("{move}[offer A]\nrent: 300 weekly").budget is none
+  expect plan_with("").budget is none
 }
 
 test "spending is dated like a payday" {

@@ -1,9 +1,9 @@
 import ./plan_file
+import ./samples { small_plan }
 
 fn ranked(move_out: Str, offers: [(Str, Str)]) -> List<Text> {
   sections = offers.map(((name, rent)) => "[offer {name}]\nrent: {rent}\n").join("")
-  homes =
-    cheapest_first(plan_file.parse("[move]\nmove in: 2027-01-01\nmove out: {move_out}\n{sections}"))
+  homes = cheapest_first(plan_file.parse(small_plan(sections, "2027-01-01", move_out)))
   homes.map(home => "{rank(home, homes)} {home.offer.name} {home.cost}")
 }
 

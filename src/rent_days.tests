@@ -3,8 +3,7 @@ import time { Date }
 import ./calendar { Frequency, date }
 import ./plan_file
 import ./ranking
-import ./report
-import ./samples
+import ./samples { day, full_report_of, report_of }
 import ./sections { Mistake }
 
 // Her `rent due` is on line 8.
@@ -29,8 +28,8 @@ test "a stretch that would leave out earlier rent is refused" {
     + "so give an earlier \"rent due\" in [present home]. Write \"rent due: 2027-02-01\""
   expect plan_file.parse(february) fails Mistake { line: 8, message }
 
-  mended = plan_file.parse(february.replace("due: 2027-02-22", "due: 2027-02-01"))
-  expect report.write(mended, false).contains("600.00 more than your pay of 1,500.00.")
+  mended = february.replace("due: 2027-02-22", "due: 2027-02-01")
+  expect report_of(mended).contains("600.00 more than your pay of 1,500.00.")
 }
 
 fn refusal(plan_text: Str) -> Text {
@@ -69,7 +68,7 @@ test "rent days before her last payday don't matter" {
 
     """
   paid_late = february_with("from 2027-02-01", "from 2027-01-16")
-  expect report.write(plan_file.parse(paid_late), true) == expected
+  expect full_report_of(paid_late) == expected
 }
 
 test "the stretch is found from the earliest of rent due and every offer's payments" {
@@ -127,8 +126,8 @@ test "rent on the 31st is given a month that has that date" {
     + "Write \"rent due: 2027-01-31\", and start your paydays by then"
   expect plan_file.parse(month_end) fails Mistake { line: 7, message }
 
-  mended = plan_file.parse(month_end.replace("due: 2027-03-31", "due: 2027-01-31"))
-  expect report.write(mended, false).contains("Cost: 1,800.00 rent\n")
+  mended = month_end.replace("due: 2027-03-31", "due: 2027-01-31")
+  expect report_of(mended).contains("Cost: 1,800.00 rent\n")
 }
 
 test "the line to write passes the other check too" {
@@ -170,7 +169,7 @@ data Leaving {
 }
 
 fn Leaving.rent_due(self) -> Day {
-  calendar.Length.months(@month).after(samples.day("2026-12-31")) - @from_end
+  calendar.Length.months(@month).after(day("2026-12-31")) - @from_end
 }
 
 // This has no paydays and no budget, so it's never refused.
@@ -211,7 +210,7 @@ fn Leaving.file(self, rent_due: Day) -> Text {
 fn rent_days_and_cost(plan_text: Str, first: Day) -> (List<Day>, Text) {
   entered = plan_file.parse(plan_text)
   cycle = entered.present?.rent.cycle else panic("she has a present home")
-  days = cycle.occurrences_until(first + 100).filter(day => day >= first)
+  days = cycle.occurrences_until(first + 100).filter(due => due >= first)
   (days, "{ranking.cheapest_first(entered)[0].cost}")
 }
 

@@ -1,5 +1,6 @@
 // Whole reports for offers with rent paid ahead.
 import ./plan_file
+import ./samples { full_report_of, report_of }
 import ./sections { Mistake }
 
 test "rent ahead is one payment, listed before that day's fee and deposit" {
@@ -40,7 +41,7 @@ test "rent ahead is one payment, listed before that day's fee and deposit" {
        2027-07-16  Deposit back               -900.00      0.00         0.00
 
     """
-  expect write(plan_file.parse(plan_text), true) == expected
+  expect full_report_of(plan_text) == expected
 }
 
 test "with no date it's paid at the start, and can make the tightest stretch" {
@@ -79,7 +80,7 @@ test "with no date it's paid at the start, and can make the tightest stretch" {
           2027-03-15  Rent to 2027-03-21  240.00
 
     """
-  expect write(plan_file.parse(plan_text), false) == expected
+  expect report_of(plan_text) == expected
 }
 
 test "a first part period is paid ahead at its part price" {
@@ -110,7 +111,7 @@ test "a first part period is paid ahead at its part price" {
     Add [paydays] to see each home's tightest stretch.
 
     """
-  expect write(plan_file.parse(plan_text), true) == expected
+  expect full_report_of(plan_text) == expected
 }
 
 test "rent ahead comes out of her balance on its date" {
@@ -172,7 +173,7 @@ test "rent ahead comes out of her balance on its date" {
        2027-04-30  1,400.00      0.00      0.00  5,150.00     0.00
 
     """
-  expect write(plan_file.parse(plan_text), true) == expected
+  expect full_report_of(plan_text) == expected
 }
 
 test "rent ahead is refused if it's late, for no time, or before the savings date" {

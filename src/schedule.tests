@@ -1,52 +1,43 @@
 import ./plan_file
-import ./samples { day, days }
+import ./samples { day, days, rows, rows_on, schedule_leaving, schedule_of, schedule_with }
 
-// She stays from 1 March to 15 April.
-fn schedule_for(lines: Str) -> Schedule {
-  entered = plan_file.parse("[move]\nmove in: 2027-03-01\nmove out: 2027-04-15\n[offer A]\n{lines}")
-  build(entered, entered.offers[0])
-}
-
+// These are the dates that `schedule_with` gives her.
 const stay = days("2027-03-01", "2027-04-15")
 
 test "a minimum term is owed even if she leaves earlier" {
-  home = schedule_for("rent: 1200 monthly\nminimum term: 6 months")
+  home = schedule_with("rent: 1200 monthly\nminimum term: 6 months")
   expect home.tenancy == days("2027-03-01", "2027-08-31")
   expect home.cost == 7200
   expect home.rent_after_leaving(stay) == 5400
 }
 
 test "rent from before she moves in isn't rent after she leaves" {
-  home = schedule_for("rent: 70 weekly\nstarts: 2027-02-15\nminimum term: 10 weeks")
+  home = schedule_with("rent: 70 weekly\nstarts: 2027-02-15\nminimum term: 10 weeks")
   expect home.rent_after_leaving(stay) == 100
 }
 
 test "a term in months is in calendar months, even if the rent isn't" {
-  home = schedule_for("rent: 1400 every four weeks\nminimum term: 6 months")
+  home = schedule_with("rent: 1400 every four weeks\nminimum term: 6 months")
   expect home.tenancy == days("2027-03-01", "2027-08-31")
   expect home.cost == 184 * 50
 }
 
 test "a term runs from the start of the tenancy, and a short one adds nothing" {
-  early = schedule_for("rent: 70 weekly\nstarts: 2027-02-15\nminimum term: 10 weeks")
+  early = schedule_with("rent: 70 weekly\nstarts: 2027-02-15\nminimum term: 10 weeks")
   expect early.tenancy == days("2027-02-15", "2027-04-25")
-  expect schedule_for("rent: 1200 monthly\nminimum term: 1 month").cost == 1800
+  expect schedule_with("rent: 1200 monthly\nminimum term: 1 month").cost == 1800
 }
 
 test "a final period that's charged in full" {
-  expect schedule_for("rent: 1200 monthly\nfinal period: full").cost == 2400
+  expect schedule_with("rent: 1200 monthly\nfinal period: full").cost == 2400
 
   // A stay that ends with a period doesn't start another.
-  on_the_day = schedule_for("rent: 70 weekly\nfinal period: full\nrent due: 2027-04-16")
+  on_the_day = schedule_with("rent: 70 weekly\nfinal period: full\nrent due: 2027-04-16")
   expect on_the_day.tenancy.until == day("2027-04-16")
 }
 
-fn Schedule.lines(self) -> List<Text> {
-  @payments.map(payment => "{calendar.date(payment.day)} {payment.cash} {payment.cost}")
-}
-
 test "fees are paid in full, through free months and until the minimum term ends" {
-  home = schedule_for("""
+  home = schedule_with("""
     rent: 1000 monthly
     minimum term: 2 months
     free: 1 month
@@ -54,7 +45,7 @@ test "fees are paid in full, through free months and until the minimum term ends
     fee: 20 every four weeks
     fee: 90 at end
     """)
-  expect home.lines() == [
+  expect rows(home) == [
     "2027-02-10 50.00 50.00",
     "2027-03-01 0.00 0.00",
     "2027-03-01 20.00 20.00",
@@ -67,13 +58,13 @@ test "fees are paid in full, through free months and until the minimum term ends
 }
 
 test "a deposit takes cash until the tenancy has ended, and costs nothing" {
-  home = schedule_for("""
+  home = schedule_with("""
     rent: 1000 monthly
     minimum term: 2 months
     deposit: 1500 on 2027-02-20
     deposit back: 14 days
     """)
-  expect home.lines() == [
+  expect rows(home) == [
     "2027-02-20 1500.00 0.00",
     "2027-03-01 1000.00 1000.00",
     "2027-04-01 1000.00 1000.00",
@@ -83,7 +74,7 @@ test "a deposit takes cash until the tenancy has ended, and costs nothing" {
 }
 
 test "a refund can't pay a bill of the same day" {
-  home = schedule_for("rent: 70 weekly\ndeposit: 500\ndeposit back: 0 days\nfee: 90 at end")
+  home = schedule_with("rent: 70 weekly\ndeposit: 500\ndeposit back: 0 days\nfee: 90 at end")
   expect cash_needed(home.payments.filter(payment => payment.day == day("2027-04-15"))) == 90
 }
 
@@ -95,7 +86,7 @@ test "a period is paid ahead if it begins within the length, even on its last da
     ("4 weeks", "2027-03-28", 280),
     ("1 month", "2027-04-04", 350),
   )
-  home = schedule_for("rent: 70 weekly\npaid ahead: {length}")
+  home = schedule_with("rent: 70 weekly\npaid ahead: {length}")
   expect home.payments[0].purpose == :rent_ahead(days("2027-03-01", last))
   expect home.payments[0].cash.units == cash * 100
   expect home.payments[1].day == day(last) + 1
@@ -103,35 +94,32 @@ test "a period is paid ahead if it begins within the length, even on its last da
 }
 
 test "months ahead are counted from the start, by the calendar" {
-  home = schedule_for("rent: 930 monthly\nstarts: 2027-01-31\npaid ahead: 1 month")
-  expect home.lines()
+  home = schedule_with("rent: 930 monthly\nstarts: 2027-01-31\npaid ahead: 1 month")
+  expect rows(home)
     == ["2027-01-31 930.00 930.00", "2027-02-28 930.00 930.00", "2027-03-31 496.00 496.00"]
 }
 
 test "rent ahead stops with the tenancy, which a minimum term or a full period lengthens" {
   lines = "rent: 900 monthly\npaid ahead: 6 months on 2027-02-01"
-  expect schedule_for(lines).rows_on("2027-02-01") == [(:rent_ahead(stay), 1350)]
-  expect schedule_for("{lines}\nfinal period: full").lines() == ["2027-02-01 1800.00 1800.00"]
-  expect schedule_for("{lines}\nminimum term: 7 months").lines()
+  expect rows_on("2027-02-01", schedule_with(lines)) == [(:rent_ahead(stay), 1350)]
+  expect rows(schedule_with("{lines}\nfinal period: full")) == ["2027-02-01 1800.00 1800.00"]
+  expect rows(schedule_with("{lines}\nminimum term: 7 months"))
     == ["2027-02-01 5400.00 5400.00", "2027-09-01 900.00 900.00"]
 }
 
 test "free days and increases count in rent ahead, and don't lengthen it" {
   lines = "rent: 70 weekly\nfree: 8 days\nincrease: to 140 after 20 days"
-  expect schedule_for("{lines}\npaid ahead: 3 weeks").lines()[..2]
+  expect rows(schedule_with("{lines}\npaid ahead: 3 weeks"))[..2]
     == ["2027-03-01 140.00 140.00", "2027-03-22 140.00 140.00"]
-  expect schedule_for("{lines}\npaid ahead: 1 week").rows_on("2027-03-01")
+  expect rows_on("2027-03-01", schedule_with("{lines}\npaid ahead: 1 week"))
     == [(:rent_ahead(days("2027-03-01", "2027-03-07")), 0)]
 }
 
-// The new home is free, so that only the present one shows.
-fn leaving(lines: Str) -> Schedule {
-  schedule_for("rent: 0 monthly\n[present home]\nrent: 868 monthly\nrent due: 2027-01-15\n{lines}")
-}
-
 test "only the present home's days after the move are a cost" {
-  home = leaving("notice: 1 month\nnotice given: 2027-02-20\ndeposit: 900\ndeposit back: 1 week")
-  expect home.lines() == [
+  home = schedule_leaving(
+    "notice: 1 month\nnotice given: 2027-02-20\ndeposit: 900\ndeposit back: 1 week"
+  )
+  expect rows(home) == [
     "2027-01-15 868.00 0.00",
     "2027-02-15 868.00 434.00",
     "2027-03-01 0.00 0.00",
@@ -143,29 +131,22 @@ test "only the present home's days after the move are a cost" {
 }
 
 test "she pays for her present home until she moves, however early she gives notice" {
-  home = leaving("notice: 1 week\nnotice given: 2027-01-01")
-  expect home.lines()[1] == "2027-02-15 434.00 0.00"
+  home = schedule_leaving("notice: 1 week\nnotice given: 2027-01-01")
+  expect rows(home)[1] == "2027-02-15 434.00 0.00"
   expect home.cost == 0
 }
 
 test "the present home's own term and final period are owed too" {
   notice = "notice: 30 days\nnotice given: 2027-02-20"
-  expect leaving("{notice}\nterm ends: 2027-05-14").cost == 434 + 868 + 868
-  expect leaving("{notice}\nfinal period: full").cost == 434 + 868
-}
-
-// Returns the rows of one day, each with its purpose.
-fn Schedule.rows_on(self, date: Str) -> List<(Purpose, Money)> {
-  @payments
-    .filter(payment => payment.day == day(date))
-    .map(payment => (payment.purpose, payment.cash))
+  expect schedule_leaving("{notice}\nterm ends: 2027-05-14").cost == 434 + 868 + 868
+  expect schedule_leaving("{notice}\nfinal period: full").cost == 434 + 868
 }
 
 // Her last rent is due on 15 February, and covers half of its period.
 const late_notice = "notice: 1 week\nnotice given: 2027-02-16"
 
 test "overpaid rent is listed just after its payment, and comes back first among the refunds" {
-  entered = plan_file.parse("""
+  home = schedule_of("""
     [move]
     move in: 2027-03-13
     move out: 2027-03-13
@@ -181,7 +162,7 @@ test "overpaid rent is listed just after its payment, and comes back first among
     deposit: 400 on 2027-03-01
     deposit back: 0 days
     """)
-  expect build(entered, entered.offers[0]).lines() == [
+  expect rows(home) == [
     "2027-03-01 250.00 0.00",
     "2027-03-01 400.00 0.00",
     "2027-03-08 178.57 0.00",
@@ -195,25 +176,26 @@ test "overpaid rent is listed just after its payment, and comes back first among
 }
 
 test "overpaid rent comes back just before the deposit" {
-  home = leaving("{late_notice}\ndeposit: 900\ndeposit back: 10 days")
-  expect home.rows_on("2027-03-10")
+  home = schedule_leaving("{late_notice}\ndeposit: 900\ndeposit back: 10 days")
+  expect rows_on("2027-03-10", home)
     == [(:present_overpaid_back, -434), (:present_deposit_back, -900)]
 }
 
 test "a deposit of nothing still sets the day, and is listed after the overpaid rent" {
-  home = leaving("{late_notice}\ndeposit: 0\ndeposit back: 1 day")
-  expect home.rows_on("2027-03-01").map(row => row.0)
+  home = schedule_leaving("{late_notice}\ndeposit: 0\ndeposit back: 1 day")
+  expect rows_on("2027-03-01", home).map(row => row.0)
     == [:rent(days("2027-03-01", "2027-03-31")), :present_overpaid_back, :present_deposit_back]
-  expect leaving("{late_notice}\ndeposit: 0\ndeposit back: 10 days").rows_on("2027-03-10")
+  expect rows_on("2027-03-10", schedule_leaving("{late_notice}\ndeposit: 0\ndeposit back: 10 days"))
     == [(:present_overpaid_back, -434), (:present_deposit_back, 0)]
 
   // With nothing overpaid, its row comes before the new home's.
-  on_time = leaving("notice: 1 week\nnotice given: 2027-02-15\ndeposit: 0\ndeposit back: 1 day")
-  expect on_time.rows_on("2027-03-01")[0] == (:present_deposit_back, 0)
+  on_time =
+    schedule_leaving("notice: 1 week\nnotice given: 2027-02-15\ndeposit: 0\ndeposit back: 1 day")
+  expect rows_on("2027-03-01", on_time)[0] == (:present_deposit_back, 0)
 }
 
 test "overpaid rent comes back on a later day, however short the waits" {
-  entered = plan_file.parse("""
+  home = schedule_of("""
     [move]
     move in: 2027-03-01
     move out: 2027-03-01
@@ -227,7 +209,7 @@ test "overpaid rent comes back on a later day, however short the waits" {
     [offer A]
     rent: 0 weekly
     """)
-  expect build(entered, entered.offers[0]).rows_on("2027-03-02")
+  expect rows_on("2027-03-02", home)
     == [(:present_overpaid_back, -50), (:present_deposit_back, -100)]
 }
 
@@ -238,7 +220,7 @@ test "nothing is overpaid if the last rent is whole, rounds to the whole, or is 
     "rent: 0 weekly\nrent due: 2027-02-23",
     "rent: 70 weekly\nrent due: 2027-03-01",
   )
-  home = schedule_for(
+  home = schedule_with(
     "rent: 0 monthly\n[present home]\n{present}\nnotice: 1 day\nnotice given: 2027-02-25"
   )
   expect not home.payments.any(

@@ -1,12 +1,12 @@
 import ./calendar { date }
 import ./plan_file
+import ./samples { small_plan }
 
 // She stays for March and April.
 fn tightest_for(offer: Str, paydays: [Str]) -> Text {
   lines = paydays.map(payday => "payday: {payday}\n").join("")
-  entered = plan_file.parse(
-    "[move]\nmove in: 2027-03-01\nmove out: 2027-04-30\n[offer A]\n{offer}\n[paydays]\n{lines}"
-  )
+  entered =
+    plan_file.parse(small_plan("[offer A]\n{offer}\n[paydays]\n{lines}", move_out: "2027-04-30"))
   payments = schedule.build(entered, entered.offers[0]).payments
   found = tightest(payments, entered.incomes) else return "none"
   from = found.opens.map(payday => "{date(payday.day)}") else ""
