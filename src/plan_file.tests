@@ -138,30 +138,6 @@ test "an increase that's unclear, falls or overflows is refused" {
   }
 }
 
-test "rent ahead is due when rent starts, unless an earlier day is given" {
-  (date, due) =
-    each(("", "2027-02-20"), (" on 2027-02-20", "2027-02-20"), (" on 2027-01-05", "2027-01-05"))
-  expect offer_with("paid ahead: 3 months{date}\nstarts: 2027-02-20").rent.paid_ahead
-    == PaidAhead { length: :months(3), due: day(due) }
-}
-
-test "rent ahead that's for no time, late, unclear or repeated is refused" {
-  value = each(
-    "0 days",
-    "0 weeks",
-    "00 months on 2027-02-19",
-    "3 months on 2027-02-20",
-    "",
-    "2700",
-    "3 months on",
-    "on 2027-02-19",
-    "3 months from 2027-02-19",
-    "10000 days",
-  )
-  expect offer_with("starts: 2027-02-19\npaid ahead: {value}") fails Mistake { line: 7, .. }
-  expect offer_with("paid ahead: 1 week\npaid ahead: 1 week") fails Mistake { line: 7, .. }
-}
-
 test "each way to write a fee" {
   expect offer_with(
     "fee: 9\nfee: 8 on 2027-02-10 for Key fob\nfee: 7 at end\nfee: 6 every 4 weeks"

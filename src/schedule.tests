@@ -78,43 +78,6 @@ test "a refund can't pay a bill of the same day" {
   expect cash_needed(home.payments.filter(payment => payment.day == day("2027-04-15"))) == 90
 }
 
-test "a period is paid ahead if it begins within the length, even on its last day" {
-  (length, last, cash) = each(
-    ("1 day", "2027-03-07", 70),
-    ("7 days", "2027-03-07", 70),
-    ("8 days", "2027-03-14", 140),
-    ("4 weeks", "2027-03-28", 280),
-    ("1 month", "2027-04-04", 350),
-  )
-  home = schedule_with("rent: 70 weekly\npaid ahead: {length}")
-  expect home.payments[0].purpose == :rent_ahead(days("2027-03-01", last))
-  expect home.payments[0].cash.units == cash * 100
-  expect home.payments[1].day == day(last) + 1
-  expect home.cost == 460
-}
-
-test "months ahead are counted from the start, by the calendar" {
-  home = schedule_with("rent: 930 monthly\nstarts: 2027-01-31\npaid ahead: 1 month")
-  expect rows(home)
-    == ["2027-01-31 930.00 930.00", "2027-02-28 930.00 930.00", "2027-03-31 496.00 496.00"]
-}
-
-test "rent ahead stops with the tenancy, which a minimum term or a full period lengthens" {
-  lines = "rent: 900 monthly\npaid ahead: 6 months on 2027-02-01"
-  expect rows_on("2027-02-01", schedule_with(lines)) == [(:rent_ahead(stay), 1350)]
-  expect rows(schedule_with("{lines}\nfinal period: full")) == ["2027-02-01 1800.00 1800.00"]
-  expect rows(schedule_with("{lines}\nminimum term: 7 months"))
-    == ["2027-02-01 5400.00 5400.00", "2027-09-01 900.00 900.00"]
-}
-
-test "free days and increases count in rent ahead, and don't lengthen it" {
-  lines = "rent: 70 weekly\nfree: 8 days\nincrease: to 140 after 20 days"
-  expect rows(schedule_with("{lines}\npaid ahead: 3 weeks"))[..2]
-    == ["2027-03-01 140.00 140.00", "2027-03-22 140.00 140.00"]
-  expect rows_on("2027-03-01", schedule_with("{lines}\npaid ahead: 1 week"))
-    == [(:rent_ahead(days("2027-03-01", "2027-03-07")), 0)]
-}
-
 test "only the present home's days after the move are a cost" {
   home = schedule_leaving(
     "notice: 1 month\nnotice given: 2027-02-20\ndeposit: 900\ndeposit back: 1 week"

@@ -1,7 +1,95 @@
-// Whole reports for offers with rent paid ahead.
+// Rent that's paid ahead, from its line in the plan to the report.
 import ./plan_file
-import ./samples { full_report_of, report_of }
+import ./rent { PaidAhead }
+import ./samples { day, days, full_report_of, offer_with, report_of, rows, rows_on, schedule_with }
 import ./sections { Mistake }
+
+test "rent ahead is due when rent starts, unless an earlier day is given" {
+  (date, due) =
+    each(("", "2027-02-20"), (" on 2027-02-20", "2027-02-20"), (" on 2027-01-05", "2027-01-05"))
+  expect offer_with("paid ahead: 3 months{date}\nstarts: 2027-02-20").rent.paid_ahead
+    == PaidAhead { length: :months(3), due: day(due) }
+}
+
+test "rent ahead that's for no time, late, unclear or repeated is refused" {
+  value = each(
+    "0 days",
+    "0 weeks",
+    "00 months on 2027-02-19",
+    "3 months on 2027-02-20",
+    "",
+    "2700",
+    "3 months on",
+    "on 2027-02-19",
+    "3 months from 2027-02-19",
+    "10000 days",
+  )
+  expect offer_with("starts: 2027-02-19\npaid ahead: {value}") fails Mistake { line: 7, .. }
+  expect offer_with("paid ahead: 1 week\npaid ahead: 1 week") fails Mistake { line: 7, .. }
+}
+
+test "rent ahead is refused if it's late, for no time, or before the savings date" {
+  start = """
+    [move]
+    move in: 2027-03-01
+    move out: 2027-07-15
+    [paydays]
+    payday: 1,400.00 every two weeks from 2027-02-19
+    """
+  elm = "[offer Elm]\nrent: 900.00 monthly"
+  ahead = "paid ahead: 3 months on 2027-02-20"
+  expect plan_file.parse("{start}\n{elm}\nstarts: 2027-02-19\n{ahead}") fails Mistake {
+    line: 9,
+    message: "paid ahead: this is after the offer starts, on 2027-02-19",
+  }
+
+  expect plan_file.parse("{start}\n{elm}\npaid ahead: 0 weeks") fails Mistake {
+    line: 8,
+    message: "paid ahead: give a length above 0, or leave this line out",
+  }
+
+  expect plan_file.parse(
+    "{start}\n[budget]\nsavings: 5,000.00 on 2027-02-21\n{elm}\n{ahead}"
+  ) fails Mistake { line: 7, .. }
+}
+
+test "a period is paid ahead if it begins within the length, even on its last day" {
+  (length, last, cash) = each(
+    ("1 day", "2027-03-07", 70),
+    ("7 days", "2027-03-07", 70),
+    ("8 days", "2027-03-14", 140),
+    ("4 weeks", "2027-03-28", 280),
+    ("1 month", "2027-04-04", 350),
+  )
+  home = schedule_with("rent: 70 weekly\npaid ahead: {length}")
+  expect home.payments[0].purpose == :rent_ahead(days("2027-03-01", last))
+  expect home.payments[0].cash.units == cash * 100
+  expect home.payments[1].day == day(last) + 1
+  expect home.cost == 460
+}
+
+test "months ahead are counted from the start, by the calendar" {
+  home = schedule_with("rent: 930 monthly\nstarts: 2027-01-31\npaid ahead: 1 month")
+  expect rows(home)
+    == ["2027-01-31 930.00 930.00", "2027-02-28 930.00 930.00", "2027-03-31 496.00 496.00"]
+}
+
+test "rent ahead stops with the tenancy, which a minimum term or a full period lengthens" {
+  lines = "rent: 900 monthly\npaid ahead: 6 months on 2027-02-01"
+  expect rows_on("2027-02-01", schedule_with(lines))
+    == [(:rent_ahead(days("2027-03-01", "2027-04-15")), 1350)]
+  expect rows(schedule_with("{lines}\nfinal period: full")) == ["2027-02-01 1800.00 1800.00"]
+  expect rows(schedule_with("{lines}\nminimum term: 7 months"))
+    == ["2027-02-01 5400.00 5400.00", "2027-09-01 900.00 900.00"]
+}
+
+test "free days and increases count in rent ahead, and don't lengthen it" {
+  lines = "rent: 70 weekly\nfree: 8 days\nincrease: to 140 after 20 days"
+  expect rows(schedule_with("{lines}\npaid ahead: 3 weeks"))[..2]
+    == ["2027-03-01 140.00 140.00", "2027-03-22 140.00 140.00"]
+  expect rows_on("2027-03-01", schedule_with("{lines}\npaid ahead: 1 week"))
+    == [(:rent_ahead(days("2027-03-01", "2027-03-07")), 0)]
+}
 
 test "rent ahead is one payment, listed before that day's fee and deposit" {
   plan_text = """
@@ -174,29 +262,4 @@ test "rent ahead comes out of her balance on its date" {
 
     """
   expect full_report_of(plan_text) == expected
-}
-
-test "rent ahead is refused if it's late, for no time, or before the savings date" {
-  start = """
-    [move]
-    move in: 2027-03-01
-    move out: 2027-07-15
-    [paydays]
-    payday: 1,400.00 every two weeks from 2027-02-19
-    """
-  elm = "[offer Elm]\nrent: 900.00 monthly"
-  ahead = "paid ahead: 3 months on 2027-02-20"
-  expect plan_file.parse("{start}\n{elm}\nstarts: 2027-02-19\n{ahead}") fails Mistake {
-    line: 9,
-    message: "paid ahead: this is after the offer starts, on 2027-02-19",
-  }
-
-  expect plan_file.parse("{start}\n{elm}\npaid ahead: 0 weeks") fails Mistake {
-    line: 8,
-    message: "paid ahead: give a length above 0, or leave this line out",
-  }
-
-  expect plan_file.parse(
-    "{start}\n[budget]\nsavings: 5,000.00 on 2027-02-21\n{elm}\n{ahead}"
-  ) fails Mistake { line: 7, .. }
 }
