@@ -1,6 +1,5 @@
 // These tests run the real main on a simulated machine.
 import server/scenarios { CommandResult, run_command, start_command, write_file }
-import ./samples { full_report_of }
 import ./sections { Mistake }
 
 const two_offers = """
@@ -13,7 +12,7 @@ const two_offers = """
   rent: 1200 monthly
   """
 
-fn with_tool(scene: fn()) {
+pub fn with_tool(scene: fn()) {
   scenarios.run(main, autostart: false, files: [("plan", two_offers)], scene)
 }
 
@@ -96,143 +95,6 @@ test "a home with nothing to pay has no tightest stretch" with scenarios {
     plan = "{two_offers.replace("1200", "0")}\n[paydays]\npayday: 2027-03-01"
     expect run_command("-", input: plan).stdout.count("stretch: none, since there's nothing") == 2
   })
-}
-
-// Her rent is due on 1 March, and she moves on the 10th. These lines finish [present home].
-fn march_move(lines: Str) -> Text {
-  """
-    [move]
-    move in: 2027-03-10
-    move out: 2027-05-09
-    [paydays]
-    payday: 1,400 every two weeks from 2027-02-19
-    [offer Elm]
-    rent: 900 monthly
-    [present home]
-    rent: 1,550 monthly
-    rent due: 2027-03-01
-    {lines}
-    """
-}
-
-test "rent that's due before she gives notice is needed in full" with scenarios {
-  expected = """
-    Your stay: 2027-03-10 to 2027-05-09 (61 days)
-
-    Rank  Home  Advertised      Total cost  Extra  Per day
-       1  Elm   900.00 monthly    1,850.00  +0.00    30.33
-
-    1. Elm
-       Tenancy: 2027-03-10 to 2027-05-09 (61 days)
-       Cost: 1,800.00 rent + 50.00 for your present home after you move
-       Overlap with your present home: 2027-03-10 to 2027-03-10 (1 day)
-       Tightest stretch: 2027-02-19 to 2027-03-04 (14 days)
-          You need 1,550.00, which is 150.00 more than your pay of 1,400.00.
-          2027-03-01  Present home's rent to 2027-03-10    500.00
-          2027-03-01  Present home's rent overpaid       1,050.00
-
-       Date        Payment                               Amount    Cost  Cash needed
-       2027-03-01  Present home's rent to 2027-03-10     500.00   50.00
-       2027-03-01  Present home's rent overpaid        1,050.00    0.00     1,550.00
-       2027-03-10  Rent to 2027-04-09                    900.00  900.00       900.00
-       2027-03-11  Present home's overpaid rent back  -1,050.00    0.00         0.00
-       2027-04-10  Rent to 2027-05-09                    900.00  900.00       900.00
-
-    """
-  with_tool(() => {
-    expect run_command("-s -", input: march_move("notice: 1 week\nnotice given: 2027-03-03"))
-      == CommandResult { stdout: expected }
-  })
-}
-
-// Checks that the report has these lines in a row, indented as they are under a home's name.
-fn expect_lines(text: Str, lines: Str) {
-  expect text.contains(lines.lines().map(line => "   {line}\n").join(""))
-}
-
-test "overpaid rent comes back with the deposit, for every offer, and costs nothing" {
-  text = full_report_of(march_move("""
-    notice: 1 week
-    notice given: 2027-03-03
-    deposit: 1,000
-    deposit back: 10 days
-    [offer Oak]
-    rent: 200 weekly
-    deposit: 400
-    """))
-  expect_lines(text, """
-    1  Oak   200.00 weekly     1,792.86   +0.00    29.39
-    2  Elm   900.00 monthly    1,850.00  +57.14    30.33
-    """)
-  expect text.count("You need 1,550.00, which is 150.00 more than your pay of 1,400.00.") == 2
-  expect text.count("""
-       2027-03-20  Present home's overpaid rent back  -1,050.00    0.00
-       2027-03-20  Present home's deposit back        -1,000.00    0.00         0.00
-
-    """)
-    == 2
-}
-
-test "overpaid rent doesn't help with a payment on the day that it comes back" {
-  text = full_report_of("""
-    [move]
-    move in: 2027-03-13
-    move out: 2027-04-12
-    [present home]
-    rent: 250 weekly
-    rent due: 2027-03-01
-    notice: 2 days
-    notice given: 2027-03-09
-    [offer Elm]
-    rent: 900 monthly
-    """)
-  expect_lines(text, """
-    Date        Payment                            Amount    Cost  Cash needed
-    2027-03-01  Present home's rent to 2027-03-07  250.00    0.00       250.00
-    2027-03-08  Present home's rent to 2027-03-12  178.57    0.00
-    2027-03-08  Present home's rent overpaid        71.43    0.00       250.00
-    2027-03-13  Rent to 2027-04-12                 900.00  900.00
-    2027-03-13  Present home's overpaid rent back  -71.43    0.00       900.00
-    """)
-}
-
-test "rent is overpaid too if the end of her term sets the last day" {
-  text =
-    full_report_of(march_move("notice: 1 week\nnotice given: 2027-03-02\nterm ends: 2027-03-20"))
-  expect_lines(text, """
-    Cost: 1,800.00 rent + 550.00 for your present home after you move
-    Overlap with your present home: 2027-03-10 to 2027-03-20 (11 days)
-    Tightest stretch: 2027-02-19 to 2027-03-04 (14 days)
-       You need 1,550.00, which is 150.00 more than your pay of 1,400.00.
-       2027-03-01  Present home's rent to 2027-03-20  1,000.00
-       2027-03-01  Present home's rent overpaid         550.00
-    """)
-}
-
-test "nothing is overpaid if she has given notice by the last rent day" {
-  expect_lines(full_report_of(march_move("notice: 9 days\nnotice given: 2027-03-01")), """
-    Date        Payment                            Amount    Cost  Cash needed
-    2027-03-01  Present home's rent to 2027-03-10  500.00   50.00       500.00
-    2027-03-10  Rent to 2027-04-09                 900.00  900.00       900.00
-    2027-04-10  Rent to 2027-05-09                 900.00  900.00       900.00
-    """)
-  expect_lines(full_report_of(march_move("notice: 1 month\nnotice given: 2027-03-03")), """
-    Date        Payment                              Amount      Cost  Cash needed
-    2027-03-01  Present home's rent to 2027-03-31  1,550.00  1,100.00     1,550.00
-    2027-03-10  Rent to 2027-04-09                   900.00    900.00       900.00
-    2027-04-01  Present home's rent to 2027-04-03    155.00    155.00       155.00
-    2027-04-10  Rent to 2027-05-09                   900.00    900.00       900.00
-    """)
-}
-
-test "nothing is overpaid if the final period is full" {
-  text = full_report_of(march_move("notice: 1 week\nnotice given: 2027-03-03\nfinal period: full"))
-  expect_lines(text, """
-    Date        Payment                              Amount      Cost  Cash needed
-    2027-03-01  Present home's rent to 2027-03-31  1,550.00  1,100.00     1,550.00
-    2027-03-10  Rent to 2027-04-09                   900.00    900.00       900.00
-    2027-04-10  Rent to 2027-05-09                   900.00    900.00       900.00
-    """)
 }
 
 const example_report: [u8] = embed "../test/example-report.txt"

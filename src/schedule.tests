@@ -105,92 +105,6 @@ test "the present home's own term and final period are owed too" {
   expect schedule_leaving("{notice}\nfinal period: full").cost == 434 + 868
 }
 
-// Her last rent is due on 15 February, and covers half of its period.
-const late_notice = "notice: 1 week\nnotice given: 2027-02-16"
-
-test "overpaid rent is listed just after its payment, and comes back first among the refunds" {
-  home = schedule_of("""
-    [move]
-    move in: 2027-03-13
-    move out: 2027-03-13
-    [present home]
-    rent: 250 weekly
-    rent due: 2027-03-01
-    notice: 2 days
-    notice given: 2027-03-09
-    [offer A]
-    rent: 0 monthly
-    fee: 10 on 2027-03-08
-    fee: 20 at end
-    deposit: 400 on 2027-03-01
-    deposit back: 0 days
-    """)
-  expect rows(home) == [
-    "2027-03-01 250.00 0.00",
-    "2027-03-01 400.00 0.00",
-    "2027-03-08 178.57 0.00",
-    "2027-03-08 71.43 0.00",
-    "2027-03-08 10.00 10.00",
-    "2027-03-13 0.00 0.00",
-    "2027-03-13 20.00 20.00",
-    "2027-03-13 -71.43 0.00",
-    "2027-03-13 -400.00 0.00",
-  ]
-}
-
-test "overpaid rent comes back just before the deposit" {
-  home = schedule_leaving("{late_notice}\ndeposit: 900\ndeposit back: 10 days")
-  expect rows_on("2027-03-10", home)
-    == [(:present_overpaid_back, -434), (:present_deposit_back, -900)]
-}
-
-test "a deposit of nothing still sets the day, and is listed after the overpaid rent" {
-  home = schedule_leaving("{late_notice}\ndeposit: 0\ndeposit back: 1 day")
-  expect rows_on("2027-03-01", home).map(row => row.0)
-    == [:rent(days("2027-03-01", "2027-03-31")), :present_overpaid_back, :present_deposit_back]
-  expect rows_on("2027-03-10", schedule_leaving("{late_notice}\ndeposit: 0\ndeposit back: 10 days"))
-    == [(:present_overpaid_back, -434), (:present_deposit_back, 0)]
-
-  // With nothing overpaid, its row comes before the new home's.
-  on_time =
-    schedule_leaving("notice: 1 week\nnotice given: 2027-02-15\ndeposit: 0\ndeposit back: 1 day")
-  expect rows_on("2027-03-01", on_time)[0] == (:present_deposit_back, 0)
-}
-
-test "overpaid rent comes back on a later day, however short the waits" {
-  home = schedule_of("""
-    [move]
-    move in: 2027-03-01
-    move out: 2027-03-01
-    [present home]
-    rent: 70 weekly
-    rent due: 2027-03-01
-    notice: 0 days
-    notice given: 2027-03-02
-    deposit: 100
-    deposit back: 0 days
-    [offer A]
-    rent: 0 weekly
-    """)
-  expect rows_on("2027-03-02", home)
-    == [(:present_overpaid_back, -50), (:present_deposit_back, -100)]
-}
-
-test "nothing is overpaid if the last rent is whole, rounds to the whole, or is never due" {
-  present = each(
-    "rent: 70 weekly\nrent due: 2027-02-22",
-    "rent: 0.01 weekly\nrent due: 2027-02-23",
-    "rent: 0 weekly\nrent due: 2027-02-23",
-    "rent: 70 weekly\nrent due: 2027-03-01",
-  )
-  home = schedule_with(
-    "rent: 0 monthly\n[present home]\n{present}\nnotice: 1 day\nnotice given: 2027-02-25"
-  )
-  expect not home.payments.any(
-    payment => payment.purpose is :present_overpaid | :present_overpaid_back
-  )
-}
-
 test "the overlap runs from the new tenancy's start to the old one's end" {
   entered = plan_file.parse("""
     [move]
