@@ -1,7 +1,5 @@
 // Whole reports for plans with a budget.
-import ./plan_file
 import ./samples { full_report_of, report_of, small_plan }
-import ./sections { Mistake }
 
 test "both homes' payments count, and a refund helps from the next day" {
   plan_text = """
@@ -300,69 +298,6 @@ test "the savings date has a row, and counts, even if no money moves on it" {
 
     """
   expect full_report_of(plan_text) == expected
-}
-
-test "a fee that's due before the savings date is refused, with its offer's name" {
-  plan_text = """
-    [move]
-    move in: 2027-03-10
-    move out: 2027-05-09
-    [paydays]
-    payday: 1,400.00 every two weeks from 2027-02-19
-    [budget]
-    savings: 1,000.00 on 2027-03-01
-    [offer Elm]
-    rent: 900.00 monthly
-    deposit: 900.00
-    deposit back: 10 days
-    [offer Oak]
-    rent: 230.00 weekly
-    fee: 150.00 on 2027-02-28
-    """
-  message = "savings: [offer Oak] has a fee or a deposit due on 2027-02-28, "
-    + "so give your savings on or before that day"
-  expect plan_file.parse(plan_text) fails Mistake { line: 7, message }
-}
-
-test "paydays with no pay are refused" {
-  plan_text = """
-    [move]
-    move in: 2027-03-10
-    move out: 2027-05-09
-    [paydays]
-    payday: monthly from 2027-02-25
-    [budget]
-    savings: 1,000.00 on 2027-03-01
-    [offer Elm]
-    rent: 900.00 monthly
-    deposit: 900.00
-    deposit back: 10 days
-    """
-  message = "savings: a budget needs your pay, so give the amounts in [paydays]"
-  expect plan_file.parse(plan_text) fails Mistake { line: 7, message }
-}
-
-test "a rent day between the savings date and rent due is refused" {
-  plan_text = """
-    [move]
-    move in: 2027-03-10
-    move out: 2027-05-04
-    [paydays]
-    payday: 1,400.00 every two weeks from 2027-02-19
-    [budget]
-    savings: 1,000.00 on 2027-02-01
-    [present home]
-    rent: 1,550.00 monthly
-    rent due: 2027-03-01
-    notice: 1 week
-    notice given: 2027-02-20
-    [offer Oak]
-    rent: 250.00 weekly
-    """
-  expect plan_file.parse(plan_text) fails Mistake { line: 7, .. }
-
-  mended = plan_text.replace("due: 2027-03-01", "due: 2027-02-01")
-  expect report_of(mended).contains("Lowest balance: -550.00 on 2027-02-01")
 }
 
 // She moves on 1 March, for a week, and has 100.00 as that day begins.

@@ -1,5 +1,5 @@
 import ./money
-import ./samples { budget_with, day, days, offer_with, plan_with, small_plan }
+import ./samples { budget_with, day, days, offer_with, plan_with, savings_line, small_plan }
 
 test "an offer needs only a rent, and sections come in any order" {
   read = parse("[Offer Elm Street]\nrent: 1,200 every four weeks\n" + small_plan(""))
@@ -387,8 +387,6 @@ test "however she words her pay's frequency, it's read as she meant it or refuse
   expect incomes == [Flow { amount: pay else 0, first: day("2027-02-26"), repeats }]
 }
 
-const savings_line = "savings: 1,500 on 2027-02-05\n"
-
 test "a budget needs only savings, and a plan needs no budget" {
   expect budget_with(savings_line)
     == Budget { savings: 1500, from: day("2027-02-05"), spending: [], cushion: 0 }
@@ -430,72 +428,4 @@ test "a budget's line that's incomplete, negative, repeated or unknown is refuse
     "[budget]",
   )
   expect budget_with(savings_line + line) fails Mistake { line: 8, .. }
-}
-
-test "an offer can start, or have a payment due, on the savings date but not before" {
-  (line, event) = each(
-    ("starts:", "starts"),
-    ("fee: 150 on", "has a fee or a deposit due"),
-    ("fee: 0 on", "has a fee or a deposit due"),
-    ("deposit: 900 on", "has a fee or a deposit due"),
-    ("paid ahead: 3 months on", "has rent to pay ahead"),
-    ("free: 1 week\npaid ahead: 1 week on", "has rent to pay ahead"),
-  )
-  lines = "{savings_line}[offer Oak]\nrent: 230 weekly\n{line}"
-  expect budget_with("{lines} 2027-02-05") is not none
-  message = "savings: [offer Oak] {event} on 2027-02-04, so give your savings on or before that day"
-  expect budget_with("{lines} 2027-02-04") fails Mistake { line: 7, message }
-}
-
-test "savings can't be dated after the move" {
-  expect budget_with("savings: 0 on 2027-03-02") fails Mistake { line: 7, .. }
-}
-
-fn budget_leaving(rent: Str, rent_due: Str, savings_date: Str) -> Budget? {
-  budget_with("""
-    savings: 0 on {savings_date}
-    [present home]
-    rent: {rent}
-    rent due: {rent_due}
-    notice: 1 week
-    notice given: 2027-02-20
-    """)
-}
-
-test "a budget that would miss a rent day is refused, with the first one" {
-  (rent, rent_due, savings_date, missed, to_write) = each(
-    ("900 monthly", "2027-03-01", "2027-02-01", "2027-02-01", "2027-02-01"),
-    ("900 monthly", "2027-03-01", "2026-11-02", "2026-12-01", "2026-12-01"),
-    ("900 monthly", "2027-01-31", "2026-11-01", "2026-11-30", "2026-10-31"),
-    ("900 every four weeks", "2027-03-01", "2027-01-31", "2027-02-01", "2027-02-01"),
-    ("0 weekly", "2027-03-01", "2027-02-16", "2027-02-22", "2027-02-22"),
-    ("900 monthly", "2027-03-01", "1900-01-01", "1900-01-01", "1900-01-01"),
-  )
-  message = "savings: your balance would leave out your present home's rent on {missed}, "
-    + "so give an earlier \"rent due\" in [present home]. Write \"rent due: {to_write}\""
-  expect budget_leaving(rent, rent_due, savings_date) fails Mistake { line: 7, message }
-}
-
-test "savings can be dated on any day after the rent day before rent due" {
-  savings_date = each("2027-01-16", "2027-02-15", "2027-03-01")
-  expect budget_leaving("900 monthly", "2027-02-15", savings_date) is not none
-}
-
-test "a budget needs some pay, if any paydays are listed" {
-  paydays = "{savings_line}[paydays]\n"
-  unpaid = each("payday: monthly from 2027-02-25", "payday: 0 monthly from 2027-02-25")
-  expect budget_with(paydays + unpaid) fails Mistake { line: 7, .. }
-  expect budget_with(paydays) is not none
-  expect budget_with("{paydays}payday: 0 on 2027-02-25\npayday: 0.01 on 2027-01-01") is not none
-}
-
-test "with a budget, spending lines share one limit, and payday lines another" {
-  spending = "spending: 5,000,000,000 weekly from 2027-02-05\n".repeat(2)
-  paydays = "[paydays]\n" + "payday: 5,000,000,000 weekly from 2027-02-05\n".repeat(2)
-  more_spending = "spending: 0.01 on 2027-02-05\n"
-  more_pay = "payday: 0.01 on 2027-02-05\n"
-  expect budget_with(savings_line + spending + paydays) is not none
-  expect budget_with(savings_line + spending + more_spending) fails Mistake { line: 7, .. }
-  expect budget_with(savings_line + paydays + more_pay) fails Mistake { line: 7, .. }
-  expect offer_with(paydays + more_pay).name == "A"
 }

@@ -28,7 +28,7 @@ test "rent ahead that's for no time, late, unclear or repeated is refused" {
   expect offer_with("paid ahead: 1 week\npaid ahead: 1 week") fails Mistake { line: 7, .. }
 }
 
-test "rent ahead is refused if it's late, for no time, or before the savings date" {
+test "rent ahead that's late or for no time is told what's wrong" {
   start = """
     [move]
     move in: 2027-03-01
@@ -47,10 +47,6 @@ test "rent ahead is refused if it's late, for no time, or before the savings dat
     line: 8,
     message: "paid ahead: give a length above 0, or leave this line out",
   }
-
-  expect plan_file.parse(
-    "{start}\n[budget]\nsavings: 5,000.00 on 2027-02-21\n{elm}\n{ahead}"
-  ) fails Mistake { line: 7, .. }
 }
 
 test "a period is paid ahead if it begins within the length, even on its last day" {

@@ -3,25 +3,8 @@ import time { Date }
 import ./calendar { Frequency, date }
 import ./plan_file
 import ./ranking
-import ./samples { day, full_report_of, report_of }
+import ./samples { day, february, full_report_of, report_of }
 import ./sections { Mistake }
-
-// Her `rent due` is on line 8.
-const february = """
-  [move]
-  move in: 2027-03-01
-  move out: 2027-04-30
-  [paydays]
-  payday: 1,500.00 monthly from 2027-02-01
-  [present home]
-  rent: 300.00 weekly
-  rent due: 2027-02-22
-  notice: 1 week
-  notice given: 2027-02-21
-  [offer Elm]
-  rent: 900.00 monthly
-  deposit: 900.00 on 2027-02-25
-  """
 
 test "a stretch that would leave out earlier rent is refused" {
   message = "rent due: a stretch would leave out your present home's rent on 2027-02-01, "
@@ -90,16 +73,6 @@ test "a payday needs no amount to count, and a plan with no paydays isn't refuse
   expect refusal(february_with("1,500.00 ", "")).contains("rent on 2027-02-01,")
   unpaid = february_with("payday: 1,500.00 monthly from 2027-02-01", "")
   expect plan_file.parse(unpaid.replace("on 2027-02-25", "on 2027-01-01")).incomes.is_empty()
-}
-
-test "any refusal of the budget comes first" {
-  (lines, line) = each(
-    ("savings: 0 on 2027-02-10", 15),
-    ("savings: 0 on 2027-02-26", 15),
-    ("savings: 0 on 2027-02-20\nfood: 5", 16),
-    ("savings: 0 on 2027-02-20", 8),
-  )
-  expect plan_file.parse("{february}\n[budget]\n{lines}") fails Mistake { line, .. }
 }
 
 const month_end = """

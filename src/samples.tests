@@ -29,6 +29,25 @@ pub fn offer_with(lines: Str) -> Offer { plan_with(lines).offers[0] }
 // The budget's lines begin at line 7. Any other sections follow them.
 pub fn budget_with(lines: Str) -> Budget? { plan_with("[budget]\n{lines}").budget }
 
+pub const savings_line = "savings: 1,500 on 2027-02-05\n"
+
+// Her stretch from 1 February would leave out three rent days. Her `rent due` is on line 8.
+pub const february = """
+  [move]
+  move in: 2027-03-01
+  move out: 2027-04-30
+  [paydays]
+  payday: 1,500.00 monthly from 2027-02-01
+  [present home]
+  rent: 300.00 weekly
+  rent due: 2027-02-22
+  notice: 1 week
+  notice given: 2027-02-21
+  [offer Elm]
+  rent: 900.00 monthly
+  deposit: 900.00 on 2027-02-25
+  """
+
 // Returns the first offer's schedule.
 pub fn schedule_of(plan_text: Str) -> Schedule {
   entered = plan_file.parse(plan_text)
