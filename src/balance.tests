@@ -224,6 +224,53 @@ test "with no paydays there's no pay, and the balance runs to the end of a minim
   expect full_report_of(plan_text) == expected
 }
 
+test "spending outside the balance's days has no effect, and one day's pay is added up" {
+  plan_text = """
+    [move]
+    move in: 2027-03-01
+    move out: 2027-04-30
+    [paydays]
+    payday: 300.00 on 2027-02-26
+    payday: 400.00 on 2027-02-26
+    [budget]
+    savings: 1,000.00 on 2027-02-05
+    spending: 800.00 on 2026-03-01
+    spending: 100.00 on 2027-04-30
+    [offer Elm]
+    rent: 900.00 monthly
+    """
+  expected = """
+    Your stay: 2027-03-01 to 2027-04-30 (61 days)
+
+    Rank  Home  Advertised      Total cost  Extra  Per day  Still to save
+       1  Elm   900.00 monthly    1,800.00  +0.00    29.51         200.00
+
+    1. Elm
+       Tenancy: 2027-03-01 to 2027-04-30 (61 days)
+       Cost: 1,800.00 rent
+       Tightest stretch: from your last payday, 2027-02-26
+          You need 1,800.00, which is 1,100.00 more than your pay of 700.00.
+          2027-03-01  Rent to 2027-03-31  900.00
+          2027-04-01  Rent to 2027-04-30  900.00
+       Lowest balance: -200.00 on 2027-04-30
+          You need savings of 1,200.00, and have 1,000.00.
+          You're below 0.00 on 30 days, first on 2027-04-01.
+
+       Date        Payment             Amount    Cost  Cash needed
+       2027-03-01  Rent to 2027-03-31  900.00  900.00       900.00
+       2027-04-01  Rent to 2027-04-30  900.00  900.00       900.00
+
+       Date           Pay  Spending  Housing   Balance  Refunds
+       2027-02-05    0.00      0.00     0.00  1,000.00     0.00
+       2027-02-26  700.00      0.00     0.00  1,700.00     0.00
+       2027-03-01    0.00      0.00   900.00    800.00     0.00
+       2027-04-01    0.00      0.00   900.00   -100.00     0.00
+       2027-04-30    0.00    100.00     0.00   -200.00     0.00
+
+    """
+  expect full_report_of(plan_text) == expected
+}
+
 test "a balance that equals the cushion is enough, and the earliest lowest day is shown" {
   plan_text = """
     [move]

@@ -3,7 +3,7 @@
 import ./plan_file
 import ./samples { budget_with, february, offer_with, report_of, savings_line }
 import ./sections { Mistake }
-import ./plan
+import ./plan { Budget }
 
 test "an offer can start, or have a payment due, on the savings date but not before" {
   (line, event) = each(
@@ -99,7 +99,7 @@ test "with a budget, spending lines share one limit, and payday lines another" {
   expect offer_with(paydays + more_pay).name == "A"
 }
 
-fn budget_leaving(rent: Str, rent_due: Str, savings_date: Str) -> plan.Budget? {
+fn budget_leaving(rent: Str, rent_due: Str, savings_date: Str) -> Budget? {
   budget_with("""
     savings: 0 on {savings_date}
     [present home]
@@ -160,4 +160,36 @@ test "any refusal of the budget comes first" {
     ("savings: 0 on 2027-02-20", 8),
   )
   expect plan_file.parse("{february}\n[budget]\n{lines}") fails Mistake { line, .. }
+}
+
+test "an offer that starts before the savings date is reported before any left-out rent" {
+  plan_text = """
+    [move]
+    move in: 2027-03-01
+    move out: 2027-04-30
+    [paydays]
+    payday: monthly from 2027-02-01
+    [budget]
+    savings: 1,000.00 on 2027-02-10
+    [present home]
+    rent: 300.00 weekly
+    rent due: 2027-02-22
+    notice: 1 week
+    notice given: 2027-02-21
+    [offer Elm]
+    rent: 900.00 monthly
+    starts: 2027-02-08
+    """
+  message = "savings: [offer Elm] starts on 2027-02-08, so give your savings on or before that day"
+  expect plan_file.parse(plan_text) fails Mistake { line: 7, message }
+}
+
+test "a budget's checks come after its unreadable lines, and before its unknown ones" {
+  too_late = "savings: 0 on 2027-03-02"
+  expect budget_with("{too_late}\n{each("spending", "cushion")}: lots") fails Mistake {
+    line: 8,
+    ..,
+  }
+
+  expect budget_with("food: 50\n{too_late}") fails Mistake { line: 8, .. }
 }

@@ -284,6 +284,26 @@ test "a present home's deposit back needs a deposit" {
   expect leaving_with("depsit: 900\ndeposit back: 2 weeks") fails Mistake { line: 11, .. }
 }
 
+test "a misspelled deposit is reported, and not the deposit back below it" {
+  plan_text = """
+    [move]
+    move in: 2027-03-01
+    move out: 2027-04-30
+    [present home]
+    rent: 300.00 weekly
+    rent due: 2027-02-22
+    notice: 1 week
+    notice given: 2027-02-21
+    depsit: 900
+    deposit back: 2 weeks
+    [offer Elm]
+    rent: 900.00 monthly
+    """
+  message = `[present home] has no "depsit". `
+    + "It takes: rent, rent due, notice, notice given, term ends, final period, deposit"
+  expect parse(plan_text) fails Mistake { line: 9, message }
+}
+
 // This has each line that README.md lists, once.
 const every_line = """
   [move]

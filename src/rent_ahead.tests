@@ -198,6 +198,51 @@ test "a first part period is paid ahead at its part price" {
   expect full_report_of(plan_text) == expected
 }
 
+test "a free first month makes a month ahead 0.00, and four free weeks leave three days" {
+  plan_text = """
+    [move]
+    move in: 2027-03-01
+    move out: 2027-04-30
+    [offer Elm]
+    rent: 930.00 monthly
+    paid ahead: 1 month
+    free: 1 month
+    [offer Oak]
+    rent: 930.00 monthly
+    paid ahead: 1 month
+    free: 4 weeks
+    """
+  expected = """
+    Your stay: 2027-03-01 to 2027-04-30 (61 days)
+
+    Rank  Home  Advertised      Total cost   Extra  Per day
+       1  Elm   930.00 monthly      930.00   +0.00    15.25
+       2  Oak   930.00 monthly    1,020.00  +90.00    16.72
+
+    1. Elm
+       Tenancy: 2027-03-01 to 2027-04-30 (61 days)
+       Cost: 930.00 rent
+       Free periods save: 930.00
+
+       Date        Payment                   Amount    Cost  Cash needed
+       2027-03-01  Rent ahead to 2027-03-31    0.00    0.00         0.00
+       2027-04-01  Rent to 2027-04-30        930.00  930.00       930.00
+
+    2. Oak
+       Tenancy: 2027-03-01 to 2027-04-30 (61 days)
+       Cost: 1,020.00 rent
+       Free periods save: 840.00
+
+       Date        Payment                   Amount    Cost  Cash needed
+       2027-03-01  Rent ahead to 2027-03-31   90.00   90.00        90.00
+       2027-04-01  Rent to 2027-04-30        930.00  930.00       930.00
+
+    Add [paydays] to see each home's tightest stretch.
+
+    """
+  expect full_report_of(plan_text) == expected
+}
+
 test "rent ahead comes out of her balance on its date" {
   plan_text = """
     [move]

@@ -1,5 +1,7 @@
 import ./plan_file
-import ./samples { day, days, rows, rows_on, schedule_leaving, schedule_of, schedule_with }
+import ./samples {
+  day, days, full_report_of, rows, rows_on, schedule_leaving, schedule_of, schedule_with,
+}
 
 // These are the dates that `schedule_with` gives her.
 const stay = days("2027-03-01", "2027-04-15")
@@ -76,6 +78,73 @@ test "a deposit takes cash until the tenancy has ended, and costs nothing" {
 test "a refund can't pay a bill of the same day" {
   home = schedule_with("rent: 70 weekly\ndeposit: 500\ndeposit back: 0 days\nfee: 90 at end")
   expect cash_needed(home.payments.filter(payment => payment.day == day("2027-04-15"))) == 90
+}
+
+test "a refund of 0.00 keeps its place, unless overpaid rent comes back that day" {
+  plan_text = """
+    [move]
+    move in: 2027-03-11
+    move out: 2027-03-11
+    [present home]
+    rent: 1,550.00 monthly
+    rent due: 2027-03-01
+    notice: 1 week
+    notice given: 2027-03-03
+    deposit: 0.00
+    deposit back: 1 day
+    [offer Elm]
+    rent: 70.00 weekly
+    fee: 20.00 at end
+    deposit: 0.00
+    deposit back: 0 days
+    [offer Oak]
+    rent: 140.00 weekly
+    deposit: 50.00
+    deposit: 0.00
+    deposit back: 2 days
+    """
+  expected = """
+    Your stay: 2027-03-11 to 2027-03-11 (1 day)
+
+    Rank  Home  Advertised     Total cost   Extra  Per day
+       1  Oak   140.00 weekly       20.00   +0.00    20.00
+       2  Elm   70.00 weekly        30.00  +10.00    30.00
+
+    1. Oak
+       Tenancy: 2027-03-11 to 2027-03-11 (1 day)
+       Cost: 20.00 rent
+       Refundable deposit: 50.00, not counted in the cost
+
+       Date        Payment                               Amount   Cost  Cash needed
+       2027-03-01  Present home's rent to 2027-03-10     500.00   0.00
+       2027-03-01  Present home's rent overpaid        1,050.00   0.00     1,550.00
+       2027-03-11  Rent to 2027-03-11                     20.00  20.00
+       2027-03-11  Deposit                                50.00   0.00
+       2027-03-11  Deposit                                 0.00   0.00
+       2027-03-11  Present home's overpaid rent back  -1,050.00   0.00
+       2027-03-11  Present home's deposit back             0.00   0.00        70.00
+       2027-03-13  Deposit back                            0.00   0.00
+       2027-03-13  Deposit back                          -50.00   0.00         0.00
+
+    2. Elm
+       Tenancy: 2027-03-11 to 2027-03-11 (1 day)
+       Cost: 10.00 rent + 20.00 fees
+       Refundable deposit: 0.00, not counted in the cost
+
+       Date        Payment                               Amount   Cost  Cash needed
+       2027-03-01  Present home's rent to 2027-03-10     500.00   0.00
+       2027-03-01  Present home's rent overpaid        1,050.00   0.00     1,550.00
+       2027-03-11  Rent to 2027-03-11                     10.00  10.00
+       2027-03-11  Fee                                    20.00  20.00
+       2027-03-11  Deposit                                 0.00   0.00
+       2027-03-11  Present home's overpaid rent back  -1,050.00   0.00
+       2027-03-11  Present home's deposit back             0.00   0.00
+       2027-03-11  Deposit back                            0.00   0.00        30.00
+
+    Add [paydays] to see each home's tightest stretch.
+
+    """
+  expect full_report_of(plan_text) == expected
 }
 
 test "only the present home's days after the move are a cost" {
