@@ -1,7 +1,7 @@
 // Follows her money from day to day, if she takes a home.
 import ./calendar { Day, Days }
+import ./flows
 import ./money { Money }
-import ./pay
 import ./plan { Budget, Flow, Offer, Plan }
 import ./schedule { Payment, Schedule }
 
@@ -39,10 +39,11 @@ pub spec fn balance_on(
     - home.payments.sum(payment => counted(payment, budget.from, day))
 }
 
-spec fn total_through(first: Day, last: Day, flows: [Flow]) -> Int {
+spec fn total_through(first: Day, last: Day, lines: [Flow]) -> Int {
   decreases max(last - first, 0)
 
-  pay.total_on(last, flows) + if last <= first { 0 } else { total_through(first, last - 1, flows) }
+  flows.total_on(last, lines)
+    + if last <= first { 0 } else { total_through(first, last - 1, lines) }
 }
 
 spec fn counted(payment: Payment, first: Day, last: Day) -> Int {
@@ -67,8 +68,8 @@ spec fn refunded_on(day: Day, payments: [Payment]) -> Int {
 }
 
 pub spec fn Entry.is_right(self, budget: Budget, incomes: [Flow], home: Schedule) -> Bool {
-  @pay.units == pay.total_on(@day, incomes)
-    and @spending.units == pay.total_on(@day, budget.spending)
+  @pay.units == flows.total_on(@day, incomes)
+    and @spending.units == flows.total_on(@day, budget.spending)
     and @housing.units == paid_on(@day, home.payments)
     and @refunds.units == refunded_on(@day, home.payments)
     and @balance.units == balance_on(@day, budget.savings.units, budget, incomes, home)
@@ -84,8 +85,8 @@ pub fn daily(budget: Budget, incomes: [Flow], home: Schedule) -> List<Entry> {
   claim every entry in result { entry.is_right(budget, incomes, home) }
 
   days = days_followed(budget, home)
-  earned = pay.daily_totals(incomes, days)
-  spent = pay.daily_totals(budget.spending, days)
+  earned = flows.daily_totals(incomes, days)
+  spent = flows.daily_totals(budget.spending, days)
   (housing, refunds) = daily_housing(home.payments, days)
 
   var entries = List<Entry>(), carried: Money = budget.savings

@@ -1,9 +1,9 @@
 // Budgets that can be read, and are refused at `savings` since they don't suit the rest of the
 // plan.
+import ./plan { Budget }
 import ./plan_file
 import ./samples { budget_with, february, offer_with, report_of, savings_line }
 import ./sections { Mistake }
-import ./plan { Budget }
 
 test "an offer can start, or have a payment due, on the savings date but not before" {
   (line, event) = each(

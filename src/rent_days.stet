@@ -1,7 +1,7 @@
 // Her present home's rent is listed only from its `rent due`. This is about the rent days before
 // that, which she pays whether or not they're listed.
 import ./calendar { Day }
-import ./pay
+import ./flows
 import ./plan { Flow, Offer, Plan, PresentHome }
 import ./schedule
 import ./stretches
@@ -10,7 +10,7 @@ import ./stretches
 pub spec fn is_reached_from(paid: Day, day: Day, incomes: [Flow]) -> Bool {
   if day >= paid { return true }
   (any income in incomes { income.first <= day }) and every between: Day {
-    if day < between <= paid { not pay.is_payday(between, incomes) }
+    if day < between <= paid { not flows.is_payday(between, incomes) }
   }
 }
 
@@ -36,7 +36,7 @@ pub fn first_missed_by_stretches(home: PresentHome, incomes: [Flow], offers: [Of
 
   if incomes.is_empty() { return none }
   earliest = earliest_payment(home, offers)
-  home.first_unlisted_rent_day(pay.last_payday_by(earliest, incomes) else earliest)
+  home.first_unlisted_rent_day(flows.last_payday_by(earliest, incomes) else earliest)
 }
 
 fn earliest_payment(home: PresentHome, offers: [Offer]) -> Day {

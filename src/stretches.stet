@@ -1,7 +1,7 @@
 // Divides a schedule at her paydays, and finds the stretch that's hardest to pay for.
 import ./calendar { Day }
+import ./flows { Payday }
 import ./money { Money }
-import ./pay { Payday }
 import ./plan { Flow }
 import ./schedule { Payment }
 
@@ -32,13 +32,13 @@ pub spec fn Stretch.covers(self, day: Day) -> Bool {
 // Whether it runs from one of her paydays to the very next, and has just that payday's pay.
 pub spec fn Stretch.is_between_paydays(self, incomes: [Flow]) -> Bool {
   if @opens is some(payday) {
-    if not pay.is_payday(payday.day, incomes) { return false }
-    if payday.pay.units != pay.total_on(payday.day, incomes) { return false }
+    if not flows.is_payday(payday.day, incomes) { return false }
+    if payday.pay.units != flows.total_on(payday.day, incomes) { return false }
   }
 
-  if @next_payday is some(next) and not pay.is_payday(next, incomes) { return false }
+  if @next_payday is some(next) and not flows.is_payday(next, incomes) { return false }
   every day: Day {
-    if @covers(day) and pay.is_payday(day, incomes) { @opens?.day == day }
+    if @covers(day) and flows.is_payday(day, incomes) { @opens?.day == day }
   }
 }
 
@@ -113,7 +113,7 @@ fn divide(payments: [Payment], incomes: [Flow]) -> List<Stretch> {
   claim every payment in payments { result.count(stretch => stretch.covers(payment.day)) == 1 }
 
   last = payments.last() else return []
-  paydays = pay.paydays_past(last.day, incomes)
+  paydays = flows.paydays_past(last.day, incomes)
   groups = payments.chunks_by(payment => count_by(payment.day, paydays))
   prove every later in 0..payments.size {
     every earlier in 0..later {
