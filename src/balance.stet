@@ -47,12 +47,12 @@ spec fn total_through(first: Day, last: Day, lines: [Flow]) -> Int {
 }
 
 spec fn counted(payment: Payment, first: Day, last: Day) -> Int {
-  is_in_time = if payment.cash < 0 { payment.day < last } else { payment.day <= last }
+  is_in_time = if payment.is_refund() { payment.day < last } else { payment.day <= last }
   if payment.day >= first and is_in_time { payment.cash.units } else { 0 }
 }
 
 spec fn paid_on(day: Day, payments: [Payment]) -> Int {
-  payments.sum(payment => if payment.day == day and payment.cash > 0 {
+  payments.sum(payment => if payment.day == day and not payment.is_refund() {
     payment.cash.units
   } else {
     0
@@ -60,7 +60,7 @@ spec fn paid_on(day: Day, payments: [Payment]) -> Int {
 }
 
 spec fn refunded_on(day: Day, payments: [Payment]) -> Int {
-  payments.sum(payment => if payment.day == day and payment.cash < 0 {
+  payments.sum(payment => if payment.day == day and payment.is_refund() {
     -payment.cash.units
   } else {
     0
@@ -172,7 +172,7 @@ fn daily_housing(payments: [Payment], days: Days) -> (List<Money>, List<Money>) 
   for payment in payments {
     if not days.has(payment.day) { continue }
     at = payment.day - days.from
-    if payment.cash < 0 { refunded[at] -= payment.cash } else { paid[at] += payment.cash }
+    if payment.is_refund() { refunded[at] -= payment.cash } else { paid[at] += payment.cash }
   }
 
   (paid, refunded)

@@ -17,9 +17,20 @@ pub type Purpose =
   | present_overpaid_back
   | present_deposit_back
 
-// `cash` changes hands on the day, and is negative if it comes back to her. `cost` is what counts
-// toward the ranking.
-pub data Payment { day: Day, purpose: Purpose, cash: Money, cost: Money }
+// `cash` changes hands on the day. `cost` is what counts toward the ranking.
+pub type Payment {
+  pub readonly day: Day,
+  pub readonly purpose: Purpose,
+  pub readonly cash: Money,
+  pub readonly cost: Money,
+}
+  // Money comes back to her only in a refund, and a refund never takes any.
+  claim if @is_refund() { @cash <= 0 } else { @cash >= 0 }
+
+// A refund is told by its purpose, since a deposit of 0.00 comes back as one too.
+pub fn Payment.is_refund(self) -> Bool {
+  @purpose is :deposit_back | :present_overpaid_back | :present_deposit_back
+}
 
 spec fn Payment.pays_rent_for(self, day: Day) -> Bool {
   @purpose is :rent(days) | :rent_ahead(days) and days.from <= day < days.until
@@ -47,26 +58,30 @@ spec fn Payment.fee_on(self, day: Day) -> Int {
   if @purpose is :fee(_) and @day == day { @cash.units } else { 0 }
 }
 
-// A deposit of 0.00 still comes back as a refund.
-pub fn Payment.is_refund(self) -> Bool {
-  @purpose is :deposit_back | :present_overpaid_back | :present_deposit_back
-}
-
-fn Payment.is_empty_refund(self) -> Bool {
-  @purpose is :deposit_back | :present_deposit_back and @cash == 0
-}
-
-// Whether the payments are in order of date. On one day, refunds come last, since she can't count
-// on having one in time to spend it.
+// Whether the payments are in order of date, and once any money has come back on a day, only
+// refunds follow it. She can't count on having a refund in time to spend it.
 pub spec fn is_in_order(payments: [Payment]) -> Bool {
   every later in 0..payments.size {
     every earlier in 0..later {
       first = payments[earlier]
       second = payments[later]
-      may_follow = first.cash >= 0 or second.cash < 0 or second.is_empty_refund()
-      first.day < second.day or (first.day == second.day and may_follow)
+      first.day < second.day
+        or (first.day == second.day and (first.cash >= 0 or second.is_refund()))
     }
   }
+}
+
+// A day's rows are her present home's, and then the offer's rent, fees and deposits, except that
+// refunds move to the end, in that same order. A refund of 0.00 changes no sum, and stays where it
+// is. It moves only on the day that overpaid rent comes back, which is always the first refund.
+fn sort_rows(edit payments: List<Payment>) {
+  claim is_in_order(payments) and is_permutation(payments, old payments)
+
+  overpaid_back = payments.first_where(payment => payment.purpose is :present_overpaid_back)?.day
+  payments.sort_by(payment => {
+    ends_the_day = payment.is_refund() and (payment.cash != 0 or payment.day == overpaid_back)
+    (payment.day, ends_the_day)
+  })
 }
 
 pub data Schedule { offer: Offer, tenancy: Days, payments: List<Payment>, cost: Money }
@@ -98,17 +113,14 @@ pub fn build(plan: Plan, offer: Offer) -> Schedule {
   payments += rent_payments(offer.rent, tenancy)
   payments += fee_payments(offer.fees, tenancy)
   payments += deposit_payments(offer.deposits, offer.deposit_back.after(tenancy.last()))
-
-  // Overpaid rent is listed before any deposit that comes back that day, even one of 0.00.
-  rent_back = payments.first_where(payment => payment.purpose is :present_overpaid_back)?.day
-  payments.sort_by(payment => {
-    (payment.day, payment.cash < 0 or (payment.day == rent_back and payment.is_empty_refund()))
-  })
+  sort_rows(edit payments)
 
   Schedule { offer, tenancy, payments, cost: payments.sum(payment => payment.cost) }
 }
 
 fn spent(day: Day, purpose: Purpose, amount: Money) -> Payment {
+  proved require purpose is :rent(_) | :rent_ahead(_) | :fee(_), amount >= 0
+
   Payment { day, purpose, cash: amount, cost: amount }
 }
 
@@ -153,6 +165,8 @@ fn rent_payments(rent: Rent, tenancy: Days) -> List<Payment> {
 }
 
 fn usual_payments(bills: [Bill]) -> List<Payment> {
+  proved require every bill in bills { bill.amount >= 0 }
+
   claim every day: Day {
     result.count(payment => payment.pays_rent_for(day)) == bills.count(bill => bill.days.has(day))
   }
@@ -206,10 +220,6 @@ fn deposit_payments(deposits: [Deposit], comes_back: Day) -> List<Payment> {
   claim every payment in result { payment.purpose is :deposit | :deposit_back }
   claim result.sum(payment => payment.cost) == 0
   claim result.sum(payment => payment.cash) == 0
-  claim every payment in result {
-    if payment.is_refund() { payment.cash <= 0 } else { payment.cash >= 0 }
-  }
-
   claim every deposit in deposits {
     result.any(payment => payment.day == deposit.due and payment.cash == deposit.amount)
   }
@@ -257,12 +267,12 @@ fn present_home_payments(plan: Plan) -> List<Payment> {
 
 // Until she gives notice, her landlord takes the whole rent, even for a period that she'll leave
 // partway through. Returns the excess and its refund, if there is any.
-fn overpayment(home: PresentHome, last_rent: Payment, comes_back: Day) -> List<Payment> {
+fn overpayment(home: PresentHome, last_rent: Payment, refund_day: Day) -> List<Payment> {
   excess = home.rent.price - last_rent.cash
-  if last_rent.day >= home.notice_given or excess == 0 { return [] }
+  if last_rent.day >= home.notice_given or excess <= 0 { return [] }
   [
     Payment { day: last_rent.day, purpose: :present_overpaid, cash: excess, cost: 0 },
-    Payment { day: comes_back, purpose: :present_overpaid_back, cash: -excess, cost: 0 },
+    Payment { day: refund_day, purpose: :present_overpaid_back, cash: -excess, cost: 0 },
   ]
 }
 

@@ -347,15 +347,6 @@ proof fn overpayment_spans_notice(plan: Plan) {
       }
     }
   }
-
-  if present_home_payments(plan) returns _ and plan.present is some(present) {
-    tenancy = present.tenancy(plan.stay)
-    bills = present_rent_payments(present.rent, tenancy, plan.stay.from)
-    if bills.last() is some(last) and last.purpose is :present_rent(days) {
-      period = present.rent.cycle.period_of(days.from)
-      rent.bill_is_within_price(present.rent, last.cash, days, period, tenancy)
-    }
-  }
 }
 
 // Each fee is paid in full on just the days that it's due, and all of it is a cost.
@@ -457,30 +448,6 @@ pub proof fn no_refund_comes_early(plan: Plan, offer: Offer) {
         :present_deposit_back => payment.day >= plan.stay.from - 1
         else => true
       }
-    }
-  }
-}
-
-// Money comes back to her only in a refund, and a refund never takes any.
-pub proof fn only_refunds_come_back(plan: Plan, offer: Offer) {
-  claim if build(plan, offer) returns home {
-    every payment in home.payments {
-      if payment.is_refund() { payment.cash <= 0 } else { payment.cash >= 0 }
-    }
-  }
-
-  overpayment_spans_notice(plan)
-  if build(plan, offer) returns home {
-    comes_back = offer.deposit_back.after(home.tenancy.last())
-    prove every bill in offer.rent.bills(home.tenancy) { bill.amount >= 0 }
-    prove every payment in rent_payments(offer.rent, home.tenancy) { payment.cash >= 0 }
-    prove every payment in fee_payments(offer.fees, home.tenancy) { payment.cash >= 0 }
-    prove every payment in deposit_payments(offer.deposits, comes_back) {
-      if payment.is_refund() { payment.cash <= 0 } else { payment.cash >= 0 }
-    }
-
-    prove every payment in present_home_payments(plan) {
-      if payment.is_refund() { payment.cash <= 0 } else { payment.cash >= 0 }
     }
   }
 }
