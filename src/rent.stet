@@ -54,6 +54,10 @@ pub fn Rent.bills(self, tenancy: Days) -> List<Bill> {
     @is_bill(bill.amount, bill.days, @cycle.period_of(bill.days.from), tenancy)
   }
 
+  claim every bill in result {
+    bill.days.from == tenancy.from or @cycle.falls_on(bill.days.from)
+  }
+
   claim every bill in result { @ends_at_next_rent_day(bill.days, tenancy) }
   claim every later in 0..result.size {
     every earlier in 0..later { result[earlier].days.until <= result[later].days.from }

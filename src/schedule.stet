@@ -1,9 +1,9 @@
 // Lists every payment that taking an offer leads to.
-part schedule_rules
+part schedule_rules, schedule_lemmas
 
 import ./calendar { Cycle, Day, Days }
 import ./money { Money }
-import ./plan { Deposit, Fee, Offer, Plan, PresentHome }
+import ./plan { Fee, Offer, Plan, PresentHome }
 import ./rent { Bill, Rent }
 
 pub type Purpose =
@@ -101,7 +101,7 @@ pub fn build(plan: Plan, offer: Offer) -> Schedule {
     present_home_payments(plan)
       + rent_payments(offer.rent, result.tenancy)
       + fee_payments(offer.fees, result.tenancy)
-      + deposit_payments(offer.deposits, offer.deposit_back.after(result.tenancy.last())),
+      + deposit_payments(offer, result.tenancy.last()),
   )
 
   claim every deposit in offer.deposits {
@@ -112,7 +112,7 @@ pub fn build(plan: Plan, offer: Offer) -> Schedule {
   var payments = present_home_payments(plan)
   payments += rent_payments(offer.rent, tenancy)
   payments += fee_payments(offer.fees, tenancy)
-  payments += deposit_payments(offer.deposits, offer.deposit_back.after(tenancy.last()))
+  payments += deposit_payments(offer, tenancy.last())
   sort_rows(edit payments)
 
   Schedule { offer, tenancy, payments, cost: payments.sum(payment => payment.cost) }
@@ -200,39 +200,41 @@ fn fee_days(fee: Fee, tenancy: Days) -> List<Day> {
   }
 }
 
-fn deposit_payments(deposits: [Deposit], comes_back: Day) -> List<Payment> {
-  claim every payment in result { payment.purpose is :deposit or payment.day == comes_back }
+// `last_day` is the tenancy's.
+fn deposit_payments(offer: Offer, last_day: Day) -> List<Payment> {
+  spec comes_back = offer.deposit_back.after(last_day)
+
   claim every payment in result {
-    if payment.purpose is :deposit { deposits.any(deposit => deposit.due == payment.day) }
+    payment.purpose is :deposit or last_day <= payment.day == comes_back
+  }
+
+  claim every payment in result {
+    if payment.purpose is :deposit { offer.deposits.any(deposit => deposit.due == payment.day) }
   }
 
   claim every payment in result { payment.cost == 0 }
   claim every day: Day {
     result.sum(payment => payment.cash_for(:deposit, day))
-      == deposits.sum(deposit => if deposit.due == day { deposit.amount.units } else { 0 })
+      == offer.deposits.sum(deposit => if deposit.due == day { deposit.amount.units } else { 0 })
   }
 
   claim every day: Day {
     result.sum(payment => payment.cash_for(:deposit_back, day))
-      == if day == comes_back { -deposits.sum(deposit => deposit.amount.units) } else { 0 }
+      == if day == comes_back { -offer.deposits.sum(deposit => deposit.amount.units) } else { 0 }
   }
 
   claim every payment in result { payment.purpose is :deposit | :deposit_back }
   claim result.sum(payment => payment.cost) == 0
   claim result.sum(payment => payment.cash) == 0
-  claim every deposit in deposits {
+  claim every deposit in offer.deposits {
     result.any(payment => payment.day == deposit.due and payment.cash == deposit.amount)
   }
 
+  day = offer.deposit_back.after(last_day)
   var payments = List<Payment>()
-  for deposit in deposits {
+  for deposit in offer.deposits {
     payments.push(Payment { day: deposit.due, purpose: :deposit, cash: deposit.amount, cost: 0 })
-    payments.push(Payment {
-      day: comes_back,
-      purpose: :deposit_back,
-      cash: -deposit.amount,
-      cost: 0,
-    })
+    payments.push(Payment { day, purpose: :deposit_back, cash: -deposit.amount, cost: 0 })
   }
 
   payments
@@ -294,6 +296,10 @@ fn present_rent_payments(rent: Rent, tenancy: Days, moving_day: Day) -> List<Pay
         days,
         rent.cycle.period_of(days.from),
       )
+  }
+
+  claim every payment in result {
+    payment.day == tenancy.from or rent.cycle.falls_on(payment.day)
   }
 
   claim every later in 0..result.size {

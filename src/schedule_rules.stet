@@ -8,20 +8,7 @@ pub proof fn each_day_is_paid_once(plan: Plan, offer: Offer, day: Day) {
       == if home.tenancy.has(day) { 1 } else { 0 }
   }
 
-  counts_by_kind(plan, offer, payment => payment.pays_rent_for(day))
-  if build(plan, offer) returns home {
-    comes_back = offer.deposit_back.after(home.tenancy.last())
-
-    // The other kinds of payment add nothing.
-    prove present_home_payments(plan).count(payment => payment.pays_rent_for(day)) == 0
-    prove fee_payments(offer.fees, home.tenancy).count(payment => payment.pays_rent_for(day)) == 0
-    prove deposit_payments(offer.deposits, comes_back).count(payment => payment.pays_rent_for(day))
-      == 0
-
-    // So the count is that of the rent alone.
-    prove rent_payments(offer.rent, home.tenancy).count(payment => payment.pays_rent_for(day))
-      == if home.tenancy.has(day) { 1 } else { 0 }
-  }
+  count_comes_from(:rent, plan, offer, payment => payment.pays_rent_for(day))
 }
 
 // The usual rent is paid in advance, and all of it is a cost.
@@ -59,16 +46,7 @@ pub proof fn rent_ahead_is_paid_as_asked(plan: Plan, offer: Offer) {
     }
   }
 
-  counts_by_kind(plan, offer, payment => payment.purpose is :rent_ahead(_))
-  if build(plan, offer) returns home {
-    comes_back = offer.deposit_back.after(home.tenancy.last())
-    prove present_home_payments(plan).count(payment => payment.purpose is :rent_ahead(_)) == 0
-    prove fee_payments(offer.fees, home.tenancy).count(payment => payment.purpose is :rent_ahead(_))
-      == 0
-    prove deposit_payments(offer.deposits, comes_back)
-        .count(payment => payment.purpose is :rent_ahead(_))
-      == 0
-  }
+  count_comes_from(:rent, plan, offer, payment => payment.purpose is :rent_ahead(_))
 }
 
 // She's never asked for more of that home's rent during the days that she has paid for ahead.
@@ -111,22 +89,7 @@ pub proof fn each_present_day_is_paid_once(plan: Plan, offer: Offer, day: Day) {
       == if is_owed { 1 } else { 0 }
   }
 
-  counts_by_kind(plan, offer, payment => payment.pays_present_rent_for(day))
-  if build(plan, offer) returns home {
-    comes_back = offer.deposit_back.after(home.tenancy.last())
-    prove rent_payments(offer.rent, home.tenancy)
-        .count(payment => payment.pays_present_rent_for(day))
-      == 0
-    prove fee_payments(offer.fees, home.tenancy)
-        .count(payment => payment.pays_present_rent_for(day))
-      == 0
-    prove deposit_payments(offer.deposits, comes_back)
-        .count(payment => payment.pays_present_rent_for(day))
-      == 0
-    is_owed = plan.present is some(present) and present.tenancy(plan.stay).has(day)
-    prove present_home_payments(plan).count(payment => payment.pays_present_rent_for(day))
-      == if is_owed { 1 } else { 0 }
-  }
+  count_comes_from(:present_home, plan, offer, payment => payment.pays_present_rent_for(day))
 }
 
 // All of her present rent takes cash, and the part from moving day on is a cost.
@@ -188,16 +151,6 @@ pub proof fn whole_rent_is_needed_before_notice(plan: Plan, offer: Offer, day: D
   }
 }
 
-// No refund of the same day lessens the cash for that day.
-proof fn payments_come_first(rows: [Payment], day: Day) {
-  require is_in_order(rows), every row in rows { row.day == day }
-
-  claim any count in 0..=rows.size {
-    rows[..count].sum(payment => payment.cash.units)
-      == rows.sum(payment => max(payment.cash.units, 0))
-  }
-}
-
 // What she owes and what she overpays on such a day add up to exactly one period's rent.
 pub proof fn whole_rent_is_paid_before_notice(plan: Plan, offer: Offer, day: Day) {
   claim if build(plan, offer) returns home
@@ -206,40 +159,9 @@ pub proof fn whole_rent_is_paid_before_notice(plan: Plan, offer: Offer, day: Day
     home.payments.sum(payment => payment.present_rent_on(day)) == present.rent.price.units
   }
 
-  sums_by_kind(plan, offer, payment => payment.present_rent_on(day))
-  if build(plan, offer) returns home
-      and plan.present is some(present)
-      and present.is_rent_day_before_notice(day) {
-    comes_back = offer.deposit_back.after(home.tenancy.last())
-    prove rent_payments(offer.rent, home.tenancy).sum(payment => payment.present_rent_on(day)) == 0
-    prove fee_payments(offer.fees, home.tenancy).sum(payment => payment.present_rent_on(day)) == 0
-    prove deposit_payments(offer.deposits, comes_back).sum(payment => payment.present_rent_on(day))
-      == 0
+  sum_comes_from(:present_home, plan, offer, payment => payment.present_rent_on(day))
+  if plan.present is some(present) and present.is_rent_day_before_notice(day) {
     landlord_takes_whole_rent(plan, present, day)
-  }
-}
-
-proof fn landlord_takes_whole_rent(plan: Plan, present: PresentHome, day: Day) {
-  require plan.present == present, present.is_rent_day_before_notice(day)
-
-  claim if present_home_payments(plan) returns payments {
-    payments.sum(payment => payment.present_rent_on(day)) == present.rent.price.units
-  }
-
-  if present_home_payments(plan) returns _ {
-    tenancy = present.tenancy(plan.stay)
-    bills = present_rent_payments(present.rent, tenancy, plan.stay.from)
-    prove bills.count(payment => payment.pays_present_rent_for(day)) == 1
-    if bills.find_where(payment => payment.pays_present_rent_for(day)) is some(at)
-        and bills[at].purpose is :present_rent(days) {
-      period = present.rent.cycle.period_of(days.from)
-      prove bills[at].day == day
-      rent.bill_is_within_price(present.rent, bills[at].cash, days, period, tenancy)
-      prove bills[..at].sum(payment => payment.present_rent_on(day)) == 0
-      prove bills[at + 1..].sum(payment => payment.present_rent_on(day)) == 0
-      prove bills.sum(payment => payment.present_rent_on(day)) == bills[at].cash.units
-      prove if at < bills.size - 1 { days == period and bills[bills.size - 1].day > day }
-    }
   }
 }
 
@@ -271,30 +193,14 @@ pub proof fn overpaid_rent_is_returned(plan: Plan, offer: Offer, day: Day) {
       == if is_back { -home.payments.sum(payment => payment.overpaid()) } else { 0 }
   }
 
-  sums_by_kind(plan, offer, payment => payment.cash_for(:present_overpaid_back, day))
-  sums_by_kind(plan, offer, payment => payment.overpaid())
-  if build(plan, offer) returns home and plan.present is some(present) {
-    comes_back = offer.deposit_back.after(home.tenancy.last())
-    rents = rent_payments(offer.rent, home.tenancy)
-    fees = fee_payments(offer.fees, home.tenancy)
-    deposits = deposit_payments(offer.deposits, comes_back)
-    bills = present_rent_payments(present.rent, present.tenancy(plan.stay), plan.stay.from)
-    prove rents.sum(payment => payment.cash_for(:present_overpaid_back, day)) == 0
-    prove fees.sum(payment => payment.cash_for(:present_overpaid_back, day)) == 0
-    prove deposits.sum(payment => payment.cash_for(:present_overpaid_back, day)) == 0
-    prove bills.sum(payment => payment.cash_for(:present_overpaid_back, day)) == 0
-    prove rents.sum(payment => payment.overpaid()) == 0
-    prove fees.sum(payment => payment.overpaid()) == 0
-    prove deposits.sum(payment => payment.overpaid()) == 0
-    prove bills.sum(payment => payment.overpaid()) == 0
-    is_back = day == (present.deposit?.back else :days(1)).after(present.tenancy(plan.stay).last())
-    prove present_home_payments(plan).sum(payment => payment.cash_for(:present_overpaid_back, day))
-      == if is_back {
-        -present_home_payments(plan).sum(payment => payment.overpaid())
-      } else {
-        0
-      }
-  }
+  sum_comes_from(
+    :present_home,
+    plan,
+    offer,
+    payment => payment.cash_for(:present_overpaid_back, day),
+  )
+  sum_comes_from(:present_home, plan, offer, payment => payment.overpaid())
+  overpayment_is_refunded(plan, day)
 }
 
 // It comes back at most once, and never in time to pay for itself.
@@ -314,39 +220,8 @@ pub proof fn overpaid_rent_comes_back_later(plan: Plan, offer: Offer) {
   }
 
   overpayment_spans_notice(plan)
-  counts_by_kind(plan, offer, payment => payment.purpose is :present_overpaid_back)
-  if build(plan, offer) returns home {
-    comes_back = offer.deposit_back.after(home.tenancy.last())
-    prove rent_payments(offer.rent, home.tenancy)
-        .count(payment => payment.purpose is :present_overpaid_back)
-      == 0
-    prove fee_payments(offer.fees, home.tenancy)
-        .count(payment => payment.purpose is :present_overpaid_back)
-      == 0
-    prove deposit_payments(offer.deposits, comes_back)
-        .count(payment => payment.purpose is :present_overpaid_back)
-      == 0
-    if plan.present is some(present) {
-      bills = present_rent_payments(present.rent, present.tenancy(plan.stay), plan.stay.from)
-      prove bills.count(payment => payment.purpose is :present_overpaid_back) == 0
-    }
-
-    prove present_home_payments(plan).count(payment => payment.purpose is :present_overpaid_back)
-      <= 1
-  }
-}
-
-// The day of her notice lies between the overpayment and its refund.
-proof fn overpayment_spans_notice(plan: Plan) {
-  claim if present_home_payments(plan) returns payments and plan.present is some(present) {
-    every payment in payments {
-      match payment.purpose {
-        :present_overpaid => payment.cash > 0 and present.is_rent_day_before_notice(payment.day)
-        :present_overpaid_back => payment.cash < 0 and payment.day >= present.notice_given
-        else => true
-      }
-    }
-  }
+  overpayment_has_one_refund(plan)
+  count_comes_from(:present_home, plan, offer, payment => payment.purpose is :present_overpaid_back)
 }
 
 // Each fee is paid in full on just the days that it's due, and all of it is a cost.
@@ -362,13 +237,7 @@ pub proof fn fees_are_paid_when_due(plan: Plan, offer: Offer, day: Day) {
     }
   }
 
-  sums_by_kind(plan, offer, payment => payment.fee_on(day))
-  if build(plan, offer) returns home {
-    comes_back = offer.deposit_back.after(home.tenancy.last())
-    prove present_home_payments(plan).sum(payment => payment.fee_on(day)) == 0
-    prove rent_payments(offer.rent, home.tenancy).sum(payment => payment.fee_on(day)) == 0
-    prove deposit_payments(offer.deposits, comes_back).sum(payment => payment.fee_on(day)) == 0
-  }
+  sum_comes_from(:fees, plan, offer, payment => payment.fee_on(day))
 }
 
 // The offer's deposits are paid on their own days, and all come back after the agreed wait.
@@ -384,22 +253,8 @@ pub proof fn deposits_are_paid_and_returned(plan: Plan, offer: Offer, day: Day) 
       == if is_back { -offer.deposits.sum(deposit => deposit.amount.units) } else { 0 }
   }
 
-  sums_by_kind(plan, offer, payment => payment.cash_for(:deposit, day))
-  sums_by_kind(plan, offer, payment => payment.cash_for(:deposit_back, day))
-  if build(plan, offer) returns home {
-    prove present_home_payments(plan).sum(payment => payment.cash_for(:deposit, day)) == 0
-    prove rent_payments(offer.rent, home.tenancy).sum(payment => payment.cash_for(:deposit, day))
-      == 0
-    prove fee_payments(offer.fees, home.tenancy).sum(payment => payment.cash_for(:deposit, day))
-      == 0
-    prove present_home_payments(plan).sum(payment => payment.cash_for(:deposit_back, day)) == 0
-    prove rent_payments(offer.rent, home.tenancy)
-        .sum(payment => payment.cash_for(:deposit_back, day))
-      == 0
-    prove fee_payments(offer.fees, home.tenancy)
-        .sum(payment => payment.cash_for(:deposit_back, day))
-      == 0
-  }
+  sum_comes_from(:deposits, plan, offer, payment => payment.cash_for(:deposit, day))
+  sum_comes_from(:deposits, plan, offer, payment => payment.cash_for(:deposit_back, day))
 }
 
 // Her present home's deposit comes back once, after the wait from that tenancy's last day.
@@ -414,29 +269,13 @@ pub proof fn present_deposit_is_returned(plan: Plan, offer: Offer, day: Day) {
     }
   }
 
-  sums_by_kind(plan, offer, payment => payment.cash_for(:present_deposit_back, day))
-  if build(plan, offer) returns home {
-    comes_back = offer.deposit_back.after(home.tenancy.last())
-    prove rent_payments(offer.rent, home.tenancy)
-        .sum(payment => payment.cash_for(:present_deposit_back, day))
-      == 0
-    prove fee_payments(offer.fees, home.tenancy)
-        .sum(payment => payment.cash_for(:present_deposit_back, day))
-      == 0
-    prove deposit_payments(offer.deposits, comes_back)
-        .sum(payment => payment.cash_for(:present_deposit_back, day))
-      == 0
-    if plan.present is some(present) {
-      bills = present_rent_payments(present.rent, present.tenancy(plan.stay), plan.stay.from)
-      prove bills.sum(payment => payment.cash_for(:present_deposit_back, day)) == 0
-      if present.deposit is some(deposit) {
-        is_back = day == deposit.back.after(present.tenancy(plan.stay).until - 1)
-        prove present_home_payments(plan)
-            .sum(payment => payment.cash_for(:present_deposit_back, day))
-          == if is_back { -deposit.amount.units } else { 0 }
-      }
-    }
-  }
+  sum_comes_from(
+    :present_home,
+    plan,
+    offer,
+    payment => payment.cash_for(:present_deposit_back, day),
+  )
+  present_deposit_is_refunded(plan, day)
 }
 
 // She's never told to count on a deposit before her last day in that home.
@@ -531,27 +370,4 @@ pub proof fn nothing_is_paid_before_rent_due(plan: Plan, offer: Offer) {
   nothing_is_paid_before_first_due(plan, offer)
   overpaid_rent_costs_nothing(plan, offer)
   present_rent_costs_from_moving_day(plan, offer)
-}
-
-// With these two, a rule about one kind of payment needs only that the other kinds add nothing.
-proof fn sums_by_kind(plan: Plan, offer: Offer, cents: fn(Payment) -> Int) {
-  claim if build(plan, offer) returns home {
-    comes_back = offer.deposit_back.after(home.tenancy.last())
-    home.payments.sum(cents)
-      == present_home_payments(plan).sum(cents)
-        + rent_payments(offer.rent, home.tenancy).sum(cents)
-        + fee_payments(offer.fees, home.tenancy).sum(cents)
-        + deposit_payments(offer.deposits, comes_back).sum(cents)
-  }
-}
-
-proof fn counts_by_kind(plan: Plan, offer: Offer, is_wanted: fn(Payment) -> Bool) {
-  claim if build(plan, offer) returns home {
-    comes_back = offer.deposit_back.after(home.tenancy.last())
-    home.payments.count(is_wanted)
-      == present_home_payments(plan).count(is_wanted)
-        + rent_payments(offer.rent, home.tenancy).count(is_wanted)
-        + fee_payments(offer.fees, home.tenancy).count(is_wanted)
-        + deposit_payments(offer.deposits, comes_back).count(is_wanted)
-  }
 }
