@@ -45,7 +45,7 @@ pub proof fn cheaper_ranks_higher(one: Schedule, other: Schedule, all: [Schedule
 }
 
 // No change to any of a plan's deposits, or to its budget, changes the rank of any offer.
-pub proof fn deposits_do_not_change_ranks(plan: Plan, other: Plan, index: Int) {
+pub proof fn deposits_and_budgets_change_no_rank(plan: Plan, other: Plan, index: Int) {
   require schedule.is_same_move(plan, other), 0 <= index < plan.offers.size == other.offers.size
   require every at, offer in plan.offers {
     schedule.differ_only_in_deposits(offer, other.offers[at])
@@ -60,7 +60,7 @@ pub proof fn deposits_do_not_change_ranks(plan: Plan, other: Plan, index: Int) {
     built = plan.offers.map(offer => schedule.build(plan, offer))
     other_built = other.offers.map(offer => schedule.build(other, offer))
     prove every at in 0..built.size { built[at].cost == other_built[at].cost } by {
-      schedule.deposits_are_not_costs(plan, plan.offers[at], other, other.offers[at])
+      schedule.changing_deposits_keeps_the_cost(plan, plan.offers[at], other, other.offers[at])
     }
 
     cost = built[index].cost

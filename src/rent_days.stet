@@ -109,7 +109,7 @@ pub proof fn tightest_stretch_has_every_rent_day(plan: Plan, offer: Offer, day: 
   }
 
   schedule.present_rent_is_paid_on_each_rent_day(plan, offer, day)
-  schedule.nothing_is_paid_before_rent_due(plan, offer)
+  schedule.no_cash_is_due_before_either_home(plan, offer)
   if schedule.build(plan, offer) returns home
       and stretches.tightest(home.payments, plan.incomes) returns some(stretch)
       and stretch.opens is some(payday)

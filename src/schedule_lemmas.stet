@@ -162,6 +162,7 @@ proof fn overpayment_spans_notice(plan: Plan) {
   }
 }
 
+// These three say of her present home's list what their rules say of the whole schedule.
 proof fn overpayment_is_refunded(plan: Plan, day: Day) {
   claim if present_home_payments(plan) returns payments and plan.present is some(present) {
     is_back = day == (present.deposit?.back else :days(1)).after(present.tenancy(plan.stay).last())

@@ -1,5 +1,8 @@
-// What every schedule is proved to hold, one kind of payment at a time.
+// What every schedule is proved to hold, one kind of payment at a time. The steps that these proofs
+// need are in schedule_lemmas.stet.
 part of schedule
+
+// --- The new home's rent ---
 
 // Each day of the tenancy is paid for once, and no other day is.
 pub proof fn each_day_is_paid_once(plan: Plan, offer: Offer, day: Day) {
@@ -11,8 +14,8 @@ pub proof fn each_day_is_paid_once(plan: Plan, offer: Offer, day: Day) {
   count_comes_from(:rent, plan, offer, payment => payment.pays_rent_for(day))
 }
 
-// The usual rent is paid in advance, and all of it is a cost.
-pub proof fn rent_is_paid_as_billed(plan: Plan, offer: Offer) {
+// Rent that isn't paid ahead is due on the first day of its bill, and all of it is a cost.
+pub proof fn usual_rent_is_paid_as_billed(plan: Plan, offer: Offer) {
   claim if build(plan, offer) returns home {
     every payment in home.payments {
       if payment.purpose is :rent(days) {
@@ -81,6 +84,8 @@ pub proof fn rent_ahead_is_needed_on_its_date(plan: Plan, offer: Offer, paid: Pa
   }
 }
 
+// --- Her present home's rent ---
+
 // Each day that she owes on her present home is paid for once, and no other day is.
 pub proof fn each_present_day_is_paid_once(plan: Plan, offer: Offer, day: Day) {
   claim if build(plan, offer) returns home {
@@ -129,6 +134,8 @@ pub proof fn present_rent_is_paid_on_each_rent_day(plan: Plan, offer: Offer, day
   }
 }
 
+// --- Overpaid rent ---
+
 // Her landlord doesn't know that she's leaving until she gives notice. So on each rent day before
 // that, the cash that she's told to have covers the whole rent.
 pub proof fn whole_rent_is_needed_before_notice(plan: Plan, offer: Offer, day: Day) {
@@ -166,7 +173,7 @@ pub proof fn whole_rent_is_paid_before_notice(plan: Plan, offer: Offer, day: Day
 }
 
 // Rent is overpaid only on a rent day before her notice, and is never a cost.
-pub proof fn overpaid_rent_costs_nothing(plan: Plan, offer: Offer) {
+pub proof fn overpaid_rent_precedes_notice_and_has_no_cost(plan: Plan, offer: Offer) {
   claim if build(plan, offer) returns home {
     every payment in home.payments {
       match payment.purpose {
@@ -224,6 +231,8 @@ pub proof fn overpaid_rent_comes_back_later(plan: Plan, offer: Offer) {
   count_comes_from(:present_home, plan, offer, payment => payment.purpose is :present_overpaid_back)
 }
 
+// --- Fees ---
+
 // Each fee is paid in full on just the days that it's due, and all of it is a cost.
 pub proof fn fees_are_paid_when_due(plan: Plan, offer: Offer, day: Day) {
   claim if build(plan, offer) returns home {
@@ -239,6 +248,8 @@ pub proof fn fees_are_paid_when_due(plan: Plan, offer: Offer, day: Day) {
 
   sum_comes_from(:fees, plan, offer, payment => payment.fee_on(day))
 }
+
+// --- Deposits ---
 
 // The offer's deposits are paid on their own days, and all come back after the agreed wait.
 pub proof fn deposits_are_paid_and_returned(plan: Plan, offer: Offer, day: Day) {
@@ -279,7 +290,7 @@ pub proof fn present_deposit_is_returned(plan: Plan, offer: Offer, day: Day) {
 }
 
 // She's never told to count on a deposit before her last day in that home.
-pub proof fn no_refund_comes_early(plan: Plan, offer: Offer) {
+pub proof fn no_deposit_comes_back_early(plan: Plan, offer: Offer) {
   claim if build(plan, offer) returns home {
     every payment in home.payments {
       match payment.purpose {
@@ -292,7 +303,7 @@ pub proof fn no_refund_comes_early(plan: Plan, offer: Offer) {
 }
 
 // No deposit is ever a cost, whether it's paid or comes back.
-pub proof fn deposits_cost_nothing(plan: Plan, offer: Offer) {
+pub proof fn deposit_rows_have_no_cost(plan: Plan, offer: Offer) {
   claim if build(plan, offer) returns home {
     every payment in home.payments {
       if payment.purpose is :deposit | :deposit_back | :present_deposit_back { payment.cost == 0 }
@@ -315,7 +326,12 @@ pub spec fn is_same_move(plan: Plan, other: Plan) -> Bool {
 }
 
 // No change to the deposits of either home changes the cost.
-pub proof fn deposits_are_not_costs(plan: Plan, offer: Offer, other_plan: Plan, other: Offer) {
+pub proof fn changing_deposits_keeps_the_cost(
+  plan: Plan,
+  offer: Offer,
+  other_plan: Plan,
+  other: Offer,
+) {
   require is_same_move(plan, other_plan), differ_only_in_deposits(offer, other)
 
   claim if build(plan, offer) returns one and build(other_plan, other) returns two {
@@ -328,6 +344,8 @@ pub proof fn deposits_are_not_costs(plan: Plan, offer: Offer, other_plan: Plan, 
   }
 }
 
+// --- Budgets, and the first payment ---
+
 // A budget changes none of a home's payments, nor its cost. Its tightest stretch is found from just
 // those payments and her paydays.
 pub proof fn budget_is_ignored(plan: Plan, other: Plan, offer: Offer) {
@@ -338,7 +356,7 @@ pub proof fn budget_is_ignored(plan: Plan, other: Plan, offer: Offer) {
 
 // Only her present home has rows before the offer's `first_due`. So savings that are dated by then
 // leave none of the offer's payments out of her balance.
-pub proof fn nothing_is_paid_before_first_due(plan: Plan, offer: Offer) {
+pub proof fn offer_has_no_row_before_first_due(plan: Plan, offer: Offer) {
   require offer.starts < plan.stay.until
 
   claim if build(plan, offer) returns home {
@@ -355,8 +373,8 @@ pub proof fn nothing_is_paid_before_first_due(plan: Plan, offer: Offer) {
   }
 }
 
-// Nor does any cash go out for either home before both that day and her `rent due`.
-pub proof fn nothing_is_paid_before_rent_due(plan: Plan, offer: Offer) {
+// No cash goes out before the earlier of the offer's `first_due` and her present `rent due`.
+pub proof fn no_cash_is_due_before_either_home(plan: Plan, offer: Offer) {
   require offer.starts < plan.stay.until
 
   claim if build(plan, offer) returns home and plan.present is some(present) {
@@ -367,7 +385,7 @@ pub proof fn nothing_is_paid_before_rent_due(plan: Plan, offer: Offer) {
     }
   }
 
-  nothing_is_paid_before_first_due(plan, offer)
-  overpaid_rent_costs_nothing(plan, offer)
+  offer_has_no_row_before_first_due(plan, offer)
+  overpaid_rent_precedes_notice_and_has_no_cost(plan, offer)
   present_rent_costs_from_moving_day(plan, offer)
 }
