@@ -46,7 +46,10 @@ pub fn parse(text: Str) -> Plan {
 
   budget = only_section(all, :budget).map(section => read_budget(section, present, incomes, offers))
   plan = Plan { stay, present, incomes, offers, budget }
-  check_stretches_have_rent_days(plan, present_section?.line_of("rent due"))
+  if present_section is some(section) {
+    check_stretches_have_rent_days(plan) catch problem { fail section.blame("rent due", problem) }
+  }
+
   plan
 }
 
@@ -249,8 +252,8 @@ fn check_rent_days_are_listed(
   fail BadValue { message: left_out_message("your balance", first, rent_due, incomes) }
 }
 
-// So do her stretches. `line` is that of her `rent due`.
-fn check_stretches_have_rent_days(plan: Plan, line: Int?) {
+// So do her stretches.
+fn check_stretches_have_rent_days(plan: Plan) {
   claim succeeds
     == not (plan.present is some(home)
       and not rent_days.stretches_miss_none(home, plan.incomes, plan.offers))
@@ -258,10 +261,7 @@ fn check_stretches_have_rent_days(plan: Plan, line: Int?) {
   home = plan.present else return
   first = rent_days.first_missed_by_stretches(home, plan.incomes, plan.offers) else return
   rent_due = rent_days.rent_due_to_write(home, plan.budget?.from, plan.incomes, plan.offers)
-  fail Mistake {
-    line,
-    message: "rent due: {left_out_message("a stretch", first, rent_due, plan.incomes)}",
-  }
+  fail BadValue { message: left_out_message("a stretch", first, rent_due, plan.incomes) }
 }
 
 fn left_out_message(subject: Str, left_out: Day, rent_due: Day, incomes: [Flow]) -> Text {

@@ -7,13 +7,20 @@ pub data Mistake { line: Int?, message: Text }
 // A value's reader fails with this, and the section adds the line and the key.
 pub data BadValue { message: Text }
 
+fn BadValue.at(self, line: Int?, key: Str) -> Mistake {
+  Mistake { line, message: "{key}: {@message}" }
+}
+
 type Entry { line: Int, key: Text, value: Text }
+
+// A key that a reader has asked for, and the first line that had it.
+type KnownKey { key: Text, line: Int? }
 
 pub type Section {
   pub readonly line: Int,
   pub readonly title: Text,
   unread: List<Entry> = [],
-  known_keys: List<Text> = [],
+  known_keys: List<KnownKey> = [],
 }
 
 pub fn split(text: Str) -> List<Section> {
@@ -77,18 +84,16 @@ pub fn Section.repeated<T: Owned>(
     }
   }
 
-  var values = List<T>()
+  var values = List<T>(), first_line: Int? = none
   for entry in @unread {
     if entry.key != key { continue }
-    value = parse(entry.value) catch e {
-      fail Mistake { line: entry.line, message: "{key}: {e.message}" }
-    }
-
+    value = parse(entry.value) catch e { fail e.at(entry.line, key) }
     values.push(value)
+    first_line = first_line else entry.line
   }
 
   @unread.retain(entry => entry.key != key)
-  @known_keys.push(key)
+  @known_keys.push(KnownKey { key, line: first_line })
   values
 }
 
@@ -117,9 +122,15 @@ pub fn Section.required<T: Owned>(edit self, key: Str, parse: fn(Str) -> T fails
     else fail Mistake { line: @line, message: "[{@title}] needs a \"{key}\" line" }
 }
 
-// Returns the line that has this key, unless it has been read.
+// Returns the first line that has this key, whether or not it has been read.
 pub fn Section.line_of(self, key: Str) -> Int? {
-  @unread.first_where(entry => entry.key == key)?.line
+  @known_keys.first_where(known => known.key == key)?.line
+    else @unread.first_where(entry => entry.key == key)?.line
+}
+
+// Blames this key's line for a problem that only the rest of the plan shows.
+pub fn Section.blame(self, key: Str, problem: BadValue) -> Mistake {
+  problem.at(@line_of(key), key)
 }
 
 // Returns the key of the line that `finish` would report.
@@ -130,7 +141,7 @@ pub fn Section.finish(self) {
   claim succeeds == @unread.is_empty()
 
   if @unread.first() is some(entry) {
-    keys = @known_keys.join(", ")
+    keys = @known_keys.map(known => known.key).join(", ")
     fail Mistake {
       line: entry.line,
       message: "[{@title}] has no \"{entry.key}\". It takes: {keys}",

@@ -37,3 +37,11 @@ test "a missing, repeated, unreadable or unknown key is reported with its line" 
   expect section.optional("y", number) is none
   expect section.finish() fails Mistake { line: 3, message: `[a] has no "w". It takes: x, y` }
 }
+
+test "a key's line can be blamed both before and after it's read" {
+  var section = only_section("[a]\nx: 1\ny: 2\ny: 3")
+  problem = BadValue { message: "too small" }
+  expect section.blame("y", problem) == Mistake { line: 3, message: "y: too small" }
+  expect section.repeated("y", number) == [2, 3]
+  expect section.blame("y", problem) == Mistake { line: 3, message: "y: too small" }
+}
