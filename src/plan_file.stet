@@ -107,15 +107,6 @@ fn read_present_home(take section: Section, stay: Days) -> PresentHome {
   term_ends = section.optional("term ends", values.day)
   final_period = read_final_period(edit section)
   deposit = read_held_deposit(edit section)
-
-  // This is left unread only if there's no deposit.
-  if section.first_unread_key() == "deposit back" {
-    fail Mistake {
-      line: section.line_of("deposit back"),
-      message: "[{section.title}] needs a \"deposit\" line to go with \"deposit back\"",
-    }
-  }
-
   section.finish()
 
   rent = Rent { price, cycle: Cycle { frequency, anchor }, final_period }
@@ -124,7 +115,11 @@ fn read_present_home(take section: Section, stay: Days) -> PresentHome {
 
 // "deposit back" has no default here, since an early guess could hide her tightest stretch.
 fn read_held_deposit(edit section: Section) -> HeldDeposit? {
-  amount = try section.optional("deposit", values.amount)
+  amount = section.optional("deposit", values.amount) else {
+    section.rule_out("deposit back", `needs a "deposit" line to go with "deposit back"`)
+    return none
+  }
+
   HeldDeposit { amount, back: section.required("deposit back", values.length) }
 }
 

@@ -16,11 +16,14 @@ type Entry { line: Int, key: Text, value: Text }
 // A key that a reader has asked for, and the first line that had it.
 type KnownKey { key: Text, line: Int? }
 
+type RuledOut { key: Text, reason: Text }
+
 pub type Section {
   pub readonly line: Int,
   pub readonly title: Text,
   unread: List<Entry> = [],
   known_keys: List<KnownKey> = [],
+  ruled_out: List<RuledOut> = [],
 }
 
 pub fn split(text: Str) -> List<Section> {
@@ -123,7 +126,7 @@ pub fn Section.required<T: Owned>(edit self, key: Str, parse: fn(Str) -> T fails
 }
 
 // Returns the first line that has this key, whether or not it has been read.
-pub fn Section.line_of(self, key: Str) -> Int? {
+fn Section.line_of(self, key: Str) -> Int? {
   @known_keys.first_where(known => known.key == key)?.line
     else @unread.first_where(entry => entry.key == key)?.line
 }
@@ -133,18 +136,22 @@ pub fn Section.blame(self, key: Str, problem: BadValue) -> Mistake {
   problem.at(@line_of(key), key)
 }
 
-// Returns the key of the line that `finish` would report.
-pub fn Section.first_unread_key(self) -> Str? { @unread.first()?.key }
+// Has `finish` give this reason if it comes to a line with this key, which is left unread.
+pub fn Section.rule_out(edit self, key: Str, reason: Str) {
+  claim @unread == old @unread
+
+  @ruled_out.push(RuledOut { key, reason })
+}
 
 // Call this after reading a section, so that a misspelled key can't drop a cost unnoticed.
 pub fn Section.finish(self) {
   claim succeeds == @unread.is_empty()
 
-  if @unread.first() is some(entry) {
-    keys = @known_keys.map(known => known.key).join(", ")
-    fail Mistake {
-      line: entry.line,
-      message: "[{@title}] has no \"{entry.key}\". It takes: {keys}",
-    }
+  entry = @unread.first() else return
+  if @ruled_out.first_where(ruled => ruled.key == entry.key) is some(ruled) {
+    fail Mistake { line: entry.line, message: "[{@title}] {ruled.reason}" }
   }
+
+  keys = @known_keys.map(known => known.key).join(", ")
+  fail Mistake { line: entry.line, message: "[{@title}] has no \"{entry.key}\". It takes: {keys}" }
 }

@@ -45,3 +45,11 @@ test "a key's line can be blamed both before and after it's read" {
   expect section.repeated("y", number) == [2, 3]
   expect section.blame("y", problem) == Mistake { line: 3, message: "y: too small" }
 }
+
+test "a key that's ruled out is reported with its reason, in its turn" {
+  (lines, message) =
+    each(("x: 1\nw: 4", "[a] needs more"), ("w: 4\nx: 1", `[a] has no "w". It takes: `))
+  var section = only_section("[a]\n{lines}")
+  section.rule_out("x", "needs more")
+  expect section.finish() fails Mistake { line: 2, message }
+}
