@@ -2,7 +2,7 @@
 import ./calendar { Day, Days }
 import ./flows
 import ./money { Money }
-import ./plan { Budget, Flow, Offer, Plan }
+import ./plan { Budget, Flow }
 import ./schedule { Payment, Schedule }
 
 // One day's money. `balance` is taken before the refunds, since she can't count on having one in
@@ -116,23 +116,6 @@ pub fn daily(budget: Budget, incomes: [Flow], home: Schedule) -> List<Entry> {
   }
 
   entries
-}
-
-// Each of her present home's rent days from the savings date on has its rent in the schedule, and a
-// balance, which counts all of the schedule's payments from that date.
-pub proof fn no_rent_day_is_left_out(plan: Plan, offer: Offer, day: Day) {
-  claim if schedule.build(plan, offer) returns home
-      and plan.budget is some(budget)
-      and plan.present is some(present)
-      and present.lists_rent_days_from(budget.from)
-      and present.rent.cycle.falls_on(day)
-      and budget.from <= day < present.tenancy(plan.stay).until {
-    is_followed(day, budget, home) and any payment in home.payments {
-      payment.day == day and payment.purpose is :present_rent(_)
-    }
-  }
-
-  schedule.present_rent_is_paid_on_each_rent_day(plan, offer, day)
 }
 
 // Each day counts its own payments, and the refunds of the day before.

@@ -110,8 +110,8 @@ fn budget_leaving(rent: Str, rent_due: Str, savings_date: Str) -> Budget? {
     """)
 }
 
-test "a budget that would miss a rent day is refused, with the first one" {
-  (rent, rent_due, savings_date, missed, to_write) = each(
+test "a budget that would leave out a rent day is refused, with the first one" {
+  (rent, rent_due, savings_date, left_out, to_write) = each(
     ("900 monthly", "2027-03-01", "2027-02-01", "2027-02-01", "2027-02-01"),
     ("900 monthly", "2027-03-01", "2026-11-02", "2026-12-01", "2026-12-01"),
     ("900 monthly", "2027-01-31", "2026-11-01", "2026-11-30", "2026-10-31"),
@@ -119,7 +119,7 @@ test "a budget that would miss a rent day is refused, with the first one" {
     ("0 weekly", "2027-03-01", "2027-02-16", "2027-02-22", "2027-02-22"),
     ("900 monthly", "2027-03-01", "1900-01-01", "1900-01-01", "1900-01-01"),
   )
-  message = "savings: your balance would leave out your present home's rent on {missed}, "
+  message = "savings: your balance would leave out your present home's rent on {left_out}, "
     + "so give an earlier \"rent due\" in [present home]. Write \"rent due: {to_write}\""
   expect budget_leaving(rent, rent_due, savings_date) fails Mistake { line: 7, message }
 }

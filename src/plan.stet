@@ -104,30 +104,6 @@ pub spec fn PresentHome.is_rent_day_before_notice(self, day: Day) -> Bool {
   @rent.cycle.anchor <= day < @notice_given and @rent.cycle.falls_on(day)
 }
 
-// Whether no rent day from this day on comes before the schedule begins.
-pub spec fn PresentHome.lists_rent_days_from(self, from: Day) -> Bool {
-  every day: Day {
-    if from <= day < @rent.cycle.anchor { not @rent.cycle.falls_on(day) }
-  }
-}
-
-// Returns the first rent day from this day on, if the schedule begins too late to have it.
-pub fn PresentHome.first_unlisted_rent_day(self, from: Day) -> Day? {
-  claim (result is none) == @lists_rent_days_from(from)
-  claim if result is some(first) {
-    from <= first < @rent.cycle.anchor and @rent.cycle.falls_on(first) and every day: Day {
-      if from <= day < first { not @rent.cycle.falls_on(day) }
-    }
-  }
-
-  first = @rent.cycle.period_of(from - 1).until
-  if first < @rent.cycle.anchor { first } else { none }
-}
-
-pub fn PresentHome.with_rent_due(self, anchor: Day) -> PresentHome {
-  PresentHome { ..self, rent: Rent { ..@rent, cycle: Cycle { ..@rent.cycle, anchor } } }
-}
-
 // `back` is counted from the tenancy's last day.
 pub data HeldDeposit { amount: Amount, back: Length }
 

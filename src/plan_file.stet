@@ -2,24 +2,24 @@
 import unicode
 import ./calendar { Cycle, Day, Days }
 import ./fee_names
+import ./left_out_rent
 import ./money { Amount }
 import ./plan { Budget, Deposit, Fee, FeeDue, Flow, HeldDeposit, Offer, Plan, PresentHome }
 import ./rent { FinalPeriod, PaidAhead, PriceChange, Rent }
-import ./rent_days
 import ./sections { BadValue, Mistake, Section }
 import ./values
 
 type Kind = move | present_home | paydays | budget | offer(name: Text)
 
 pub fn parse(text: Str) -> Plan {
-  // A budget that would miss one of her present home's rent days is never accepted.
+  // A budget that would leave out one of her present home's rent days is never accepted.
   claim if succeeds and result.budget is some(budget) and result.present is some(home) {
-    home.lists_rent_days_from(budget.from)
+    left_out_rent.none_is_left_out_from(budget.from, home)
   }
 
   // Nor is a plan whose stretches would.
   claim if succeeds and result.present is some(home) {
-    rent_days.stretches_miss_none(home, result.incomes, result.offers)
+    left_out_rent.stretches_leave_none_out(home, result.incomes, result.offers)
   }
 
   all = sections.split(text)
@@ -47,7 +47,7 @@ pub fn parse(text: Str) -> Plan {
   budget = only_section(all, :budget).map(section => read_budget(section, present, incomes, offers))
   plan = Plan { stay, present, incomes, offers, budget }
   if present_section is some(section) {
-    check_stretches_have_rent_days(plan) catch problem { fail section.blame("rent due", problem) }
+    left_out_rent.check_stretches(plan) catch problem { fail section.blame("rent due", problem) }
   }
 
   plan
@@ -177,7 +177,9 @@ fn read_budget(
   offers: [Offer],
 ) -> Budget {
   claim if succeeds { Section.finish returned _ }
-  claim if succeeds and present is some(home) { home.lists_rent_days_from(result.from) }
+  claim if succeeds and present is some(home) {
+    left_out_rent.none_is_left_out_from(result.from, home)
+  }
 
   spending = section.repeated("spending", read_spending)
   cushion = section.optional("cushion", values.amount) else 0
@@ -192,7 +194,7 @@ fn read_budget(
 
     check_total("spending", spending)
     check_total("payday", incomes)
-    if present is some(home) { check_rent_days_are_listed(home, day, incomes, offers) }
+    if present is some(home) { left_out_rent.check_balance(home, day, incomes, offers) }
     (amount, day)
   })
 
@@ -231,47 +233,6 @@ fn check_offers_are_unpaid(offers: [Offer], savings_date: Day) {
     message: "[offer {offer.name}] {event} on {calendar.date(first)}, so give your savings on or "
       + "before that day",
   }
-}
-
-// Her balance counts only the rent that's in the schedule.
-fn check_rent_days_are_listed(
-  home: PresentHome,
-  savings_date: Day,
-  incomes: [Flow],
-  offers: [Offer],
-) {
-  claim succeeds == home.lists_rent_days_from(savings_date)
-
-  first = home.first_unlisted_rent_day(savings_date) else return
-  rent_due = rent_days.rent_due_to_write(home, savings_date, incomes, offers)
-  fail BadValue { message: left_out_message("your balance", first, rent_due, incomes) }
-}
-
-// So do her stretches.
-fn check_stretches_have_rent_days(plan: Plan) {
-  claim succeeds
-    == not (plan.present is some(home)
-      and not rent_days.stretches_miss_none(home, plan.incomes, plan.offers))
-
-  home = plan.present else return
-  first = rent_days.first_missed_by_stretches(home, plan.incomes, plan.offers) else return
-  rent_due = rent_days.rent_due_to_write(home, plan.budget?.from, plan.incomes, plan.offers)
-  fail BadValue { message: left_out_message("a stretch", first, rent_due, plan.incomes) }
-}
-
-fn left_out_message(subject: Str, left_out: Day, rent_due: Day, incomes: [Flow]) -> Text {
-  var message = "{subject} would leave out your present home's rent on {calendar.date(left_out)}, "
-    + "so give an earlier \"rent due\" in [present home]. "
-    + "Write \"rent due: {calendar.date(rent_due)}\""
-
-  // Otherwise rent that she has already paid would be a stretch with no pay, and maybe her
-  // tightest.
-  first_payday = incomes.map(income => income.first).min()
-  if first_payday is some(payday) and rent_due < min(payday, left_out) {
-    message += ", and start your paydays by then"
-  }
-
-  message
 }
 
 // Flows can repeat, so they share one Amount's limit, which keeps her balance in range.

@@ -1,4 +1,5 @@
-// Plans whose `rent due` would leave out some of her present home's rent.
+// Plans whose stretches would leave out some of her present home's rent, and the `rent due` that
+// she's told to write. Which budgets are refused is in budget_checks.tests.
 import time { Date }
 import ./calendar { Frequency, date }
 import ./plan_file
@@ -200,7 +201,7 @@ test "following a refusal keeps her rent days and costs, and isn't refused again
       == rent_days_and_cost(leaving.homes(given), given)
 
     // It's the latest such day that isn't refused.
-    cycle = calendar.Cycle { frequency: leaving.frequency, anchor: given }
+    cycle = Cycle { frequency: leaving.frequency, anchor: given }
     for later in told + 1..given {
       if cycle.period_of(later).from != later { continue }
       if leaving.frequency is :monthly and date(later).day != date(given).day { continue }
