@@ -1,5 +1,7 @@
 // Reads a plan from the text that the home seeker wrote. README.md describes each line.
+// Whether the sections suit each other is for budget_checks and left_out_rent to judge.
 import unicode
+import ./budget_checks
 import ./calendar { Cycle, Day, Days }
 import ./fee_names
 import ./left_out_rent
@@ -29,23 +31,10 @@ pub fn parse(text: Str) -> Plan {
   present_section = only_section(all, :present_home)
   present = present_section.map(section => read_present_home(section, stay))
   incomes = only_section(all, :paydays).map(section => read_paydays(section)) else []
+  var plan = Plan { stay, present, incomes, offers: read_offers(all, stay), budget: none }
+  plan.budget = only_section(all, :budget).map(section => read_budget(section, plan))
 
-  var offers = List<Offer>(), names = Set<Text>()
-  for section in all {
-    :offer(name) = kind_of(section) else continue
-    if not names.add(unicode.name_key(name)) {
-      fail Mistake { line: section.line, message: "there's already an offer named {name}" }
-    }
-
-    offers.push(read_offer(section, name, stay))
-  }
-
-  if offers.is_empty() {
-    fail Mistake { line: none, message: "the plan needs at least one [offer NAME] section" }
-  }
-
-  budget = only_section(all, :budget).map(section => read_budget(section, present, incomes, offers))
-  plan = Plan { stay, present, incomes, offers, budget }
+  // This comes last, so that any refusal of the budget is reported first.
   if present_section is some(section) {
     left_out_rent.check_stretches(plan) catch problem { fail section.blame("rent due", problem) }
   }
@@ -170,37 +159,22 @@ fn read_flow(amount: Amount, timing: Str) -> Flow {
   Flow { amount, first: values.day(date), repeats: none }
 }
 
-fn read_budget(
-  take section: Section,
-  present: PresentHome?,
-  incomes: [Flow],
-  offers: [Offer],
-) -> Budget {
+fn read_budget(take section: Section, plan: Plan) -> Budget {
   claim if succeeds { Section.finish returned _ }
-  claim if succeeds and present is some(home) {
+  claim if succeeds and plan.present is some(home) {
     left_out_rent.none_is_left_out_from(result.from, home)
   }
 
   spending = section.repeated("spending", read_spending)
   cushion = section.optional("cushion", values.amount) else 0
+  (savings, from) = section.required("savings", read_savings)
+  budget = Budget { savings, from, spending, cushion }
 
-  // A plan that can't have a balance is refused at this line.
-  (savings, from) = section.required("savings", text => {
-    (amount, day) = read_savings(text)
-    check_offers_are_unpaid(offers, day)
-    if not incomes.is_empty() and incomes.all(income => income.amount == 0) {
-      fail BadValue { message: "a budget needs your pay, so give the amounts in [paydays]" }
-    }
-
-    check_total("spending", spending)
-    check_total("payday", incomes)
-    if present is some(home) { left_out_rent.check_balance(home, day, incomes, offers) }
-    (amount, day)
-  })
-
+  // A budget that doesn't suit the plan is reported before any line that's left unread.
+  budget_checks.check(budget, plan) catch problem { fail section.blame("savings", problem) }
   section.finish()
 
-  Budget { savings, from, spending, cushion }
+  budget
 }
 
 fn read_savings(text: Str) -> (Amount, Day) {
@@ -215,33 +189,22 @@ fn read_spending(text: Str) -> Flow {
   read_flow(values.amount(amount), timing)
 }
 
-// She can't have paid for a home that she hasn't chosen.
-fn check_offers_are_unpaid(offers: [Offer], savings_date: Day) {
-  claim succeeds == every offer in offers { offer.first_due() >= savings_date }
+fn read_offers(all: [Section], stay: Days) -> List<Offer> {
+  var offers = List<Offer>(), names = Set<Text>()
+  for section in all {
+    :offer(name) = kind_of(section) else continue
+    if not names.add(unicode.name_key(name)) {
+      fail Mistake { line: section.line, message: "there's already an offer named {name}" }
+    }
 
-  offer = offers.first_where(offer => offer.first_due() < savings_date) else return
-  first = offer.first_due()
-  event = if first == offer.starts {
-    "starts"
-  } else if first == offer.rent.paid_ahead?.due {
-    "has rent to pay ahead"
-  } else {
-    "has a fee or a deposit due"
+    offers.push(read_offer(section, name, stay))
   }
 
-  fail BadValue {
-    message: "[offer {offer.name}] {event} on {calendar.date(first)}, so give your savings on or "
-      + "before that day",
+  if offers.is_empty() {
+    fail Mistake { line: none, message: "the plan needs at least one [offer NAME] section" }
   }
-}
 
-// Flows can repeat, so they share one Amount's limit, which keeps her balance in range.
-fn check_total(key: Str, flows: [Flow]) {
-  var total: Amount = 0
-  for flow in flows {
-    total = Amount.of(total + flow.amount)
-      else fail BadValue { message: "the {key} lines add up to more than 10,000,000,000" }
-  }
+  offers
 }
 
 fn read_offer(take section: Section, name: Str, stay: Days) -> Offer {
