@@ -4,6 +4,7 @@ import ./left_out_rent
 import ./money { Amount }
 import ./plan { Budget, Flow, Offer, Plan }
 import ./sections { BadValue }
+import ./values
 
 // Fails with the first of these problems that it has.
 pub fn check(budget: Budget, plan: Plan) {
@@ -46,11 +47,8 @@ fn check_pay_is_given(incomes: [Flow]) {
   }
 }
 
-// Flows can repeat, so they share one Amount's limit, which keeps her balance in range.
 fn check_total(key: Str, flows: [Flow]) {
+  refusal = "the {key} lines add up to more than 10,000,000,000"
   var total: Amount = 0
-  for flow in flows {
-    total = Amount.of(total + flow.amount)
-      else fail BadValue { message: "the {key} lines add up to more than 10,000,000,000" }
-  }
+  for flow in flows { values.add_within_limit(edit total, flow.amount, refusal) }
 }

@@ -262,12 +262,11 @@ fn read_paid_ahead(text: Str, starts: Day) -> PaidAhead {
   PaidAhead { length, due }
 }
 
-// Fees can repeat, so they share one Amount's limit, which keeps the total cost in range.
 fn read_fees(edit section: Section, starts: Day) -> List<Fee> {
   var total: Amount = 0
   section.repeated("fee", text => {
     fee = read_fee(text, starts)
-    total = Amount.of(total + fee.amount) else fail BadValue { message: "the fees are too large" }
+    values.add_within_limit(edit total, fee.amount, "the fees are too large")
     fee
   })
 }

@@ -35,6 +35,11 @@ fn is_digits(text: Str) -> Bool {
   not text.is_empty() and text.bytes.all(byte => byte.is_digit())
 }
 
+// Lines that can repeat share one Amount's limit, which keeps costs and balances in range.
+pub fn add_within_limit(edit total: Amount, more: Amount, refusal: Str) {
+  total = Amount.of(total + more) else fail BadValue { message: refusal }
+}
+
 pub fn length(text: Str) -> Length {
   unreadable = expected("a length such as 10 days, 2 weeks or 6 months", text)
   (digits, some(unit)) = text.cut(' ') else fail unreadable
