@@ -11,6 +11,16 @@ import ./stretches
 // Days are counted from here, so that they often fall on month ends and around a leap day.
 const origin = Date { year: 2027, month: 12, day: 27 }
 
+// Pay, spending and dated fees are counted from this day. No offer can start earlier, so they fall
+// both before and after its start.
+const earliest_dated = -70
+
+// Her notice is counted from this day, so that it's given both before and after she moves.
+const earliest_notice = -30
+
+// Searches go back to this day. It's the earliest `rent due`, and all else is over a month later.
+const earliest_day = -200
+
 type Soon = Int where 0 <= it <= 70
 type Later = Int where 0 <= it <= 200
 type Few = Int where 0 <= it <= 8
@@ -53,18 +63,25 @@ data Present {
   deposit: (Cents, Wait)?,
 }
 
-data Pay { cents: Cents, first: Later, often: Often? }
+// A line of pay or of spending.
+data Flow { cents: Cents, first: Later, often: Often? }
 
 data Move {
   moves_in: Soon,
   nights: Later,
   present: Present?,
-  pay: Pay,
-  more_pay: Pay?,
+  pay: Flow,
+  more_pay: Flow?,
   homes: [Home; 2],
 }
 
 fn on(offset: Int) -> Date { origin.plus_days(offset) else panic("it's in the calendar") }
+
+fn Flow.first_day(self) -> Int { earliest_dated + @first }
+
+fn Home.dated_fee_day(self) -> Int { earliest_dated + @dated_fee.1 }
+
+fn Present.notice_day(self) -> Int { earliest_notice + @given }
 
 fn money(cents: Int) -> Text {
   if cents < 0 { return "-{money(-cents)}" }
@@ -77,12 +94,12 @@ fn Terms.lines(self) -> Text {
   "rent: {money(@price)} {@often.words}\nfinal period: {if @is_full { "full" } else { "prorated" }}\n"
 }
 
-fn Pay.words(self) -> Text {
+fn Flow.words(self) -> Text {
   timing = if @often is some(often) { "{often.words} from" } else { "on" }
-  "{money(@cents)} {timing} {on(@first - 70)}"
+  "{money(@cents)} {timing} {on(@first_day())}"
 }
 
-fn Move.pays(self) -> List<Pay> {
+fn Move.pays(self) -> List<Flow> {
   if @more_pay is some(more) { [@pay, more] } else { [@pay] }
 }
 
@@ -91,7 +108,7 @@ fn Move.file(self) -> Text {
   for pay in @pays() { text += "payday: {pay.words()}\n" }
   if @present is some(home) {
     text += "[present home]\n{home.terms.lines()}rent due: {on(@moves_in - home.due_before)}\n"
-    text += "notice: {home.notice.words()}\nnotice given: {on(home.given - 30)}\n"
+    text += "notice: {home.notice.words()}\nnotice given: {on(home.notice_day())}\n"
     if home.deposit is some((cents, back)) {
       text += "deposit: {money(cents)}\ndeposit back: {back.words()}\n"
     }
@@ -108,7 +125,7 @@ fn Home.lines(self, moves_in: Int) -> Text {
   text += "minimum term: {@term.words()}\nfee: {money(@exit_fee)} at end\n"
   text += "deposit: {money(@deposit)} on {on(moves_in - @deposit_due)}\n"
   text += "deposit back: {@deposit_back.words()}\n"
-  text += "fee: {money(@dated_fee.0)} on {on(@dated_fee.1 - 70)} for keys\n"
+  text += "fee: {money(@dated_fee.0)} on {on(@dated_fee_day())} for keys\n"
   if @fee is some((cents, often)) { text += "fee: {money(cents)} {often.words}\n" }
   if @ahead is some(ahead) {
     date = ahead.before_start.map(days => " on {on(moves_in - @early - days)}") else ""
@@ -233,14 +250,14 @@ fn Move.books(self, home: Home) -> Books {
   }
 
   enter(edit books, last, home.exit_fee, home.exit_fee)
-  enter(edit books, home.dated_fee.1 - 70, home.dated_fee.0, home.dated_fee.0)
+  enter(edit books, home.dated_fee_day(), home.dated_fee.0, home.dated_fee.0)
   enter(edit books, @moves_in - home.deposit_due, home.deposit, 0)
   enter(edit books, home.deposit_back.from(last), -home.deposit, 0)
   books
 }
 
 fn Present.last_day(self, moves_in: Int) -> Int {
-  var owed = max(moves_in - 1, @notice.from(@given - 30))
+  var owed = max(moves_in - 1, @notice.from(@notice_day()))
   if @term_ends is some(term) { owed = max(owed, term) }
   @terms.last_day(moves_in - @due_before, owed)
 }
@@ -253,7 +270,7 @@ fn Present.books(self, moves_in: Int) -> Books {
 
   // Until she gives notice, her landlord takes the whole rent, whatever she turns out to owe.
   var overpaid = 0
-  for day in due..@given - 30 {
+  for day in due..@notice_day() {
     if not falls_on(day, due, @terms.often) { continue }
     overpaid += @terms.price - books[day].paid
     books[day].paid = @terms.price
@@ -268,8 +285,8 @@ fn Present.books(self, moves_in: Int) -> Books {
   books
 }
 
-fn Pay.arrives(self, day: Int) -> Bool {
-  first = @first - 70
+fn Flow.is_on(self, day: Int) -> Bool {
+  first = @first_day()
   day == first or (day > first and @often is some(often) and falls_on(day, first, often))
 }
 
@@ -277,8 +294,8 @@ fn Pay.arrives(self, day: Int) -> Bool {
 fn Move.tightest(self, books: Books) -> (Date?, Int, Int)? {
   var worst: (Date?, Int, Int)? = none
   var payday: Date? = none, pay = 0, spent = 0
-  for day in -200..=(books.keys().max() else 0) {
-    arriving = @pays().filter(each_pay => each_pay.arrives(day))
+  for day in earliest_day..=(books.keys().max() else 0) {
+    arriving = @pays().filter(each_pay => each_pay.is_on(day))
     if not arriving.is_empty() {
       payday = on(day)
       pay = arriving.sum(each_pay => Int(each_pay.cents))
@@ -302,7 +319,7 @@ fn Move.first_payment(self) -> Int {
   var first: Int = @moves_in
   for home in @homes {
     first = min(first, @moves_in - max(home.early, home.deposit_due))
-    first = min(first, home.dated_fee.1 - 70)
+    first = min(first, home.dated_fee_day())
     if @paid_ahead(home) is some((paid, _)) { first = min(first, paid) }
   }
 
@@ -310,7 +327,7 @@ fn Move.first_payment(self) -> Int {
 }
 
 // Returns her present home's first rent day from this day on, if it's before `rent due`.
-fn Move.unlisted_from(self, first: Int) -> Int? {
+fn Move.left_out_from(self, first: Int) -> Int? {
   home = try @present
   due = @moves_in - home.due_before
   for day in first..due {
@@ -320,13 +337,13 @@ fn Move.unlisted_from(self, first: Int) -> Int? {
   none
 }
 
-fn Move.missed_by_stretches(self) -> Int? {
+fn Move.left_out_of_stretches(self) -> Int? {
   earliest = min(@moves_in - (try @present).due_before, @first_payment())
-  for day in reverse -70..=earliest {
-    if @pays().any(pay => pay.arrives(day)) { return @unlisted_from(day) }
+  for day in reverse earliest_dated..=earliest {
+    if @pays().any(pay => pay.is_on(day)) { return @left_out_from(day) }
   }
 
-  @unlisted_from(earliest)
+  @left_out_from(earliest)
 }
 
 fn Move.with_rent_due(self, day: Int) -> Move {
@@ -337,38 +354,53 @@ fn Move.with_rent_due(self, day: Int) -> Move {
 fn Move.rent_due_to_write(self, savings_date: Int?) -> Int {
   home = @present else panic("she has a present home")
   given = @moves_in - home.due_before
-  for day in reverse -200..given {
+  for day in reverse earliest_day..given {
     if not falls_on(day, given, home.terms.often) { continue }
     if home.terms.often is :monthly and on(day).day != on(given).day { continue }
     tried = @with_rent_due(day)
-    if savings_date is some(first) and tried.unlisted_from(first) is not none { continue }
-    if tried.missed_by_stretches() is none { return day }
+    if savings_date is some(first) and tried.left_out_from(first) is not none { continue }
+    if tried.left_out_of_stretches() is none { return day }
   }
 
   panic("nothing is dated that early")
 }
 
-fn Move.refusal(self, start: Str, missed: Int, rent_due: Int) -> Text {
-  is_early = rent_due < missed and @pays().all(pay => rent_due < pay.first - 70)
-  "{start} would leave out your present home's rent on {on(missed)}, "
+// The line with this key is refused, and she's told to write this `rent due`.
+data Refusal { key: Text, message: Text, rent_due: Int }
+
+// Returns her refusal, if a rent day would be left out. Her balance is checked before her
+// stretches.
+fn Move.refusal(self, savings_date: Int?) -> Refusal? {
+  (key, subject, left_out) = if savings_date is some(first) and @left_out_from(first) is some(day) {
+    ("savings", "your balance", day)
+  } else {
+    ("rent due", "a stretch", try @left_out_of_stretches())
+  }
+
+  rent_due = @rent_due_to_write(savings_date)
+  is_early = rent_due < left_out and @pays().all(pay => rent_due < pay.first_day())
+  message = "{key}: {subject} would leave out your present home's rent on {on(left_out)}, "
     + "so give an earlier \"rent due\" in [present home]. Write \"rent due: {on(rent_due)}\""
     + if is_early { ", and start your paydays by then" } else { "" }
+  Refusal { key, message, rent_due }
 }
 
-// If a stretch would miss a rent day, checks that it's refused, and writes the line that she's
-// told.
-fn Move.mended(self) -> Move {
-  missed = @missed_by_stretches() else return self
-  rent_due = @rent_due_to_write(none)
-  line = @file().lines().find_where(line => line.starts_with("rent due")).map(at => at + 1)
-  message = @refusal("rent due: a stretch", missed, rent_due)
-  expect plan_file.parse(@file()) fails Mistake { line, message }
+// Returns her move with the `rent due` that she's told to write, if she's refused.
+fn Move.corrected(self, savings_date: Int?) -> Move {
+  @with_rent_due((@refusal(savings_date) else return self).rent_due)
+}
 
-  @with_rent_due(rent_due)
+// Checks that the program gives the model's refusal, if it has one.
+fn expect_refusal(plan_text: Str, expected: Refusal?) {
+  refusal = expected else return
+  line = plan_text.lines().find_where(line => line.starts_with(refusal.key)).map(at => at + 1)
+  expect plan_file.parse(plan_text) fails Mistake { line, message: refusal.message }
 }
 
 test "costs, ranks, each day's cash and the tightest stretch match the model" (generated: Move) {
-  move = generated.mended()
+  expect_refusal(generated.file(), generated.refusal(none))
+
+  move = generated.corrected(none)
   entered = plan_file.parse(move.file())
   homes = ranking.cheapest_first(entered)
   books = move.homes.map(home => move.books(home))
@@ -448,7 +480,9 @@ test "the printed report matches the model" (generated: Move, is_tie: Bool) {
     entered.homes[1] = Home { ..entered.homes[0], deposit: generated.homes[1].deposit }
   }
 
-  move = entered.mended()
+  expect_refusal(entered.file(), entered.refusal(none))
+
+  move = entered.corrected(none)
   text = full_report_of(move.file())
   books = move.homes.map(home => move.books(home))
   costs = books.map(each_home => each_home.values().sum(ledger => ledger.cost))
@@ -466,14 +500,20 @@ test "the printed report matches the model" (generated: Move, is_tie: Bool) {
 }
 
 // The savings are dated `early` days before the first that either offer needs.
-data Purse { savings: Cents, early: Few, spending: [Pay?; 3], cushion: Cents }
+data Purse { savings: Cents, early: Few, spending: [Flow?; 3], cushion: Cents }
 
 // Offers that are paid for only from their start let the savings date come later, among her present
 // home's rows.
 fn Move.with_late_offers(self) -> Move {
   var move = copy self
   for edit home in move.homes {
-    home = Home { ..home, early: 0, deposit_due: 0, dated_fee: (home.dated_fee.0, 70 + @moves_in) }
+    home = Home {
+      ..home,
+      early: 0,
+      deposit_due: 0,
+      dated_fee: (home.dated_fee.0, @moves_in - earliest_dated),
+    }
+
     home.ahead = home.ahead.map(ahead => Ahead { ..ahead, before_start: none })
   }
 
@@ -492,22 +532,12 @@ fn Purse.file(self, move: Move) -> Text {
   text + move.file()
 }
 
-// Does the same if the budget would miss a rent day, which is checked first.
-fn Purse.mended(self, move: Move) -> Move {
-  missed = move.unlisted_from(@first_day(move)) else return move.mended()
-  rent_due = move.rent_due_to_write(@first_day(move))
-  message = move.refusal("savings: your balance", missed, rent_due)
-  expect plan_file.parse(@file(move)) fails Mistake { line: 2, message }
-
-  move.with_rent_due(rent_due)
-}
-
 data Row { day: Int, pay: Int, spending: Int, housing: Int, balance: Int, refunds: Int }
 
 // Returns the tenancy's last day, or that of a later payment. Only a dated fee and her present
 // home's rent can be due after it.
 fn Move.balance_ends(self, home: Home) -> Int {
-  ends = max(@last_day(home), home.dated_fee.1 - 70)
+  ends = max(@last_day(home), home.dated_fee_day())
   present = @present else return ends
   due = @moves_in - present.due_before
   for day in reverse ends..=present.last_day(@moves_in) {
@@ -522,9 +552,9 @@ fn Purse.rows(self, move: Move, home: Home, savings: Int) -> List<Row> {
   books = move.books(home)
   var rows = List<Row>(), balance = savings
   for day in @first_day(move)..=move.balance_ends(home) {
-    pay = move.pays().sum(line => if line.arrives(day) { Int(line.cents) } else { 0 })
+    pay = move.pays().sum(line => if line.is_on(day) { Int(line.cents) } else { 0 })
     spending = @spending.sum(line => {
-      if line is some(given) and given.arrives(day) { Int(given.cents) } else { 0 }
+      if line is some(given) and given.is_on(day) { Int(given.cents) } else { 0 }
     })
 
     ledger = books.get(day) else Ledger {}
@@ -589,7 +619,11 @@ test "the printed balances match the model" (generated: Move, purse: Purse, is_l
     return
   }
 
-  move = purse.mended(entered)
+  savings_date = purse.first_day(entered)
+  expect_refusal(purse.file(entered), entered.refusal(savings_date))
+  expect_refusal(entered.file(), entered.refusal(none))
+
+  move = entered.corrected(savings_date)
   text = full_report_of(purse.file(move))
   for index, home in move.homes {
     lines = lines_about(text, index)
@@ -602,7 +636,11 @@ test "the printed balances match the model" (generated: Move, purse: Purse, is_l
 
 test "a budget only adds to the report" (entered: Move, purse: Purse) {
   if entered.pays().all(pay => pay.cents == 0) { return }
-  move = purse.mended(entered)
+  savings_date = purse.first_day(entered)
+  expect_refusal(purse.file(entered), entered.refusal(savings_date))
+  expect_refusal(entered.file(), entered.refusal(none))
+
+  move = entered.corrected(savings_date)
   plain = full_report_of(move.file())
   budgeted = full_report_of(purse.file(move))
   for at in 2..5 {

@@ -2,7 +2,7 @@
 part of schedule
 
 // A schedule is made of one list of payments from each of these.
-type Source = present_home | rent | fees | deposits
+spec type Source = present_home | rent | fees | deposits
 
 spec fn Payment.source(self) -> Source {
   match @purpose {
