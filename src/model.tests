@@ -1,15 +1,11 @@
-// Compares the program with a slow model that walks the calendar a day at a time. The model is
-// written from README.md, and calls none of the program's arithmetic.
+// A slow model of the program, which walks the calendar a day at a time. It's written from
+// README.md, and imports none of the program. model_comparison.tests compares the two.
 import time { Date }
-import ./calendar
-import ./plan_file
-import ./ranking
-import ./samples { full_report_of }
-import ./sections { Mistake }
-import ./stretches
+
+// --- The plans that are generated, and their text ---
 
 // Days are counted from here, so that they often fall on month ends and around a leap day.
-const origin = Date { year: 2027, month: 12, day: 27 }
+pub const origin = Date { year: 2027, month: 12, day: 27 }
 
 // Pay, spending and dated fees are counted from this day. No offer can start earlier, so they fall
 // both before and after its start.
@@ -21,24 +17,24 @@ const earliest_notice = -30
 // Searches go back to this day. It's the earliest `rent due`, and all else is over a month later.
 const earliest_day = -200
 
-type Soon = Int where 0 <= it <= 70
-type Later = Int where 0 <= it <= 200
-type Few = Int where 0 <= it <= 8
-type Cents = Int where 0 <= it <= 300_000
+pub type Soon = Int where 0 <= it <= 70
+pub type Later = Int where 0 <= it <= 200
+pub type Few = Int where 0 <= it <= 8
+pub type Cents = Int where 0 <= it <= 300_000
 
-table Often   | words: Str         | days: Int {
-  weekly      | "weekly"           | 7
-  fortnightly | "every two weeks"  | 14
-  four_weekly | "every four weeks" | 28
-  monthly     | "monthly"          | 0
+pub table Often | words: Str         | days: Int {
+  weekly        | "weekly"           | 7
+  fortnightly   | "every two weeks"  | 14
+  four_weekly   | "every four weeks" | 28
+  monthly       | "monthly"          | 0
 }
 
-type Unit = days | weeks | months
-data Wait { count: Few, unit: Unit }
-data Ahead { length: Wait, before_start: Soon? } where length.count > 0
-data Terms { price: Cents, often: Often, is_full: Bool }
+pub type Unit = days | weeks | months
+pub data Wait { count: Few, unit: Unit }
+pub data Ahead { length: Wait, before_start: Soon? } where length.count > 0
+pub data Terms { price: Cents, often: Often, is_full: Bool }
 
-data Home {
+pub data Home {
   terms: Terms,
   early: Soon,
   rent_due: Soon,
@@ -54,7 +50,7 @@ data Home {
   deposit_back: Wait,
 }
 
-data Present {
+pub data Present {
   terms: Terms,
   due_before: Later,
   given: Soon,
@@ -64,9 +60,9 @@ data Present {
 }
 
 // A line of pay or of spending.
-data Flow { cents: Cents, first: Later, often: Often? }
+pub data Flow { cents: Cents, first: Later, often: Often? }
 
-data Move {
+pub data Move {
   moves_in: Soon,
   nights: Later,
   present: Present?,
@@ -75,7 +71,10 @@ data Move {
   homes: [Home; 2],
 }
 
-fn on(offset: Int) -> Date { origin.plus_days(offset) else panic("it's in the calendar") }
+// The savings are dated `early` days before the first that either offer needs.
+pub data Purse { savings: Cents, early: Few, spending: [Flow?; 3], cushion: Cents }
+
+pub fn on(offset: Int) -> Date { origin.plus_days(offset) else panic("it's in the calendar") }
 
 fn Flow.first_day(self) -> Int { earliest_dated + @first }
 
@@ -83,7 +82,7 @@ fn Home.dated_fee_day(self) -> Int { earliest_dated + @dated_fee.1 }
 
 fn Present.notice_day(self) -> Int { earliest_notice + @given }
 
-fn money(cents: Int) -> Text {
+pub fn money(cents: Int) -> Text {
   if cents < 0 { return "-{money(-cents)}" }
   "{cents / 100}.{(cents % 100).zero_pad(2)}"
 }
@@ -99,11 +98,11 @@ fn Flow.words(self) -> Text {
   "{money(@cents)} {timing} {on(@first_day())}"
 }
 
-fn Move.pays(self) -> List<Flow> {
+pub fn Move.pays(self) -> List<Flow> {
   if @more_pay is some(more) { [@pay, more] } else { [@pay] }
 }
 
-fn Move.file(self) -> Text {
+pub fn Move.file(self) -> Text {
   var text = "[move]\nmove in: {on(@moves_in)}\nmove out: {on(@moves_in + @nights)}\n[paydays]\n"
   for pay in @pays() { text += "payday: {pay.words()}\n" }
   if @present is some(home) {
@@ -151,7 +150,35 @@ fn Home.dated_increases(self) -> List<(Int, Int)> {
   dated
 }
 
-// The model starts here.
+pub fn Purse.file(self, move: Move) -> Text {
+  var text = "[budget]\nsavings: {money(@savings)} on {on(@first_day(move))}\n"
+  text += "cushion: {money(@cushion)}\n"
+  for spending in @spending {
+    if spending is some(line) { text += "spending: {line.words()}\n" }
+  }
+
+  text + move.file()
+}
+
+// Offers that are paid for only from their start let the savings date come later, among her present
+// home's rows.
+pub fn Move.with_late_offers(self) -> Move {
+  var move = copy self
+  for edit home in move.homes {
+    home = Home {
+      ..home,
+      early: 0,
+      deposit_due: 0,
+      dated_fee: (home.dated_fee.0, @moves_in - earliest_dated),
+    }
+
+    home.ahead = home.ahead.map(ahead => Ahead { ..ahead, before_start: none })
+  }
+
+  move
+}
+
+// --- Payments ---
 
 fn falls_on(day: Int, anchor: Int, often: Often) -> Bool {
   if often is not :monthly { return (day - anchor) % often.days == 0 }
@@ -170,10 +197,10 @@ fn Wait.from(self, start: Int) -> Int {
 }
 
 // All of one day's money.
-data Ledger { paid: Int = 0, refunded: Int = 0, cost: Int = 0 }
-type Books = Map<Int, Ledger>
+pub data Ledger { paid: Int = 0, refunded: Int = 0, cost: Int = 0 }
+pub type Books = Map<Int, Ledger>
 
-fn enter(edit books: Books, day: Int, paid: Int, cost: Int) {
+pub fn enter(edit books: Books, day: Int, paid: Int, cost: Int) {
   edit ledger = books.get_or_insert(day, Ledger {})
   if paid < 0 { ledger.refunded -= paid } else { ledger.paid += paid }
   ledger.cost += cost
@@ -223,7 +250,7 @@ fn Move.last_day(self, home: Home) -> Int {
 }
 
 // Returns the day that rent is paid ahead, and the last day that it covers.
-fn Move.paid_ahead(self, home: Home) -> (Int, Int)? {
+pub fn Move.paid_ahead(self, home: Home) -> (Int, Int)? {
   ahead = try home.ahead
   first = @moves_in - home.early
   var last = ahead.length.from(first) - 1
@@ -231,7 +258,7 @@ fn Move.paid_ahead(self, home: Home) -> (Int, Int)? {
   (first - (ahead.before_start else 0), min(last, @last_day(home)))
 }
 
-fn Move.books(self, home: Home) -> Books {
+pub fn Move.books(self, home: Home) -> Books {
   var books = @present.map(present => present.books(@moves_in)) else Books()
   first = @moves_in - home.early
   last = @last_day(home)
@@ -285,13 +312,15 @@ fn Present.books(self, moves_in: Int) -> Books {
   books
 }
 
+// --- Stretches ---
+
 fn Flow.is_on(self, day: Int) -> Bool {
   first = @first_day()
   day == first or (day > first and @often is some(often) and falls_on(day, first, often))
 }
 
 // Returns the tightest stretch's payday, the cash that it needs and its shortfall.
-fn Move.tightest(self, books: Books) -> (Date?, Int, Int)? {
+pub fn Move.tightest(self, books: Books) -> (Date?, Int, Int)? {
   var worst: (Date?, Int, Int)? = none
   var payday: Date? = none, pay = 0, spent = 0
   for day in earliest_day..=(books.keys().max() else 0) {
@@ -314,6 +343,8 @@ fn Move.tightest(self, books: Books) -> (Date?, Int, Int)? {
   worst
 }
 
+// --- Rent that would be left out ---
+
 // Returns the day of the first payment for either offer.
 fn Move.first_payment(self) -> Int {
   var first: Int = @moves_in
@@ -325,6 +356,8 @@ fn Move.first_payment(self) -> Int {
 
   first
 }
+
+pub fn Purse.first_day(self, move: Move) -> Int { move.first_payment() - @early }
 
 // Returns her present home's first rent day from this day on, if it's before `rent due`.
 fn Move.left_out_from(self, first: Int) -> Int? {
@@ -366,11 +399,11 @@ fn Move.rent_due_to_write(self, savings_date: Int?) -> Int {
 }
 
 // The line with this key is refused, and she's told to write this `rent due`.
-data Refusal { key: Text, message: Text, rent_due: Int }
+pub data Refusal { key: Text, message: Text, rent_due: Int }
 
 // Returns her refusal, if a rent day would be left out. Her balance is checked before her
 // stretches.
-fn Move.refusal(self, savings_date: Int?) -> Refusal? {
+pub fn Move.refusal(self, savings_date: Int?) -> Refusal? {
   (key, subject, left_out) = if savings_date is some(first) and @left_out_from(first) is some(day) {
     ("savings", "your balance", day)
   } else {
@@ -386,153 +419,13 @@ fn Move.refusal(self, savings_date: Int?) -> Refusal? {
 }
 
 // Returns her move with the `rent due` that she's told to write, if she's refused.
-fn Move.corrected(self, savings_date: Int?) -> Move {
+pub fn Move.corrected(self, savings_date: Int?) -> Move {
   @with_rent_due((@refusal(savings_date) else return self).rent_due)
 }
 
-// Checks that the program gives the model's refusal, if it has one.
-fn expect_refusal(plan_text: Str, expected: Refusal?) {
-  refusal = expected else return
-  line = plan_text.lines().find_where(line => line.starts_with(refusal.key)).map(at => at + 1)
-  expect plan_file.parse(plan_text) fails Mistake { line, message: refusal.message }
-}
+// --- Balances ---
 
-test "costs, ranks, each day's cash and the tightest stretch match the model" (generated: Move) {
-  expect_refusal(generated.file(), generated.refusal(none))
-
-  move = generated.corrected(none)
-  entered = plan_file.parse(move.file())
-  homes = ranking.cheapest_first(entered)
-  books = move.homes.map(home => move.books(home))
-  costs = books.map(each_home => each_home.values().sum(ledger => ledger.cost))
-  order = if costs[1] < costs[0] { [1, 0] } else { [0, 1] }
-  for place, index in order {
-    home = homes[place]
-    expect home.offer.name == "{index}" and home.cost.units == costs[index]
-    expect home.payments.map(payment => payment.day).is_sorted()
-
-    var actual = Books()
-    for payment in home.payments {
-      enter(edit actual, payment.day - origin.day_number(), payment.cash.units, payment.cost.units)
-    }
-
-    expect actual == books[index]
-
-    ahead = home.payments.filter_map(payment => {
-      :rent_ahead(days) = payment.purpose else return none
-      (payment.day - origin.day_number(), days.last() - origin.day_number())
-    })
-
-    expect ahead.size <= 1 and ahead.first() == move.paid_ahead(move.homes[index])
-
-    found = stretches.tightest(home.payments, entered.incomes).map(stretch => {
-      payday = stretch.opens.map(opens => calendar.date(opens.day))
-      (payday, stretch.cash_needed.units, stretch.shortfall().units)
-    })
-
-    expect found == move.tightest(books[index])
-  }
-}
-
-// Returns the words of each line, with no commas.
-fn words_by_line(text: Str) -> List<List<Text>> {
-  text.replace(",", "").lines().map(line => line.words().map(word => "{word}"))
-}
-
-// Checks the part of the report that describes one home.
-fn expect_printed(details: Str, move: Move, books: Books) {
-  (summary, some(table)) = details.cut_text("Cash needed\n") else panic("there's a schedule")
-
-  // Only the last row of each day has three amounts, and the third is the cash for that day.
-  rows = words_by_line(table).filter(row => row.count(word => word.contains(".")) == 3)
-  expect rows.map(row => "{row[0]} {row[row.size - 1]}")
-    == books.keys().sorted().map(day => "{on(day)} {money(books[day].paid)}")
-
-  lines = words_by_line(summary).map(words => words.join(" "))
-  parts = lines[1].words().filter_map(word => word.replace(".", "").to_int())
-  expect lines[1].starts_with("Cost:") and parts.sum() == books.values().sum(ledger => ledger.cost)
-
-  at = lines.find_where(line => line.starts_with("Tightest")) else panic("there are paydays")
-  some((payday, needed, short)) = move.tightest(books) else {
-    expect lines[at] == "Tightest stretch: none since there's nothing to pay"
-    return
-  }
-
-  var verdict = "You need {money(needed)}"
-  if payday is some(date) {
-    expect lines[at].starts_with("Tightest stretch: {date} to ")
-      or lines[at] == "Tightest stretch: from your last payday {date}"
-    if move.pays().any(pay => pay.cents > 0) {
-      gap = if short > 0 { "is {money(short)} more than" } else { "leaves {money(-short)} of" }
-      verdict += " which {gap} your pay of {money(needed - short)}"
-    }
-  } else {
-    expect lines[at].starts_with("Tightest stretch: before your first payday")
-  }
-
-  expect lines[at + 1] == "{verdict}."
-}
-
-// With `is_tie`, the homes differ only in their deposits.
-test "the printed report matches the model" (generated: Move, is_tie: Bool) {
-  var entered = copy generated
-  if is_tie {
-    entered.homes[1] = Home { ..entered.homes[0], deposit: generated.homes[1].deposit }
-  }
-
-  expect_refusal(entered.file(), entered.refusal(none))
-
-  move = entered.corrected(none)
-  text = full_report_of(move.file())
-  books = move.homes.map(home => move.books(home))
-  costs = books.map(each_home => each_home.values().sum(ledger => ledger.cost))
-  order = if costs[1] < costs[0] { [1, 0] } else { [0, 1] }
-  ranks = if costs[0] == costs[1] { [1, 1] } else { [1, 2] }
-  (_, some(both)) = text.cut_text("\n{ranks[0]}. {order[0]}\n") else panic("the first heading")
-  (first, some(second)) = both.cut_text("\n{ranks[1]}. {order[1]}\n") else panic("the second one")
-  for place, index in order {
-    row = words_by_line(text)[3 + place]
-    extra = costs[index] - costs[order[0]]
-    expect row[..2] == ["{ranks[place]}", "{index}"]
-    expect row[row.size - 3..row.size - 1] == [money(costs[index]), "+{money(extra)}"]
-    expect_printed(if place == 0 { first } else { second }, move, books[index])
-  }
-}
-
-// The savings are dated `early` days before the first that either offer needs.
-data Purse { savings: Cents, early: Few, spending: [Flow?; 3], cushion: Cents }
-
-// Offers that are paid for only from their start let the savings date come later, among her present
-// home's rows.
-fn Move.with_late_offers(self) -> Move {
-  var move = copy self
-  for edit home in move.homes {
-    home = Home {
-      ..home,
-      early: 0,
-      deposit_due: 0,
-      dated_fee: (home.dated_fee.0, @moves_in - earliest_dated),
-    }
-
-    home.ahead = home.ahead.map(ahead => Ahead { ..ahead, before_start: none })
-  }
-
-  move
-}
-
-fn Purse.first_day(self, move: Move) -> Int { move.first_payment() - @early }
-
-fn Purse.file(self, move: Move) -> Text {
-  var text = "[budget]\nsavings: {money(@savings)} on {on(@first_day(move))}\n"
-  text += "cushion: {money(@cushion)}\n"
-  for spending in @spending {
-    if spending is some(line) { text += "spending: {line.words()}\n" }
-  }
-
-  text + move.file()
-}
-
-data Row { day: Int, pay: Int, spending: Int, housing: Int, balance: Int, refunds: Int }
+pub data Row { day: Int, pay: Int, spending: Int, housing: Int, balance: Int, refunds: Int }
 
 // Returns the tenancy's last day, or that of a later payment. Only a dated fee and her present
 // home's rent can be due after it.
@@ -548,7 +441,7 @@ fn Move.balance_ends(self, home: Home) -> Int {
 }
 
 // Returns a row for every day of her balance.
-fn Purse.rows(self, move: Move, home: Home, savings: Int) -> List<Row> {
+pub fn Purse.rows(self, move: Move, home: Home, savings: Int) -> List<Row> {
   books = move.books(home)
   var rows = List<Row>(), balance = savings
   for day in @first_day(move)..=move.balance_ends(home) {
@@ -565,94 +458,6 @@ fn Purse.rows(self, move: Move, home: Home, savings: Int) -> List<Row> {
   rows
 }
 
-// Returns the lines that describe one home, with single spaces and no commas.
-fn lines_about(text: Str, index: Int) -> List<Text> {
-  (_, some(rest)) = text.cut_text(". {index}\n") else panic("each home has a heading")
-  lines = words_by_line(rest).map(words => words.join(" "))
-  copy lines[..lines.find_where(line => line.ends_with(". {1 - index}")) else lines.size]
-}
-
-fn expect_balance_table(lines: [Text], rows: [Row]) {
-  heading = lines.find("Date Pay Spending Housing Balance Refunds") else panic("there's a table")
-  expected = rows
-    .filter(row => row == rows[0] or row.pay + row.spending + row.housing + row.refunds > 0)
-    .map(row => {
-      amounts = [row.pay, row.spending, row.housing, row.balance, row.refunds]
-      "{on(row.day)} {amounts.map(money).join(" ")}"
-    })
-
-  expect lines[heading + 1..].filter(line => not line.is_empty()) == expected
-}
-
-fn Purse.lasts(self, move: Move, home: Home, savings: Int) -> Bool {
+pub fn Purse.lasts(self, move: Move, home: Home, savings: Int) -> Bool {
   @rows(move, home, savings).all(row => row.balance >= @cushion)
-}
-
-// The savings that she's told to have are tried, and not worked out again. Returns them.
-fn expect_outlook(lines: [Text], move: Move, purse: Purse, home: Home) -> Int {
-  at = lines.find_where(line => line.starts_with("Lowest")) else panic("there's a budget")
-  needed = lines[at + 1].words().list()[4].replace(".", "").to_int() else panic("it's an amount")
-  expect needed >= 0 and purse.lasts(move, home, needed)
-  expect needed == 0 or not purse.lasts(move, home, needed - 1)
-
-  rows = purse.rows(move, home, purse.savings)
-  lowest = rows.sorted_by(row => (row.balance, row.day))[0]
-  var expected: List<Text> = [
-    "Lowest balance: {money(lowest.balance)} on {on(lowest.day)}",
-    "You need savings of {money(needed)} and have {money(purse.savings)}.",
-  ]
-
-  below = rows.filter(row => row.balance < purse.cushion)
-  if below.first() is some(first) {
-    days = if below.size == 1 { "1 day" } else { "{below.size} days" }
-    expected.push("You're below {money(purse.cushion)} on {days} first on {on(first.day)}.")
-  }
-
-  expect lines[at..lines.find("") else lines.size] == expected
-  needed
-}
-
-test "the printed balances match the model" (generated: Move, purse: Purse, is_late: Bool) {
-  entered = if is_late { generated.with_late_offers() } else { generated }
-  if entered.pays().all(pay => pay.cents == 0) {
-    expect plan_file.parse(purse.file(entered)) fails Mistake { line: 2, .. }
-    return
-  }
-
-  savings_date = purse.first_day(entered)
-  expect_refusal(purse.file(entered), entered.refusal(savings_date))
-  expect_refusal(entered.file(), entered.refusal(none))
-
-  move = entered.corrected(savings_date)
-  text = full_report_of(purse.file(move))
-  for index, home in move.homes {
-    lines = lines_about(text, index)
-    expect_balance_table(lines, purse.rows(move, home, purse.savings))
-    needed = expect_outlook(lines, move, purse, home)
-    ranked = words_by_line(text)[3..5].filter(row => row[1] == "{index}")
-    expect ranked.map(row => row[row.size - 1]) == [money(max(needed - purse.savings, 0))]
-  }
-}
-
-test "a budget only adds to the report" (entered: Move, purse: Purse) {
-  if entered.pays().all(pay => pay.cents == 0) { return }
-  savings_date = purse.first_day(entered)
-  expect_refusal(purse.file(entered), entered.refusal(savings_date))
-  expect_refusal(entered.file(), entered.refusal(none))
-
-  move = entered.corrected(savings_date)
-  plain = full_report_of(move.file())
-  budgeted = full_report_of(purse.file(move))
-  for at in 2..5 {
-    expect budgeted.lines()[at].starts_with("{plain.lines()[at]}  ")
-  }
-
-  for index in 0..2 {
-    var lines = lines_about(budgeted, index)
-    table = lines.find_where(line => line.starts_with("Date Pay ")) else panic("there's a table")
-    lines.truncate(table)
-    added = ["Lowest balance:", "You need savings", "You're below"]
-    lines.retain(line => not line.is_empty() and not added.any(start => line.starts_with(start)))
-    expect lines == lines_about(plain, index).filter(line => not line.is_empty())
-  }
 }
