@@ -38,8 +38,8 @@ These are the ones that neither SPEC.md nor README.md gives.
   11 months` is counted from the tenancy's start, so it's all of the twelfth month.
 - If she leaves during a minimum term, rent stays on its usual days and the deposit comes back after
   the term. No reletting is assumed.
-- A repeating fee is charged in full from the tenancy's first day for as long as the tenancy lasts.
-  A dated fee is always charged, even if its date is outside the tenancy.
+- A repeating fee is charged in full, even for a part period, until the tenancy ends. A dated fee is
+  always charged, even if its date is outside the tenancy.
 
 ### Her present home
 - The day that she gives notice doesn't count toward it. One month's notice on 10 February makes
@@ -48,8 +48,10 @@ These are the ones that neither SPEC.md nor README.md gives.
 - `deposit: 0` is a deposit, so overpaid rent waits for its day.
 
 ### Rows and ties
-- Overpaid rent is listed directly after the payment that it completes. Its refund is first among
-  that day's refunds, and so just before her present home's deposit, even one of 0.00.
+- A day's rows are her present home's, and then the offer's rent, fees and deposits. Overpaid rent
+  directly follows the payment that it completes. Refunds move to the end, with overpaid rent first
+  and her present home's deposit next. A refund of 0.00 moves only on the day that overpaid rent
+  comes back.
 - Rent ahead has its row even if it's 0.00 or covers one period.
 - An amount of 0.00 gets no row in the balance table. A payment of 0.00 makes the balance run to its
   day, while a refund of 0.00 doesn't.

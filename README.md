@@ -114,18 +114,13 @@ paydays by then, since that rent would otherwise be in a stretch with no pay.
   weeks, 1,250.00. A first part period counts as one, at its part price, and free days and increases
   apply as usual. Its row, such as `Rent ahead to 2027-05-31`, gives the last day covered, and the
   usual payments resume with the next period. It changes when you need the cash, and not the cost.
-  It never runs past the tenancy's last day, so give a `minimum term` if you'd owe all of it. If your
-  landlord takes it all and refunds the rest, you'll need more cash on that day than is shown.
 - **Your present home's last rent** is paid whole if it's due before the day that you give notice.
   The part that you don't owe is shown as `Present home's rent overpaid`. It comes back with that
   home's deposit, or on the day after the tenancy's last day if you have no deposit there. It counts
   toward the cash that you need, and never toward a cost.
-- **A new home's last rent** covers only the days that you owe, even if it's due before you give
-  notice there. If your landlord takes the whole period and refunds the rest, you'll need more cash
-  on that day than is shown.
 - **A stretch** runs from a payday to the day before the next. The tightest is the one where the cash
-  that you need, including deposits, is highest compared with that payday's pay. Each stands alone,
-  with nothing carried over. A refund helps only with payments on later days.
+  that you need, including deposits, is highest compared with that payday's pay. A refund helps only
+  with payments on later days.
 - **Your balance** is followed for each home, on every day from the savings date through that
   tenancy's last day, or the last payment for either home if that's later. A refund never makes it
   run on, so a later one is only listed with the payments. It's taken after the day's pay, spending
@@ -139,10 +134,39 @@ paydays by then, since that rent would otherwise be in a stretch with no pay.
   date, and for each later day on which money moves. `Housing` is that day's payments together, and
   `Refunds` aren't in that row's balance yet.
 
+## Limits that could surprise you
+The report doesn't warn you of any of these.
+
+**You may need more cash than is shown.**
+- A new home's last rent covers only the days that you owe, even if it's due before you give notice
+  there. Your landlord may take the whole period and refund the rest.
+- Rent paid ahead never runs past the tenancy's last day, though your landlord may take it all and
+  refund the rest. Give a `minimum term` if you'd owe all of it.
+- A free first month makes `paid ahead: 1 month` 0.00. Your landlord may ask for the first month that
+  isn't free instead.
+- A balance that runs on through a minimum term has no rent for your next home, unless you add that
+  as `spending`.
+- Spending outside a balance's days has no effect, so a mistyped year drops it.
+
+**Some dates may not be your landlord's.**
+- A repeating fee counts from the tenancy's start and not from `rent due`. It also goes on through a
+  full final period, after you've left.
+- A minimum term, and an increase's `after`, count from the start's day of the month and not from
+  `rent due`. So a term may not be a whole number of rent periods.
+
+**A stretch shows only part of your money.**
+- Each stretch stands alone, with nothing carried over. So even a small second income opens a new
+  one, which can hide part of a shortfall. Add a budget to follow your money from day to day.
+- Your present home counts only from its `rent due`. So a stretch before your first payday has none
+  of its earlier rent, and earlier stretches, with nothing else to pay, aren't compared.
+
+**A fee's name is never charged.** A name that seems to hold a timing or an amount is refused. That
+goes by English words and numbers that stand alone, so it misses a name such as
+`parking until Easter` or `parking and 40gbp storage`. `--schedule` shows what's really charged.
+
 ## What's proved, and what's tested
 The proofs cover the calculations. Printing the report is only tested, and so is most of reading your
-plan. Your present home counts only from its `rent due`. So a stretch before your first payday has
-none of its earlier rent, and earlier stretches, with nothing else to pay, aren't compared.
+plan.
 
 These are proved, for every plan that gets a report:
 - **Dates.** Monthly rent days, fees and paydays follow the calendar, and four-weekly ones are 28
@@ -195,8 +219,6 @@ These are only tested:
 - Reading the plan: splitting it into lines and sections, its dates, amounts and defaults, which
   days a free period covers, and the date and new rent of an increase.
 - That a named fee has to say when it's paid, and that its name hides no other timing or amount.
-  That goes by English words and numbers that stand alone, so it misses a name such as
-  `parking until Easter` or `parking and 40gbp storage`. `--schedule` shows what's really charged.
 - That rent ahead is refused if its length is 0 or its date is after the start.
 - That a budget is refused if an offer has a payment before the savings date, which your balance
   would miss.
