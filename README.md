@@ -5,11 +5,13 @@ you'll really live there. It builds each home's payment schedule, ranks the tota
 the tightest stretch between your paydays. With a budget, it also tells you whether your money lasts,
 and how much to have saved.
 
-    stet build -o tmp/true-rent
+## Running it
+You describe your move and the offers in a text file, which is called a plan. From this folder, these
+commands build the program, save an example plan that you can edit, and compare its homes:
 
-    tmp/true-rent --example > tmp/plan.txt    # a plan to edit
-    tmp/true-rent tmp/plan.txt                # the ranking, and each home's tightest stretch
-    tmp/true-rent --schedule tmp/plan.txt     # also every payment, and each date's cash and balance
+    stet build -o tmp/true-rent
+    tmp/true-rent --example > tmp/plan.txt
+    tmp/true-rent tmp/plan.txt
 
 For [the example plan](example-plan.txt), the report begins:
 
@@ -33,8 +35,12 @@ For [the example plan](example-plan.txt), the report begins:
           You need savings of 2,917.86, and have 1,500.00.
           You're below 200.00 on 28 days, first on 2027-02-22.
 
-It exits with 1 for a mistake in the plan, 2 for a wrong command line or a file that can't be read,
-and 3 if the report couldn't be written.
+To see every payment too, with each date's cash and balance, add `--schedule`:
+
+    tmp/true-rent --schedule tmp/plan.txt
+
+The program exits with 1 for a mistake in the plan, 2 for a wrong command line or a file that can't
+be read, and 3 if the report couldn't be written.
 
 ## Writing a plan
 A plan is a text file of sections. A DATE is written `2027-03-01`, and a LENGTH `10 days`, `2 weeks`
@@ -165,76 +171,89 @@ goes by English words and numbers that stand alone, so it misses a name such as
 `parking until Easter` or `parking and 40gbp storage`. `--schedule` shows what's really charged.
 
 ## What's proved, and what's tested
-The proofs cover the calculations. Printing the report is only tested, and so is most of reading your
-plan.
+A rule that's proved holds for every plan that gets a report, while one that's only tested has been
+tried on examples or generated plans. In short, the payments, costs, ranks, stretches and balances
+are proved. Printing them is only tested, and so is most of reading your plan.
 
-These are proved, for every plan that gets a report:
-- **Dates.** Monthly rent days, fees and paydays follow the calendar, and four-weekly ones are 28
-  days apart.
-- **Tenancies.** A new one lasts until you move out and its minimum term has ended. Your present one
-  lasts until you move, your notice has run and its term has ended. Neither lasts longer, except
-  that a full final period runs to the end of that period.
-- **Rent.** You pay once for each day of either tenancy. A usual payment is due on the tenancy's
-  first day or on a rent day. It's those days' share of the rent at the time, to the nearest cent,
-  with nothing for free days.
-- **Rent ahead.** You pay it once, on its date, and only if the offer asks for it. It's the sum of
-  the usual payments for the tenancy's periods that begin within its length. All of it counts in
-  that day's cash needed. No other rent for that home is due until the days that it covers have
-  passed.
-- **Overpaid rent.** On each rent day before you give notice, you pay your present home's whole
-  rent, and all of it counts in that day's cash needed. Nothing is overpaid on any other day. What
-  you overpay is never a cost. It all comes back in one later refund, with your deposit, or on the
-  day after the tenancy if you have none.
-- **Fees.** Each is paid in full on the days that it's due, and on no others.
-- **Cost.** It's all of the new home's rent and fees, and your present home's rent from moving day
-  on. The share of a payment that spans moving day is less than a cent out.
-- **Deposits.** You pay each of an offer's deposits on its date. Either home's deposit comes back in
-  full, on the day that `deposit back` gives, and never before your last day there. Changing a
-  deposit changes no cost and no rank.
-- **Ranks.** Every offer is ranked once, and none comes before a cheaper one. A home's rank is its
-  place in the list, unless it costs the same as the one above, whose rank it then shares.
-- **Stretches.** Each runs from one of your paydays to the next, or lies before the first or after
-  the last, and has just its own payday's pay. Each payment is in just the stretch of its date. The
-  cash needed is exactly enough to make those payments in order, with a day's refunds last. Of all
-  the stretches that need cash, none is tighter than the one that's chosen.
-- **Balances.** A home has one for each day from the savings date through its tenancy's last day or
-  the last payment for either home, and for no other. It's your savings with each pay, spending,
-  payment and refund from the savings date on counted once, and a refund only from the next day. The
-  lowest is the earliest day with the least.
-- **Your present home's rent days.** Every home's balance counts each one, from the savings date to
-  that tenancy's end. A tightest stretch that begins on a payday has each one that falls in it. A
-  plan that would leave one out of either is refused.
-- **The `rent due` to write,** if you're refused for that. It keeps your rent days, and neither check
-  refuses it. Up to the date that you gave, it's the latest such day that, for monthly rent, has your
-  day of the month. It's only tested that it keeps your costs, and that the refusal prints it.
-- **Savings.** With the savings that you're told you need, no day's balance is below your cushion.
-  If you need any, then with a cent less some day's is. `Still to save` is how much more you need
-  than you have, and is 0.00 exactly when no day is below your cushion. A refund that comes after
-  both your tenancy and your last payment never changes the savings that you need.
-- **Budgets.** Adding or changing one changes no home's payments, cost or rank.
-- **Lines.** When a section is read, each of its lines is either read or reported as a mistake. It's
-  only tested that every section is read, and that what each line says is then used.
+### Payments
+These are proved:
+- Monthly rent days, fees and paydays follow the calendar, and four-weekly ones are 28 days apart.
+- A new tenancy lasts until you move out and its minimum term has ended. Your present one lasts until
+  you move, your notice has run and its term has ended. Only a full final period makes either longer,
+  and then just to the end of that period.
+- You pay once for each day of either tenancy. A usual payment is due on the tenancy's first day or
+  on a rent day. It's its days' share of the rent at the time, to the nearest cent, with nothing for
+  free days.
+- If an offer asks for rent ahead, you pay it once, and need all of it in cash on its date. It's the
+  sum of the usual payments that it replaces, and none of that home's other rent is due until its
+  days have passed.
+- On each rent day before you give notice, you need your present home's whole rent in cash. You
+  overpay on no other day. It all comes back in one later refund, with your deposit, or on the day
+  after the tenancy if you have none.
+- Each fee is paid in full on the days that it's due, and on no others.
+- You pay each of an offer's deposits on its date. Either home's deposit comes back in full, on the
+  day that `deposit back` gives, and never before your last day there.
 
-These are only tested:
-- Reading the plan: splitting it into lines and sections, its dates, amounts and defaults, which
-  days a free period covers, and the date and new rent of an increase.
-- That a named fee has to say when it's paid, and that its name hides no other timing or amount.
-- That rent ahead is refused if its length is 0 or its date is after the start.
-- That a budget is refused if an offer has a payment before the savings date, which your balance
-  would miss.
-- A budget's refusals about paydays and totals, and the refusals of a `4 weekly` payday and of a
-  `deposit back` with no `deposit`.
-- The wording and line of every refusal, which comes first, and when you're told to start your
-  paydays earlier.
-- That a budget changes no tightest stretch, which is found from just the payments and your paydays.
-- How many days are below your cushion, which is the first, and which days the balance table lists.
-- Which of two tied homes or stretches comes first, and where the rows for rent ahead and overpaid
-  rent come among that day's payments or refunds.
-- Printing each rank, cost, stretch and balance beside the right home, and the cash needed beside
-  the right day.
-- The report's other figures: the extra cost, the cost per day, the cost's parts, the overlap, what
-  free periods save and what's owed after you leave.
+The order of a day's rows is only tested, except that no payment follows money that has come back.
+
+### Costs and ranks
+These are proved:
+- A home's cost is all of its rent and fees, and your present home's rent from moving day on. The
+  share of a payment that spans moving day is less than a cent out.
+- Overpaid rent is never a cost. Changing a deposit or a budget changes no cost and no rank, and a
+  budget changes no payment.
+- Every offer is ranked once, and none comes before a cheaper one. A home's rank is its place in the
+  list, unless it costs the same as the one above, whose rank it then shares.
+
+It's only tested which of two tied homes comes first.
+
+### The tightest stretch
+These are proved:
+- A stretch runs from one of your paydays to the next, or lies before the first or after the last. It
+  has just its own payday's pay, and just the payments of its own dates.
+- Its cash needed is exactly enough to make those payments in order, with a day's refunds last.
+- Of all the stretches that need cash, none is tighter than the one that's chosen.
+
+It's only tested which of two tied stretches is chosen, and that a budget doesn't change the choice.
+
+### Your balance
+These are proved:
+- A home has a balance on just the days from the savings date through its tenancy's last day, or the
+  last payment for either home if that's later.
+- It counts each pay, spending, payment and refund from the savings date on once, and a refund only
+  from the next day. The lowest is the earliest day with the least.
+- With the savings that you're told you need, no day's balance is below your cushion. If you need
+  any, then with a cent less some day's is. A refund that comes after both your tenancy and your last
+  payment never changes that figure.
+- `Still to save` is how much more you need than you have. It's 0.00 exactly when no day is below
+  your cushion.
+
+It's only tested how many days are below your cushion, which of them is the first, and which days the
+balance table lists.
+
+### Reading and refusing a plan
+These are proved:
+- When a section is read, each of its lines is either read or reported as a mistake.
+- A plan is refused if it would leave out a rent day of your present home, either from a balance or
+  from a tightest stretch that begins on a payday.
+- The `rent due` that's then worked out keeps your rent days, and neither check refuses it. Up to the
+  date that you gave, it's the latest such day that, for monthly rent, has your day of the month.
+
+The rest is only tested:
+- The tests check that every section is read, and that each line is understood and then used. That
+  includes its dates, amounts and defaults, a free period's days, and an increase's date and new rent.
+- They check every other refusal, such as those of a fee's name, of rent ahead, and of a budget that
+  would miss an offer's payment. They also check each refusal's words and line, and which comes first.
+- They check that the `rent due` to write is printed and keeps your costs, and when you're told to
+  start your paydays earlier.
+
+### The printed report
+It's only tested that each figure is printed beside the right home or day. The report's other figures
+are only tested too. They are the extra cost, the cost per day, the cost's parts, the overlap, what
+free periods save and what's owed after you leave.
 
 On generated plans, the printed ranks, costs, cash for each day, tightest stretch, balances and
 savings needed are compared with a separate day-by-day model. Every sum is also checked as the
 program runs, so one that's too large would stop it, and wouldn't give a wrong figure.
+
+To check all of this yourself, run `stet prove` and then `stet test --scripts`.
