@@ -185,8 +185,8 @@ These are proved:
   on a rent day. It's its days' share of the rent at the time, to the nearest cent, with nothing for
   free days.
 - If an offer asks for rent ahead, you pay it once, and need all of it in cash on its date. It's the
-  sum of the usual payments that it replaces, and none of that home's other rent is due until its
-  days have passed.
+  sum of the usual payments for the tenancy's periods that begin within its length. None of that
+  home's other rent is due until those days have passed.
 - On each rent day before you give notice, you need your present home's whole rent in cash. You
   overpay on no other day. It all comes back in one later refund, with your deposit, or on the day
   after the tenancy if you have none.
