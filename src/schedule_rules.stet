@@ -79,7 +79,6 @@ pub proof fn rent_ahead_is_needed_on_its_date(plan: Plan, offer: Offer, paid: Pa
     rows = home.payments.filter(payment => payment.day == paid.day)
     prove is_in_order(rows)
     payments_come_first(rows, paid.day)
-    prove rows.has(paid)
     prove rows.sum(payment => max(payment.cash.units, 0)) >= paid.cash.units
   }
 }
